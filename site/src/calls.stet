@@ -1,0 +1,35 @@
+// A call is a few letters that one gibbon sings, as either the beginning or the end of a word.
+
+pub const max_letters = 5
+
+pub type Letters = Text
+  where 1 <= it.size <= max_letters and it.bytes.all(letter => letter is 'A'..='Z')
+
+pub type Part = beginning | ending
+
+pub table Part.other(self) -> Part {
+  :beginning => :ending
+  :ending    => :beginning
+}
+
+pub data Call { part: Part, letters: Letters }
+
+// Reads what the player typed, in any case. A hyphen is ignored, since people write "ST-" or
+// "-ING".
+pub fn Call.parse(part: Part, typed: Str) -> Call? {
+  letters = try Letters.of(typed.replace("-", "").trim().upper_ascii())
+  Call { part, letters }
+}
+
+// One gibbon's call, and the answer from its mate.
+pub data Pairing { beginning: Letters, ending: Letters }
+
+pub fn Pairing.spelling(self) -> Text { @beginning + @ending }
+
+// Pairs this call with one of its partner's, in the order that they're sung.
+pub fn Call.paired_with(self, partner: Letters) -> Pairing {
+  match @part {
+    :beginning => Pairing { beginning: @letters, ending: partner }
+    :ending => Pairing { beginning: partner, ending: @letters }
+  }
+}

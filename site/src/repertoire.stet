@@ -1,0 +1,70 @@
+// What a pair of gibbons sings, which of its calls clash, and what it scores.
+import ./calls { Call, Letters, Pairing, Part }
+import ./word_list
+
+pub data Repertoire { beginnings: List<Letters>, endings: List<Letters> }
+
+pub fn is_word(pairing: Pairing) -> Bool { word_list.has(pairing.spelling()) }
+
+pub fn Repertoire.calls(self, part: Part) -> [Letters] {
+  match part {
+    :beginning => @beginnings
+    :ending => @endings
+  }
+}
+
+// Returns the partner's calls that this one makes no word with.
+pub fn Repertoire.clashes(self, call: Call) -> List<Letters> {
+  claim if call.part == :beginning {
+    result == @endings.filter(ending => not word_list.has(call.letters + ending))
+  } else {
+    result == @beginnings.filter(beginning => not word_list.has(beginning + call.letters))
+  }
+
+  @calls(call.part.other()).filter(partner => not is_word(call.paired_with(partner)))
+}
+
+// Whether every call from one gibbon fits every answer from the other.
+pub fn Repertoire.is_flawless(self) -> Bool {
+  claim result == every beginning in @beginnings {
+    every ending in @endings { word_list.has(beginning + ending) }
+  }
+
+  @beginnings.all(beginning => @endings.all(ending => is_word(Pairing { beginning, ending })))
+}
+
+// Two pairings can spell the same word, as S + TAND and ST + AND do, so this is a set.
+pub fn Repertoire.spellings(self) -> Set<Text> {
+  claim every beginning in @beginnings {
+    every ending in @endings { result.has(beginning + ending) }
+  }
+
+  claim every spelling in result {
+    any beginning in @beginnings {
+      any ending in @endings { spelling == beginning + ending }
+    }
+  }
+
+  var found = Set<Text>()
+  for beginning in @beginnings {
+    for ending in @endings { found.add(beginning + ending) }
+  }
+
+  found
+}
+
+pub fn Repertoire.score(self) -> Size {
+  claim result == if @is_flawless() { @spellings().size } else { 0 }
+
+  // Nobody gets a point while they sing anything that isn't in the list.
+  claim if result > 0 {
+    every spelling in @spellings() { word_list.has(spelling) }
+  }
+
+  if @is_flawless() { @spellings().size } else { 0 }
+}
+
+// Counts the pairings that aren't words.
+pub fn Repertoire.silences(self) -> Int {
+  @beginnings.sum(letters => @clashes(Call { part: :beginning, letters }).size)
+}
