@@ -26,6 +26,10 @@ pub data Pairing { beginning: Letters, ending: Letters }
 
 pub fn Pairing.spelling(self) -> Text { @beginning + @ending }
 
+pub fn Pairing.call(self, part: Part) -> Call {
+  Call { part, letters: if part == :beginning { @beginning } else { @ending } }
+}
+
 // Pairs this call with one of its partner's, in the order that they're sung.
 pub fn Call.paired_with(self, partner: Letters) -> Pairing {
   match @part {

@@ -1,0 +1,86 @@
+// The hour before sunrise, in which a pair learns its calls. The neighbors rehearse in the same
+// way.
+import ./calls { Call, Letters, Pairing, Part }
+import ./repertoire { Repertoire }
+
+pub const night_minutes = 60
+
+pub type Minutes = Int where 0 <= it <= night_minutes
+
+// A call is either taught by the player, or found more slowly by the gibbon itself.
+pub table Lesson | minutes: Int {
+  taught         | 3
+  improvised     | 9
+}
+
+pub type Refusal = already_known | too_late
+
+pub type Rehearsal {
+  // The word that the morning starts from, whose two calls are always sung.
+  pub readonly opening: Pairing,
+  pub readonly known: List<Call>,
+  resting: List<Call>,
+  pub readonly minutes_left: Minutes,
+}
+  claim every later in 0..@known.size {
+    every earlier in 0..later { @known[earlier] != @known[later] }
+  }
+  // Beyond the opening's two, no call is learned without spending time on it.
+  claim (@known.size - 2) * Lesson.taught.minutes <= night_minutes - @minutes_left
+  claim every part: Part {
+    @known.has(@opening.call(part)) and not @resting.has(@opening.call(part))
+  }
+
+pub fn Rehearsal.new(opening: Pairing) -> Rehearsal {
+  Rehearsal {
+    opening,
+    known: [opening.call(:beginning), opening.call(:ending)],
+    resting: [],
+    minutes_left: night_minutes,
+  }
+}
+
+pub fn Rehearsal.sings(self, call: Call) -> Bool { @known.has(call) and not @resting.has(call) }
+
+pub fn Rehearsal.is_opening(self, call: Call) -> Bool { call == @opening.call(call.part) }
+
+pub fn Rehearsal.has_time_for(self, lesson: Lesson) -> Bool { lesson.minutes <= @minutes_left }
+
+// A call is learned even if it clashes, so that the player can choose which side to give up.
+pub fn Rehearsal.learn(edit self, call: Call, lesson: Lesson) {
+  claim succeeds == (not old @known.has(call) and lesson.minutes <= old @minutes_left)
+  claim if fails { identical(self, old self) }
+  claim if succeeds { @known == old @known + [call] }
+  claim if succeeds { @minutes_left == old @minutes_left - lesson.minutes }
+
+  if @known.has(call) { fail Refusal.already_known }
+  if not @has_time_for(lesson) { fail Refusal.too_late }
+  @known.push(call)
+  @minutes_left -= lesson.minutes
+}
+
+pub fn Rehearsal.set_aside(edit self, call: Call) {
+  claim @known == old @known and @minutes_left == old @minutes_left
+  claim @sings(call) == @is_opening(call)
+  claim every other in @known { other == call or @sings(other) == (old self).sings(other) }
+
+  if @sings(call) and not @is_opening(call) { @resting.push(call) }
+}
+
+pub fn Rehearsal.bring_back(edit self, call: Call) {
+  claim @known == old @known and @minutes_left == old @minutes_left
+  claim @sings(call) == @known.has(call)
+  claim every other in @known { other == call or @sings(other) == (old self).sings(other) }
+
+  @resting.retain(other => other != call)
+}
+
+pub fn Rehearsal.repertoire(self) -> Repertoire {
+  claim every call: Call { result.calls(call.part).has(call.letters) == @sings(call) }
+
+  Repertoire { beginnings: @sung(:beginning), endings: @sung(:ending) }
+}
+
+fn Rehearsal.sung(self, part: Part) -> List<Letters> {
+  @known.filter(call => call.part == part and @sings(call)).map(call => call.letters)
+}
