@@ -1,0 +1,36 @@
+// How a gibbon finds a new call for itself.
+import ./calls { Call, Letters, Part }
+import ./repertoire { Repertoire, is_word }
+import ./word_list
+
+// Returns every call that could be added to this part without a clash.
+pub fn fitting_calls(song: Repertoire, part: Part) -> List<Call> {
+  claim every call in result { song.clashes(call).is_empty() }
+
+  partner = song.calls(part.other()).first() else return []
+  completions(part, partner).filter(call => {
+    not song.calls(part).has(call.letters) and song.clashes(call).is_empty()
+  })
+}
+
+// Returns the calls that make a word with one call of the partner's.
+fn completions(part: Part, partner: Str) -> List<Call> {
+  word_list.all.filter_map(word => {
+    rest = try if part == :beginning {
+      word.strip_suffix(partner)
+    } else {
+      word.strip_prefix(partner)
+    }
+
+    Call { part, letters: try Letters.of(rest) }
+  })
+}
+
+// Picks the fitting call that leaves the partner the most to answer with.
+pub fn best_call(song: Repertoire, part: Part, except: [Call] = []) -> Call? {
+  claim if result is some(call) { song.clashes(call).is_empty() and not except.has(call) }
+
+  answers = fitting_calls(song, part.other())
+  choices = fitting_calls(song, part).filter(call => not except.has(call))
+  choices.max_by(call => answers.count(answer => is_word(call.paired_with(answer.letters))))
+}
