@@ -1,5 +1,4 @@
-// The hour before sunrise, in which a pair learns its calls. The neighbors rehearse in the same
-// way.
+// The hour before sunrise, in which the player's pair learns its calls.
 import ./calls { Call, Letters, Pairing, Part }
 import ./repertoire { Repertoire }
 

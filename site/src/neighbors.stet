@@ -1,0 +1,36 @@
+// The pairs that the player's gibbons sing against, from the easiest to the hardest.
+import ./calls { Call, Pairing, Part }
+import ./improvising { best_call }
+import ./repertoire { Repertoire }
+import ./word_list
+
+pub table Neighbors | title: Str  | lessons: Int {
+  lar               | "Lars"      | 3
+  agile             | "Agiles"    | 5
+  silvery           | "Silveries" | 7
+  hoolock           | "Hoolocks"  | 8
+  crested           | "Cresteds"  | 9
+  siamang           | "Siamangs"  | 10
+}
+
+// Returns what a pair sings after this many lessons, if it starts from the opening word.
+pub fn rehearse(opening: Pairing, lessons: Int) -> Repertoire {
+  claim if word_list.has(opening.spelling()) { result.is_flawless() }
+
+  var song = Repertoire { beginnings: [opening.beginning], endings: [opening.ending] }
+  for _ in 0..lessons {
+    call = next_call(song) else break
+    match call.part {
+      :beginning => song.beginnings.push(call.letters)
+      :ending => song.endings.push(call.letters)
+    }
+  }
+
+  song
+}
+
+// A call gains a word for each of its partner's, so the singer with fewer calls goes first.
+fn next_call(song: Repertoire) -> Call? {
+  part: Part = if song.beginnings.size <= song.endings.size { :beginning } else { :ending }
+  best_call(song, part) else best_call(song, part.other())
+}

@@ -1,0 +1,21 @@
+// Each morning starts both pairs from a different word, so that no one repertoire wins every day.
+import ./calls { Pairing }
+
+pub const all: List<Pairing> = [
+  Pairing { beginning: "ST", ending: "AND" },
+  Pairing { beginning: "L", ending: "IGHT" },
+  Pairing { beginning: "SW", ending: "ING" },
+  Pairing { beginning: "H", ending: "ILL" },
+  Pairing { beginning: "R", ending: "AIN" },
+  Pairing { beginning: "W", ending: "AKE" },
+  Pairing { beginning: "S", ending: "UN" },
+  Pairing { beginning: "CL", ending: "ING" },
+  Pairing { beginning: "R", ending: "AY" },
+  Pairing { beginning: "S", ending: "OUND" },
+  Pairing { beginning: "ST", ending: "AR" },
+  Pairing { beginning: "P", ending: "EAK" },
+  Pairing { beginning: "B", ending: "AND" },
+  Pairing { beginning: "S", ending: "ING" },
+]
+
+pub fn after(mornings: Size) -> Pairing { all[mornings % all.size] }
