@@ -1,4 +1,5 @@
 // A call is a few letters that one gibbon sings, as either the beginning or the end of a word.
+import json { Json }
 
 pub const max_letters = 5
 
@@ -6,6 +7,7 @@ pub type Letters = Text
   where 1 <= it.size <= max_letters and it.bytes.all(letter => letter is 'A'..='Z')
 
 pub type Part = beginning | ending
+pub Part is Json
 
 pub table Part.other(self) -> Part {
   :beginning => :ending
@@ -13,6 +15,7 @@ pub table Part.other(self) -> Part {
 }
 
 pub data Call { part: Part, letters: Letters }
+pub Call is Json
 
 // Reads what the player typed, in any case. A hyphen is ignored, since people write "ST-" or
 // "-ING".
@@ -23,6 +26,7 @@ pub fn Call.parse(part: Part, typed: Str) -> Call? {
 
 // One gibbon's call, and the answer from its mate.
 pub data Pairing { beginning: Letters, ending: Letters }
+pub Pairing is Json
 
 pub fn Pairing.spelling(self) -> Text { @beginning + @ending }
 

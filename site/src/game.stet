@@ -1,14 +1,16 @@
-// The state of the game, and the player's moves.
+// The state of the game, which the browser saves, and the player's moves.
+import storage
 import ./calls { Call, Part }
-import ./openings
-import ./rehearsal { Rehearsal }
+import ./season { Move, Season }
 
 // What the page has to say about the player's last move.
 pub type Remark = nothing | about(Call) | already_known(Call) | unreadable
 
-pub var night = Rehearsal(openings.after(0))
+live saved = storage.slot("season", Season(), on.outside_change: @remark = :nothing)
+
 pub var remark = Remark.nothing
 
+pub live night = @saved.value.night
 pub live song = @night.repertoire()
 
 // Returns whether the gibbon learned the call.
@@ -18,20 +20,23 @@ pub fn teach(part: Part, typed: Str) -> Bool {
     return false
   }
 
-  @night.learn(call, :taught) catch refusal {
-    @remark = if refusal == :already_known { :already_known(call) } else { :nothing }
+  if @night.known.has(call) {
+    @remark = :already_known(call)
     return false
   }
 
+  play(:learn(call, :taught))
   @remark = :about(call)
   true
 }
 
 pub fn set_aside(unwanted: [Call]) {
-  for call in unwanted { @night.set_aside(call) }
+  for call in unwanted { play(:set_aside(call)) }
 }
 
 pub fn bring_back(call: Call) {
-  @night.bring_back(call)
+  play(:bring_back(call))
   @remark = :about(call)
 }
+
+fn play(take move: Move) { @saved.change(it => it.play(move)) }

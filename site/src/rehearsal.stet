@@ -1,4 +1,5 @@
 // The hour before sunrise, in which the player's pair learns its calls.
+import json { Json }
 import ./calls { Call, Letters, Pairing, Part }
 import ./repertoire { Repertoire }
 
@@ -21,14 +22,16 @@ pub type Rehearsal {
   resting: List<Call>,
   pub readonly minutes_left: Minutes,
 }
+  // allow(slow-guard): A night has time for only 22 calls.
   claim every later in 0..@known.size {
     every earlier in 0..later { @known[earlier] != @known[later] }
   }
   // Beyond the opening's two, no call is learned without spending time on it.
   claim (@known.size - 2) * Lesson.taught.minutes <= night_minutes - @minutes_left
-  claim every part: Part {
-    @known.has(@opening.call(part)) and not @resting.has(@opening.call(part))
-  }
+  claim @known.has(@opening.call(:beginning)) and not @resting.has(@opening.call(:beginning))
+  claim @known.has(@opening.call(:ending)) and not @resting.has(@opening.call(:ending))
+
+pub Rehearsal is Json
 
 pub fn Rehearsal.new(opening: Pairing) -> Rehearsal {
   Rehearsal {
