@@ -2,14 +2,14 @@
 
 @palette { color: #f6b94b }
 
-:root, .dark {
+:root {
   --radius: 10px;
   --font-size: 15px;
   --font-heading: "Iowan Old Style", Palatino, Georgia, serif;
-  --background: #0c1c1d;
-  --foreground: #f1efe2;
-  --card: #152b2b;
-  --muted-foreground: #a3b8b0;
+  --background: light-dark(#fff, #0c1c1d);
+  --foreground: light-dark(#111, #f1efe2);
+  --card: light-dark(#fff, #152b2b);
+  --muted-foreground: light-dark(#555, #a3b8b0);
   --ink: #12201f;
   --leaf: #9be29b;
   --clash: #ff9d94;
@@ -20,6 +20,19 @@
 .beginning { --voice: #86dcf0; }
 
 .ending { --voice: #ffcf6e; }
+
+/* Declaring this lets the sky fade from one time to the next. */
+@property --dawn {
+  syntax: "<number>";
+  inherits: true;
+  initial-value: 0;
+}
+
+main {
+  display: grid;
+  grid-template-columns: minmax(0, 9fr) minmax(0, 11fr);
+  align-items: start;
+}
 
 .desk {
   display: flex;
@@ -33,6 +46,12 @@
   display: grid;
   grid-template-columns: 1fr 1fr;
   gap: 0.9rem;
+}
+
+@media (max-width: 860px) {
+  main { display: block; }
+
+  .desk { padding: 0.9rem; }
 }
 
 @media (prefers-reduced-motion: reduce) {

@@ -3,9 +3,11 @@ import ./game
 import ./lesson_form { LessonForm }
 import ./pairing_grid { PairingGrid, SetAside }
 import ./remarks { Remarks }
+import ./scene { Scene }
 
 view Page() {
   <main class="dark">
+    <Scene/>
     <section class="desk">
       <p>"Score: " <b id="our-score">"{game.song.score()}"</b></p>
       <div class="lessons">

@@ -12,6 +12,7 @@ pub var remark = Remark.nothing
 
 pub live night = @saved.value.night
 pub live song = @night.repertoire()
+pub live rivals = @saved.value.rivals()
 
 // Returns whether the gibbon learned the call.
 pub fn teach(part: Part, typed: Str) -> Bool {

@@ -1,0 +1,56 @@
+// The picture of the two pairs in their trees, under a sky that brightens as the night is spent.
+import ./forest { Fireflies, Hills, HomeTree, NeighborsTree, Sky, Undergrowth }
+import ./game
+import ./gibbon { Gibbon, Mood }
+import ./neighbors { Neighbors }
+import ./rehearsal { night_minutes }
+
+// The sky gets this far by the end of the night, with the sun still behind the hills.
+const first_light = 0.62
+
+live dawn = first_light * F64(night_minutes - game.night.minutes_left) / F64(night_minutes)
+
+table coats(pair: Neighbors) -> (Literal, Literal) {
+  :lar     => ("#7a5236", "#e6d2a8")
+  :agile   => ("#5a3b2e", "#b07a4a")
+  :silvery => ("#9aa3ad", "#c3c8cf")
+  :hoolock => ("#45404a", "#b9855a")
+  :crested => ("#45404a", "#f0a94a")
+  :siamang => ("#403a46", "#403a46")
+}
+
+pub view Scene() {
+  <section class="scene" style.--dawn={@dawn}>
+    <header>
+      <h1>"Gibbon Duet " <em>"at Sunrise"</em></h1>
+      <p>"Every call from one must fit every answer from the other."</p>
+    </header>
+    <svg
+      viewBox="0 40 800 760"
+      preserveAspectRatio="xMidYMax meet"
+      role="img"
+      aria-label="Kiri and Mali hang from a branch, across the valley from the {game.rivals.title}"
+    >
+      <Sky/>
+      <Hills/>
+      <NeighborsTree/>
+      <g transform="translate(660 528) scale(0.52)">
+        <Couple coats={coats(game.rivals)} mood={:calm}/>
+      </g>
+      <HomeTree/>
+      <Fireflies count={game.song.score()}/>
+      <g transform="translate(335 286) scale(1.1)">
+        <Couple
+          coats={("#262433", "#e9b662")}
+          mood={if game.song.is_flawless() { :calm } else { :awkward }}
+        />
+      </g>
+      <Undergrowth/>
+    </svg>
+  </section>
+}
+
+view Couple(coats: (Literal, Literal), mood: Mood) {
+  <g transform="translate(-115 0)"><Gibbon coat={coats.0} mood={mood}/></g>
+  <g class="mate" transform="translate(115 0) scale(-1 1)"><Gibbon coat={coats.1} mood={mood}/></g>
+}
