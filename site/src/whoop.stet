@@ -1,0 +1,59 @@
+// How a call's letters become a whoop. Each letter is one gliding note, so calls that are spelled
+// alike sound related, and no two sound the same.
+import math { pi, tau }
+import ./calls { Call, Part }
+
+pub type Glide = rise | arch | swoop | warble
+
+// The scale is pentatonic, in semitones, so that any call is in tune with any answer.
+const scale = [0.0, 2.0, 4.0, 7.0, 9.0, 12.0, 14.0]
+
+const samples_per_note = 24
+
+pub data Note { step: Int, glide: Glide }
+pub data Whoop { voice: Part, notes: List<Note> }
+
+pub fn of(call: Call) -> Whoop {
+  Whoop { voice: call.part, notes: call.letters.bytes.map(note_for) }
+}
+
+// Seven steps and four glides have no factor in common, so their pairs repeat only after 28
+// letters.
+fn note_for(letter: u8) -> Note {
+  Note { step: Int(letter) % scale.size, glide: Glide.all[Int(letter) % Glide.all.size] }
+}
+
+pub proof fn each_call_has_its_own_whoop(a: Call, b: Call) {
+  claim if of(a) == of(b) { a == b }
+}
+
+pub fn Whoop.length(self) -> Duration { 200ms + 110ms * @notes.size }
+
+// The pitch at even steps through the whoop, in semitones above the singer's keynote.
+pub fn Whoop.contour(self) -> List<F64> {
+  @notes.flat_map(note => through_a_note().map(at => scale[note.step] + bend(note.glide, at)))
+}
+
+pub fn Whoop.hertz(self) -> List<F64> {
+  keynote = if @voice == :beginning { 392.0 } else { 587.3 }
+  @contour().map(semitones => keynote * 2.0.pow(semitones / 12.0))
+}
+
+// Each note swells from nothing and dies away, which hides the jump in pitch to the next.
+pub fn Whoop.loudness(self) -> List<F64> {
+  @notes.flat_map(_ => through_a_note().map(at => (4.0 * at * (1.0 - at)).pow(0.8)))
+}
+
+fn through_a_note() -> List<F64> {
+  List.filled_by(samples_per_note, i => F64(i) / F64(samples_per_note - 1))
+}
+
+// Returns how many semitones a note is off its step, as `at` goes from 0 to 1.
+fn bend(glide: Glide, at: F64) -> F64 {
+  match glide {
+    :rise => -9.0 * (1.0 - at) * (1.0 - at)
+    :arch => 6.0 * ((at * pi).sin() - 1.0)
+    :swoop => 8.0 * at * at * at - 1.0
+    :warble => 1.5 * (at * 2.0 * tau).sin() - 3.0 * (1.0 - at)
+  }
+}
