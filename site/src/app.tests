@@ -1,7 +1,7 @@
 import test_tabs { open_tab }
-import ./helpers { shown, teach }
+import ./helpers { Ear, shown, teach }
 
-with test_tabs
+with test_tabs, Speaker = Ear {}
 
 test "calls that fit fill the grid with words, and each is a point" {
   tab = open_tab("/")

@@ -1,7 +1,9 @@
 // The state of the game, which the browser saves, and the player's moves.
 import storage
 import ./calls { Call, Part }
+import ./duet
 import ./season { Move, Season }
+import ./stage
 
 // What the page has to say about the player's last move.
 pub type Remark = nothing | about(Call) | already_known(Call) | unreadable
@@ -27,17 +29,23 @@ pub fn teach(part: Part, typed: Str) -> Bool {
   }
 
   play(:learn(call, :taught))
-  @remark = :about(call)
+  try_out(call)
   true
 }
 
 pub fn set_aside(unwanted: [Call]) {
+  stage.hush()
   for call in unwanted { play(:set_aside(call)) }
 }
 
 pub fn bring_back(call: Call) {
   play(:bring_back(call))
+  try_out(call)
+}
+
+pub fn try_out(call: Call) {
   @remark = :about(call)
+  stage.sing(duet.tryout(@song, call))
 }
 
 fn play(take move: Move) { @saved.change(it => it.play(move)) }

@@ -1,4 +1,8 @@
 import test_tabs { BrowserTab, css }
+import ./calls { Call }
+import ./duet { Side }
+import ./singers
+import ./speaker { Speaker }
 
 // Teaches calls that are written as in "B- -ING", where the hyphen says whose each one is.
 pub fn teach(tab: BrowserTab, written: Str) {
@@ -11,3 +15,18 @@ pub fn teach(tab: BrowserTab, written: Str) {
 
 // Returns the text of everything that matches a selector, with spaces between.
 pub fn shown(tab: BrowserTab, selector: Str) -> Text { tab.texts(css(selector)).join(" ") }
+
+// Takes the synthesizer's place, for a test that asks what was `heard`.
+pub data Ear {}
+
+pub Ear is Speaker {
+  fn wake(self) {}
+  fn sing(self, _call: Call, _side: Side, _length: Duration) {}
+}
+
+pub fn heard(side: Side = :ours) -> Text {
+  Speaker.sing.calls
+    .filter(sung => sung.args.side == side)
+    .map(sung => singers.label(sung.args.call))
+    .join(" ")
+}

@@ -48,6 +48,14 @@ tbody th {
   background: var(--clash-ground);
 }
 
+.word.sounding {
+  color: var(--ink);
+  background: var(--leaf);
+  box-shadow: 0 0 14px #9be29b80;
+}
+
+.silence.sounding { box-shadow: inset 0 0 0 2px var(--clash); }
+
 .tile {
   position: relative;
   border-radius: 8px;

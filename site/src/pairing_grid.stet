@@ -4,6 +4,8 @@ import ./calls { Call, Pairing }
 import ./game
 import ./repertoire { Repertoire, is_word }
 import ./singers { label }
+import ./sonogram { Sonogram }
+import ./stage
 
 pub view PairingGrid(song: Repertoire, title: Str) {
   <div class="scroller" role="region" aria-label={title} tabindex="0">
@@ -32,7 +34,9 @@ pub view PairingGrid(song: Repertoire, title: Str) {
 
 view CallTile(song: Repertoire, call: Call) {
   <div class="tile {call.part.name}" class.clashing={not song.clashes(call).is_empty()}>
-    <span class="call">{label(call)}</span>
+    <button class="plain call" aria-label="Hear {label(call)}" on.click={game.try_out(call)}>
+      {label(call)}<Sonogram call={call}/>
+    </button>
     if not game.night.is_opening(call) {
       <button
         class="plain remove"
@@ -48,7 +52,10 @@ view CallTile(song: Repertoire, call: Call) {
 view Cell(pairing: Pairing) {
   live works = is_word(pairing)
 
-  <td class={if @works { "word" } else { "silence" }}>
+  <td
+    class={if @works { "word" } else { "silence" }}
+    class.sounding={stage.beat?.turn.pairing == pairing}
+  >
     if @works {
       {pairing.spelling()}
     } else {

@@ -1,7 +1,7 @@
 // The picture of the two pairs in their trees, under a sky that brightens as the night is spent.
+import ./couple { Couple }
 import ./forest { Fireflies, Hills, HomeTree, NeighborsTree, Sky, Undergrowth }
 import ./game
-import ./gibbon { Gibbon, Mood }
 import ./neighbors { Neighbors }
 import ./rehearsal { night_minutes }
 
@@ -35,12 +35,13 @@ pub view Scene() {
       <Hills/>
       <NeighborsTree/>
       <g transform="translate(660 528) scale(0.52)">
-        <Couple coats={coats(game.rivals)} mood={:calm}/>
+        <Couple side={:theirs} coats={coats(game.rivals)} mood={:calm}/>
       </g>
       <HomeTree/>
       <Fireflies count={game.song.score()}/>
       <g transform="translate(335 286) scale(1.1)">
         <Couple
+          side={:ours}
           coats={("#262433", "#e9b662")}
           mood={if game.song.is_flawless() { :calm } else { :awkward }}
         />
@@ -48,9 +49,4 @@ pub view Scene() {
       <Undergrowth/>
     </svg>
   </section>
-}
-
-view Couple(coats: (Literal, Literal), mood: Mood) {
-  <g transform="translate(-115 0)"><Gibbon coat={coats.0} mood={mood}/></g>
-  <g class="mate" transform="translate(115 0) scale(-1 1)"><Gibbon coat={coats.1} mood={mood}/></g>
 }

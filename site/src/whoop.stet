@@ -8,7 +8,7 @@ pub type Glide = rise | arch | swoop | warble
 // The scale is pentatonic, in semitones, so that any call is in tune with any answer.
 const scale = [0.0, 2.0, 4.0, 7.0, 9.0, 12.0, 14.0]
 
-const samples_per_note = 24
+pub const samples_per_note = 24
 
 pub data Note { step: Int, glide: Glide }
 pub data Whoop { voice: Part, notes: List<Note> }
