@@ -39,7 +39,21 @@ main {
   flex-direction: column;
   gap: 0.9rem;
   min-width: 0;
-  padding: 1.25rem 1.5rem;
+  padding: 1rem 1.5rem 1.5rem;
+  outline: 0;
+}
+
+.desk > header { --gap: 0.15rem; }
+
+.desk > header h2 {
+  margin: 0 auto 0 0;
+  font-size: 1.25rem;
+}
+
+.finale button {
+  height: 2.75rem;
+  padding-inline: 1.2rem;
+  font-weight: 700;
 }
 
 .lessons {

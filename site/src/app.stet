@@ -1,27 +1,27 @@
 import icons { Icon }
-import ./calls { Part }
 import ./game
 import ./lesson_form { LessonForm }
+import ./night { Night }
 import ./pairing_grid { PairingGrid, SetAside }
 import ./remarks { Remarks }
 import ./scene { Scene }
+import ./scoreboard { Scoreboard }
 import ./speaker { Speaker, Synthesizer }
 import ./stage
+import ./sunrise { Sunrise }
 
 with Speaker = Synthesizer {}
 
 view Page() {
-  <main class="dark">
+  <main id="top" class="dark">
     <Scene/>
-    <section class="desk">
-      <p>"Score: " <b id="our-score">"{game.song.score()}"</b></p>
-      <SoundButton/>
-      <div class="lessons">
-        for part in Part.all { <LessonForm part={part}/> }
-      </div>
-      <Remarks/>
-      <PairingGrid song={game.song} title="Your repertoire"/>
-      <SetAside/>
+    <section class="desk" tabindex="-1">
+      <header class="row">
+        <h2>"Morning {game.morning}"</h2>
+        <SoundButton/>
+      </header>
+      <Scoreboard/>
+      if game.duel is some(duel) { <Sunrise duel={duel}/> } else { <Night/> }
     </section>
   </main>
 }

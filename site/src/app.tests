@@ -5,12 +5,12 @@ with test_tabs, Speaker = Ear {}
 
 test "calls that fit fill the grid with words, and each is a point" {
   tab = open_tab("/")
-  expect shown(tab, ".word") == "STAND" and shown(tab, "#our-score") == "1"
+  expect shown(tab, ".word") == "STAND" and shown(tab, ".score.ours b") == "1"
   teach(tab, "b- -ing br-")
   expect shown(tab, ".call") == "-AND -ING ST- B- BR-"
   expect shown(tab, ".word") == "STAND STING BAND BING BRAND BRING"
   expect shown(tab, ".remarks p") == "BR- fits: BRAND and BRING."
-  expect shown(tab, "#our-score") == "6"
+  expect shown(tab, ".score.ours b") == "6"
 }
 
 test "a clash names and marks exactly the calls that it fails with" {
@@ -20,18 +20,18 @@ test "a clash names and marks exactly the calls that it fails with" {
     == "-ILT clashes with B- and GR-: BILT and GRILT aren’t in the word list."
   expect shown(tab, ".silence s") == "BILT GRILT"
   expect shown(tab, ".clashing .call") == "-ILT B- GR-"
-  expect shown(tab, "#our-score") == "0"
+  expect shown(tab, ".score.ours b") == "0"
 }
 
 test "either side of a clash can be given up, and brought back" {
   tab = open_tab("/")
   teach(tab, "B- H- GR- L- -ILT")
   tab.click("Give up -ILT")
-  expect shown(tab, ".word") == "STAND BAND HAND GRAND LAND" and shown(tab, "#our-score") == "5"
+  expect shown(tab, ".word") == "STAND BAND HAND GRAND LAND" and shown(tab, ".score.ours b") == "5"
   tab.click("Bring back -ILT")
   tab.click("Keep it, and give up B- and GR-")
   expect shown(tab, ".remarks p") == "-ILT fits: STILT, HILT and LILT."
-  expect shown(tab, ".aside button") == "B- GR-" and shown(tab, "#our-score") == "6"
+  expect shown(tab, ".aside button") == "B- GR-" and shown(tab, ".score.ours b") == "6"
 }
 
 test "the opening word's calls can't be given up" {

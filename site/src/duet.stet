@@ -44,7 +44,48 @@ pub fn Beat.length(self, turns_so_far: Size) -> Duration {
 }
 
 // A call is tried against each of its partner's.
-pub fn tryout(song: Repertoire, call: Call) -> List<Turn> {
-  song.calls(call.part.other())
-    .map(partner => Turn { side: :ours, pairing: call.paired_with(partner) })
+pub fn tryout(side: Side, song: Repertoire, call: Call) -> List<Turn> {
+  song.calls(call.part.other()).map(partner => Turn { side, pairing: call.paired_with(partner) })
+}
+
+// At sunrise the pairs trade verses, each of which is one beginning with all of its answers.
+pub fn concert(ours: Repertoire, theirs: Repertoire) -> List<Turn> {
+  claim every turn: Turn {
+    song = if turn.side == :ours { ours } else { theirs }
+    result.has(turn)
+      == (song.beginnings.has(turn.pairing.beginning) and song.endings.has(turn.pairing.ending))
+  }
+
+  var turns = List<Turn>()
+  for row in 0..max(ours.beginnings.size, theirs.beginnings.size) {
+    invariant every turn: Turn {
+      song = if turn.side == :ours { ours } else { theirs }
+      done = song.beginnings[..min(row, song.beginnings.size)]
+      turns.has(turn)
+        == (done.has(turn.pairing.beginning) and song.endings.has(turn.pairing.ending))
+    }
+
+    turns += verse(:ours, ours, row)
+    turns += verse(:theirs, theirs, row)
+  }
+
+  turns
+}
+
+fn verse(side: Side, song: Repertoire, row: Size) -> List<Turn> {
+  claim every turn: Turn {
+    result.has(turn)
+      == (turn.side == side
+        and song.beginnings.get(row) == turn.pairing.beginning
+        and song.endings.has(turn.pairing.ending))
+  }
+
+  beginning = song.beginnings.get(row) else return []
+  song.endings.map(ending => Turn { side, pairing: Pairing { beginning, ending } })
+}
+
+// A pair's score partway through the concert, which its first silence wipes out.
+pub fn tally(sung: [Turn], side: Side) -> Size {
+  pairings = sung.filter(turn => turn.side == side).map(turn => turn.pairing)
+  if pairings.all(is_word) { Set.of(pairings.map(pairing => pairing.spelling())).size } else { 0 }
 }

@@ -3,10 +3,18 @@ const cland = Turn { side: :ours, pairing: Pairing { beginning: "CL", ending: "A
 
 test "a call is tried with each of its partner's" {
   song = Repertoire { beginnings: ["ST", "CL"], endings: ["AND", "ING"] }
-  expect tryout(song, cling.pairing.call(:beginning)) == [cland, cling]
+  expect tryout(:ours, song, cling.pairing.call(:beginning)) == [cland, cling]
 }
 
 test "whoops speed up to a limit, and silences don't" {
   expect cling.beats().map(beat => beat.length(0)) == [420ms, 530ms]
   expect cland.beats().map(beat => beat.length(200)) == [189ms, 1100ms]
+}
+
+test "the pairs trade verses, and the longer song finishes alone" {
+  ours = Repertoire { beginnings: ["ST", "B", "CL"], endings: ["AND", "ING"] }
+  turns = concert(ours, Repertoire { beginnings: ["H"], endings: ["AT", "OP", "UM"] })
+  expect turns.map(turn => turn.pairing.spelling()).join(" ")
+    == "STAND STING HAT HOP HUM BAND BING CLAND CLING"
+  expect tally(turns[..7], :ours) == 4 and tally(turns, :ours) == 0 and tally(turns, :theirs) == 3
 }

@@ -1,20 +1,32 @@
 // The state of the game, which the browser saves, and the player's moves.
 import storage
 import ./calls { Call, Part }
-import ./duet
+import ./duet { Side }
+import ./neighbors
+import ./repertoire { Repertoire }
 import ./season { Move, Season }
 import ./stage
 
 // What the page has to say about the player's last move.
 pub type Remark = nothing | about(Call) | already_known(Call) | unreadable
 
-live saved = storage.slot("season", Season(), on.outside_change: @remark = :nothing)
+live saved = storage.slot("season", Season(), on.outside_change: fall_quiet())
 
 pub var remark = Remark.nothing
 
 pub live night = @saved.value.night
 pub live song = @night.repertoire()
 pub live rivals = @saved.value.rivals()
+pub live duel = @saved.value.today
+pub live morning = @saved.value.earlier.size + 1
+
+// The opening has a live value of its own so that the neighbors don't rehearse again at every move.
+live opening = @night.opening
+pub live their_song = neighbors.rehearse(@opening, @rivals.lessons)
+
+pub fn song_of(side: Side) -> Repertoire {
+  if side == :ours { @song } else { @their_song }
+}
 
 // Returns whether the gibbon learned the call.
 pub fn teach(part: Part, typed: Str) -> Bool {
@@ -45,7 +57,30 @@ pub fn bring_back(call: Call) {
 
 pub fn try_out(call: Call) {
   @remark = :about(call)
-  stage.sing(duet.tryout(@song, call))
+  hear(:ours, call)
+}
+
+pub fn hear(side: Side, call: Call) { stage.sing(duet.tryout(side, song_of(side), call)) }
+
+pub fn sing() {
+  @saved.change(it => it.sing())
+  give_concert()
+}
+
+pub fn give_concert() {
+  // On a phone, the gibbons may have been scrolled out of sight.
+  Window.scroll_to("top")
+  stage.sing(duet.concert(@song, @their_song), is_concert: true)
+}
+
+pub fn start_next_morning() {
+  @saved.change(it => it.start_next_morning())
+  fall_quiet()
+}
+
+fn fall_quiet() {
+  @remark = :nothing
+  stage.hush()
 }
 
 fn play(take move: Move) { @saved.change(it => it.play(move)) }

@@ -13,6 +13,8 @@ pub table Neighbors | title: Str  | lessons: Int {
   siamang           | "Siamangs"  | 10
 }
 
+pub fn Neighbors.next(self) -> Neighbors? { Neighbors.all.get(Int(self) + 1) }
+
 // Returns what a pair sings after this many lessons, if it starts from the opening word.
 pub fn rehearse(opening: Pairing, lessons: Int) -> Repertoire {
   claim if word_list.has(opening.spelling()) { result.is_flawless() }

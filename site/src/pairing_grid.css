@@ -48,6 +48,11 @@ tbody th {
   background: var(--clash-ground);
 }
 
+.unsung {
+  color: transparent;
+  background: var(--card);
+}
+
 .word.sounding {
   color: var(--ink);
   background: var(--leaf);
@@ -75,6 +80,7 @@ tbody th {
   font-weight: 700;
   line-height: 1.2;
   color: inherit;
+  opacity: 1;
 }
 
 .remove {

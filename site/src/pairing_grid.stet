@@ -1,30 +1,35 @@
 // The repertoire as a grid, with a row for each beginning and a column for each ending.
 import icons { Icon }
 import ./calls { Call, Pairing }
+import ./duet { Side, Turn }
 import ./game
 import ./repertoire { Repertoire, is_word }
 import ./singers { label }
 import ./sonogram { Sonogram }
 import ./stage
 
-pub view PairingGrid(song: Repertoire, title: Str) {
-  <div class="scroller" role="region" aria-label={title} tabindex="0">
+pub view PairingGrid(side: Side, title: Str) {
+  live song = game.song_of(side)
+
+  <div class="scroller {side.name}" role="region" aria-label={title} tabindex="0">
     <table>
       <thead>
         <tr>
           <td></td>
-          for letters in song.endings {
-            <th scope="col"><CallTile song={song} call={Call { part: :ending, letters }}/></th>
+          for letters in @song.endings {
+            <th scope="col"><CallTile side={side} call={Call { part: :ending, letters }}/></th>
           }
         </tr>
       </thead>
       <tbody>
-        for beginning in song.beginnings {
+        for beginning in @song.beginnings {
           <tr>
             <th scope="row">
-              <CallTile song={song} call={Call { part: :beginning, letters: beginning }}/>
+              <CallTile side={side} call={Call { part: :beginning, letters: beginning }}/>
             </th>
-            for ending in song.endings { <Cell pairing={Pairing { beginning, ending }}/> }
+            for ending in @song.endings {
+              <Cell turn={Turn { side, pairing: Pairing { beginning, ending } }}/>
+            }
           </tr>
         }
       </tbody>
@@ -32,12 +37,20 @@ pub view PairingGrid(song: Repertoire, title: Str) {
   </div>
 }
 
-view CallTile(song: Repertoire, call: Call) {
-  <div class="tile {call.part.name}" class.clashing={not song.clashes(call).is_empty()}>
-    <button class="plain call" aria-label="Hear {label(call)}" on.click={game.try_out(call)}>
+view CallTile(side: Side, call: Call) {
+  <div
+    class="tile {call.part.name}"
+    class.clashing={not game.song_of(side).clashes(call).is_empty()}
+  >
+    <button
+      class="plain call"
+      aria-label="Hear {label(call)}"
+      disabled={stage.concert_so_far is not none}
+      on.click={if game.duel is none { game.try_out(call) } else { game.hear(side, call) }}
+    >
       {label(call)}<Sonogram call={call}/>
     </button>
-    if not game.night.is_opening(call) {
+    if game.duel is none and not game.night.is_opening(call) {
       <button
         class="plain remove"
         aria-label="Set {label(call)} aside"
@@ -49,17 +62,18 @@ view CallTile(song: Repertoire, call: Call) {
   </div>
 }
 
-view Cell(pairing: Pairing) {
-  live works = is_word(pairing)
+view Cell(turn: Turn) {
+  live works = is_word(turn.pairing)
 
   <td
     class={if @works { "word" } else { "silence" }}
-    class.sounding={stage.beat?.turn.pairing == pairing}
+    class.sounding={stage.beat?.turn == turn}
+    class.unsung={stage.concert_so_far is some(sung) and not sung.has(turn)}
   >
     if @works {
-      {pairing.spelling()}
+      {turn.pairing.spelling()}
     } else {
-      <s>{pairing.spelling()}</s>
+      <s>{turn.pairing.spelling()}</s>
       <span class="sr-only">" is not in the list"</span>
     }
   </td>

@@ -1,14 +1,28 @@
 // The picture of the two pairs in their trees, under a sky that brightens as the night is spent.
 import ./couple { Couple }
+import ./duet { Side }
 import ./forest { Fireflies, Hills, HomeTree, NeighborsTree, Sky, Undergrowth }
 import ./game
+import ./gibbon { Mood }
 import ./neighbors { Neighbors }
 import ./rehearsal { night_minutes }
+import ./stage
 
 // The sky gets this far by the end of the night, with the sun still behind the hills.
 const first_light = 0.62
 
-live dawn = first_light * F64(night_minutes - game.night.minutes_left) / F64(night_minutes)
+live night_spent = F64(night_minutes - game.night.minutes_left) / F64(night_minutes)
+live dawn = if game.duel is none { first_light * @night_spent } else { 1.0 }
+
+fn mood_of(side: Side) -> Mood {
+  if stage.sing.running { return :calm }
+  duel = game.duel else return if game.song_of(side).is_flawless() { :calm } else { :awkward }
+  match duel.outcome() {
+    :won => if side == :ours { :proud } else { :glum }
+    :tied => :calm
+    :lost => if side == :ours { :glum } else { :proud }
+  }
+}
 
 table coats(pair: Neighbors) -> (Literal, Literal) {
   :lar     => ("#7a5236", "#e6d2a8")
@@ -35,16 +49,12 @@ pub view Scene() {
       <Hills/>
       <NeighborsTree/>
       <g transform="translate(660 528) scale(0.52)">
-        <Couple side={:theirs} coats={coats(game.rivals)} mood={:calm}/>
+        <Couple side={:theirs} coats={coats(game.rivals)} mood={mood_of(:theirs)}/>
       </g>
       <HomeTree/>
       <Fireflies count={game.song.score()}/>
       <g transform="translate(335 286) scale(1.1)">
-        <Couple
-          side={:ours}
-          coats={("#262433", "#e9b662")}
-          mood={if game.song.is_flawless() { :calm } else { :awkward }}
-        />
+        <Couple side={:ours} coats={("#262433", "#e9b662")} mood={mood_of(:ours)}/>
       </g>
       <Undergrowth/>
     </svg>

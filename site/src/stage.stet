@@ -10,18 +10,23 @@ pub live is_muted = @muted.value
 
 pub var beat: Beat? = none
 
+// The turns that have been taken, while the sunrise concert is on.
+pub var concert_so_far: List<Turn>? = none
+
 pub fn toggle_sound() {
   @muted.set(not @is_muted)
   if not @is_muted { Speaker.wake() }
 }
 
-pub action sing(turns: List<Turn>) {
+pub action sing(turns: List<Turn>, is_concert: Bool = false) {
   restart if running
 
+  @concert_so_far = if is_concert { List<Turn>() } else { none }
   if not @is_muted { Speaker.wake() }
   for index, turn in turns {
     for next in turn.beats() {
       @beat = next
+      if next.step != :call and edit @concert_so_far is some(sung) { sung.push(turn) }
       length = next.length(index)
       if not @is_muted and next.sound() is some(call) { Speaker.sing(call, turn.side, length) }
       await sleep(length)
@@ -30,10 +35,15 @@ pub action sing(turns: List<Turn>) {
     await sleep(breath)
   }
 
-  @beat = none
+  clear()
 }
 
 pub fn hush() {
   sing.stop()
+  clear()
+}
+
+fn clear() {
   @beat = none
+  @concert_so_far = none
 }

@@ -1,0 +1,56 @@
+// Both pairs' scores, and the time that's left before sunrise.
+import ./duet { Side }
+import ./game
+import ./rehearsal { Lesson, night_minutes }
+import ./stage
+
+const sunrise_minute = 6 * 60
+
+pub view Scoreboard() {
+  <div class="scoreboard">
+    <Score side={:ours} name="Kiri & Mali"/>
+    <NightClock/>
+    <Score side={:theirs} name="The {game.rivals.title}"/>
+  </div>
+}
+
+view Score(side: Side, name: Str) {
+  live song = game.song_of(side)
+  live points = if stage.concert_so_far is some(sung) {
+    duet.tally(sung, side)
+  } else {
+    @song.score()
+  }
+
+  <p class="score {side.name}">
+    <span>{name}</span>
+    <b>"{@points}"</b>
+    if stage.concert_so_far is not none {
+      <small>"words so far"</small>
+    } else if not @song.is_flawless() {
+      <small class="flawed">
+        {@song.silences().with_noun("awkward silence", "awkward silences")}
+      </small>
+    } else if side == :theirs and game.duel is none {
+      <small>"words to beat"</small>
+    } else {
+      <small>"{@song.beginnings.size} × {@song.endings.size}, all words"</small>
+    }
+  </p>
+}
+
+view NightClock() {
+  live minutes_left: Int = if game.duel is none { game.night.minutes_left } else { 0 }
+  live now = sunrise_minute - @minutes_left
+  live lessons = @minutes_left / Lesson.taught.minutes
+
+  <p class="clock">
+    <b>"{@now / 60}:{(@now % 60).zero_pad(2)}"</b>
+    <span class="track">
+      <span style.width="{100 - 100 * @minutes_left / night_minutes}%"></span>
+    </span>
+    <small>
+      if @lessons == 0 { "Sunrise" } else { "{@lessons.with_noun("lesson", "lessons")} left" }
+    </small>
+  </p>
+}

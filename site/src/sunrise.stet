@@ -1,0 +1,60 @@
+// The concert, and its verdict.
+import icons { Icon }
+import ./game
+import ./pairing_grid { PairingGrid }
+import ./season { Duel }
+import ./stage
+
+pub view Sunrise(duel: Duel) {
+  live is_singing = stage.concert_so_far is not none
+
+  <div class="verdict" class.won={not @is_singing and duel.outcome() == :won} tabindex="-1">
+    <div role="status">
+      if @is_singing {
+        <h2>"The sun is up"</h2>
+        <p>"The two pairs trade verses until every pairing has been sung."</p>
+      } else {
+        <h2>{headline(duel)}</h2>
+        <p>{explanation(duel)}</p>
+      }
+    </div>
+    <div class="row">
+      if @is_singing {
+        <button on.click={stage.hush()}><Icon name={icons.skip_forward}/>"Skip to the end"</button>
+      } else {
+        <button on.click={game.give_concert()}><Icon name={icons.repeat}/>"Encore"</button>
+        <button class="primary" on.click={game.start_next_morning()}>
+          "Next morning"<Icon name={icons.arrow_right}/>
+        </button>
+      }
+    </div>
+  </div>
+  <div class="songs">
+    <div><h3>"Kiri & Mali"</h3><PairingGrid side={:ours} title="Your repertoire"/></div>
+    <div>
+      <h3>"The {duel.rivals.title}"</h3>
+      <PairingGrid side={:theirs} title="The neighbors’ repertoire"/>
+    </div>
+  </div>
+}
+
+fn headline(duel: Duel) -> Text {
+  match duel.outcome() {
+    :won if duel.rivals.next() is none => "The whole valley is yours!"
+    :won => "You outsang the {duel.rivals.title}!"
+    :tied => "A dead heat"
+    :lost => "The {duel.rivals.title} keep their tree"
+  }
+}
+
+fn explanation(duel: Duel) -> Text {
+  totals = "{duel.ours.with_noun("word", "words")} to {duel.theirs}."
+  rematch = "They’ll be back tomorrow, with a new opening word."
+  if duel.ours == 0 {
+    return "A song with a silence in it scores nothing. {rematch}"
+  }
+
+  if duel.outcome() != :won { return "{totals} {rematch}" }
+  next = duel.rivals.next() else return "{totals} No pair sings better, so now beat your own best."
+  "{totals} The {next.title} heard that, and they know more calls."
+}

@@ -1,0 +1,71 @@
+import test_tabs { becomes_true, css, open_tab, wait }
+import ./helpers { Ear, heard, shown, teach }
+import ./speaker { Speaker }
+
+with test_tabs, Speaker = Ear {}
+
+test "both whole repertoires are sung, and a win brings on the next pair" {
+  tab = open_tab("/")
+  tab.click("Mute")
+  teach(tab, "B- S- R- -ING")
+  expect shown(tab, ".clock b, .clock small") == "5:12 16 lessons left"
+  expect shown(tab, ".score b, .score small") == "8 4 × 2, all words 6 words to beat"
+  tab.click("Mute")
+  tab.click("Sing at sunrise")
+  expect shown(tab, ".score b") == "0 0"
+  expect becomes_true(10s, () => shown(tab, ".score b") == "2 1")
+  expect shown(tab, ".ours .word:not(.unsung)") == "STAND STING"
+  expect shown(tab, ".sounding") == "STAND" and shown(tab, ".theirs .bubble") == "ST AND"
+
+  wait(1m)
+  expect heard() == "ST- -AND ST- -ING B- -AND B- -ING S- -AND S- -ING R- -AND R- -ING"
+  expect heard(side: :theirs).replace("- -", "") == shown(tab, ".theirs .word")
+  expect tab.count(css(".theirs .word")) == 6 and tab.count(css(".ours .proud")) == 2
+  expect tab.is_visible("You outsang the Lars!")
+  expect tab.is_visible("8 words to 6. The Agiles heard that, and they know more calls.")
+
+  tab.click("Next morning")
+  expect tab.is_visible("Morning 2") and tab.is_visible("The Agiles")
+  expect shown(tab, ".word") == "LIGHT" and tab.is_visible("12 more words to win.")
+}
+
+test "a flawed song is sung only after a warning, and scores nothing" {
+  tab = open_tab("/")
+  teach(tab, "B- S- R- -ING CL-")
+  expect tab.is_visible("1 awkward silence")
+  tab.click("Sing at sunrise")
+  tab.click("Keep rehearsing")
+  tab.click("Sing at sunrise")
+  tab.click("Sing anyway")
+  tab.click("Skip to the end")
+  expect tab.is_visible("The Lars keep their tree") and shown(tab, ".score b") == "0 6"
+  wait(1m)
+  expect heard(side: :theirs) == ""
+}
+
+test "neither a reload nor an encore changes the result" {
+  tab = open_tab("/")
+  teach(tab, "B- S- -ING")
+  tab.click("Sing at sunrise")
+  tab.click("Sing anyway")
+  tab.reload()
+  expect tab.is_visible("A dead heat") and tab.count(css(".remove")) == 0
+  tab.click("Encore")
+  expect tab.is_visible("The sun is up")
+  wait(1m)
+  tab.click("Next morning")
+  expect tab.is_visible("Morning 2") and tab.is_visible("The Lars")
+}
+
+test "when the night runs out, calls can still be set aside" {
+  tab = open_tab("/")
+  teach(
+    tab,
+    "-AB -ACK -AFF -AG -AGE -AIN -AIR -AKE -ALE -ALK -ALL -AMP -AR -ARE -ART -ATE -AY -EM -EP",
+  )
+  expect tab.is_visible("1 lesson left")
+  teach(tab, "-ZZ")
+  expect tab.is_visible("6:00") and tab.is_disabled("Teach Kiri") and tab.is_disabled("Teach Mali")
+  tab.click("Give up -ZZ")
+  expect shown(tab, ".score b") == "20 6"
+}
