@@ -2,6 +2,7 @@
 import storage
 import ./calls { Call, Part }
 import ./duet { Side }
+import ./improvising
 import ./neighbors
 import ./repertoire { Repertoire }
 import ./season { Move, Season }
@@ -43,6 +44,12 @@ pub fn teach(part: Part, typed: Str) -> Bool {
   play(:learn(call, :taught))
   try_out(call)
   true
+}
+
+pub fn improvise(part: Part) {
+  call = improvising.best_call(@song, part, except: @night.known) else return
+  play(:learn(call, :improvised))
+  try_out(call)
 }
 
 pub fn set_aside(unwanted: [Call]) {

@@ -38,3 +38,18 @@ label b { color: var(--voice); }
   color: var(--ink);
   background: var(--voice);
 }
+
+.ideas {
+  display: flex;
+  flex-wrap: wrap;
+  gap: 0 0.75rem;
+  align-items: center;
+  justify-content: space-between;
+  color: var(--muted-foreground);
+}
+
+.ideas button {
+  min-height: 1.6rem;
+  font-size: 0.85rem;
+  color: var(--voice);
+}

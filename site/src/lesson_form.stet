@@ -1,6 +1,8 @@
 // The form by which the player teaches one of the gibbons.
 import ./calls { Part }
 import ./game
+import ./improvising { fitting_calls }
+import ./rehearsal { improvising_lessons }
 import ./singers
 
 table example(part: Part) -> Str {
@@ -11,6 +13,7 @@ table example(part: Part) -> Str {
 pub view LessonForm(part: Part) {
   var typed = ""
   live is_too_late = not game.night.has_time_for(:taught)
+  live still_fit = fitting_calls(game.song, part).count(call => not game.night.known.has(call))
 
   <form class={part.name} on.submit={if game.teach(part, @typed) { @typed = "" }}>
     <label for="new-{part.name}"><b>{singers.name(part)}</b>" sings {part.name}s"</label>
@@ -25,6 +28,20 @@ pub view LessonForm(part: Part) {
         spellcheck="false"
       />
       <button aria-label="Teach {singers.name(part)}" disabled={@is_too_late}>"Teach"</button>
+    </div>
+    <div class="ideas">
+      <small>
+        if @still_fit == 0 { "No new {part.name} fits" } else { "{@still_fit} more would fit" }
+      </small>
+      <button
+        type="button"
+        class="link"
+        aria-label="Let {singers.name(part)} improvise, for {improvising_lessons} lessons"
+        disabled={@still_fit == 0 or not game.night.has_time_for(:improvised)}
+        on.click={game.improvise(part)}
+      >
+        "Improvise ({improvising_lessons} lessons)"
+      </button>
     </div>
   </form>
 }

@@ -13,6 +13,8 @@ pub table Lesson | minutes: Int {
   improvised     | 9
 }
 
+pub const improvising_lessons = Lesson.improvised.minutes / Lesson.taught.minutes
+
 pub type Refusal = already_known | too_late
 
 pub type Rehearsal {
