@@ -1,6 +1,6 @@
 @import "stet/look";
 
-@palette { color: #f6b94b }
+@palette { color: #f6b94b; gray: neutral }
 
 :root {
   --radius: 10px;
@@ -39,6 +39,7 @@ main {
   flex-direction: column;
   gap: 0.9rem;
   min-width: 0;
+  min-height: 100dvh;
   padding: 1rem 1.5rem 1.5rem;
   outline: 0;
 }
@@ -56,6 +57,12 @@ main {
   font-weight: 700;
 }
 
+dialog { background: var(--card); }
+
+dialog p { color: inherit; }
+
+dialog.sheet { width: min(42rem, 100vw - 1.5rem); }
+
 .lessons {
   display: grid;
   grid-template-columns: 1fr 1fr;
@@ -65,7 +72,10 @@ main {
 @media (max-width: 860px) {
   main { display: block; }
 
-  .desk { padding: 0.9rem; }
+  .desk {
+    min-height: 0;
+    padding: 0.9rem;
+  }
 }
 
 @media (prefers-reduced-motion: reduce) {

@@ -1,9 +1,8 @@
 import icons { Icon }
 import ./game
-import ./lesson_form { LessonForm }
+import ./help { Help }
+import ./journal { Journal, Ladder }
 import ./night { Night }
-import ./pairing_grid { PairingGrid, SetAside }
-import ./remarks { Remarks }
 import ./scene { Scene }
 import ./scoreboard { Scoreboard }
 import ./speaker { Speaker, Synthesizer }
@@ -16,14 +15,27 @@ view Page() {
   <main id="top" class="dark">
     <Scene/>
     <section class="desk" tabindex="-1">
-      <header class="row">
-        <h2>"Morning {game.morning}"</h2>
-        <SoundButton/>
-      </header>
+      <Toolbar/>
       <Scoreboard/>
       if game.duel is some(duel) { <Sunrise duel={duel}/> } else { <Night/> }
+      <Ladder/>
     </section>
   </main>
+}
+
+type Sheet = help | journal
+
+view Toolbar() {
+  var open: Sheet? = none
+
+  <header class="row">
+    <h2>"Morning {game.morning}"</h2>
+    <button class="ghost small" on.click={@open = :help}>"How to play"</button>
+    <button class="ghost small" on.click={@open = :journal}>"Journal"</button>
+    <SoundButton/>
+  </header>
+  if @open == :help { <Help on.close={@open = none}/> }
+  if @open == :journal { <Journal on.close={@open = none}/> }
 }
 
 view SoundButton() {

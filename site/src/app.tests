@@ -64,3 +64,13 @@ test "the repertoire outlasts a reload, and two tabs share it" {
   tab.reload()
   expect shown(tab, ".word") == "STAND STING BAND BING" and shown(tab, ".aside button") == "CL-"
 }
+
+test "the example in the help scores what it says" {
+  tab = open_tab("/")
+  tab.click("How to play")
+  tab.click("Got it")
+  for (written, score) in [("B- -ILL", "4"), ("H-", "6"), ("CL-", "0")] {
+    teach(tab, written)
+    expect shown(tab, ".score.ours b") == score
+  }
+}

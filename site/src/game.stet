@@ -19,6 +19,7 @@ pub live night = @saved.value.night
 pub live song = @night.repertoire()
 pub live rivals = @saved.value.rivals()
 pub live duel = @saved.value.today
+pub live duels = @saved.value.duels()
 pub live morning = @saved.value.earlier.size + 1
 
 // The opening has a live value of its own so that the neighbors don't rehearse again at every move.

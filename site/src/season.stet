@@ -28,6 +28,10 @@ pub fn Season.new() -> Season {
   Season { earlier: [], night: Rehearsal(openings.after(0)), today: none }
 }
 
+pub fn Season.duels(self) -> List<Duel> {
+  if @today is some(duel) { @earlier + [duel] } else { @earlier }
+}
+
 // Each win brings on the next pair, and the last pair keeps coming back.
 pub fn Season.rivals(self) -> Neighbors {
   wins = @earlier.count(duel => duel.outcome() == :won)
