@@ -74,3 +74,27 @@ test "the example in the help scores what it says" {
     expect shown(tab, ".score.ours b") == score
   }
 }
+
+test "a clash that was left is brought up again, after the next is mended or a reload" {
+  tab = open_tab("/")
+  teach(tab, "CL- Z-")
+  if each(true, false) { tab.reload() }
+  tab.click("Give up Z-")
+  expect shown(tab, ".remarks b") == "CL- clashes with -AND:"
+}
+
+test "a saved game that breaks the rules is started afresh" {
+  tab = open_tab("/")
+  teach(tab, "B-")
+  saved = tab.stored(:local, "season") else panic("nothing was saved")
+  tab.store(:local, "season", saved.replace("57", "60"))
+  tab.reload()
+  expect shown(tab, ".word") == "STAND"
+}
+
+test "random clicking and typing breaks nothing" {
+  set_time_limit(120s)
+  tab = open_tab("/")
+  teach(tab, "B- -ING CL-")
+  tab.run_random_steps(80)
+}

@@ -6,16 +6,10 @@ import ./singers { label, listed }
 pub view Remarks() {
   <div class="remarks" role="status" tabindex="-1">
     match game.remark {
-      :nothing => <Invitation/>
+      :nothing => <UnlessClashing><Invitation/></UnlessClashing>
       :unreadable => <p>"A call is 1 to {max_letters} letters, from A to Z. That took no time."</p>
-      :already_known(call) => <p>
-        "{singers.name(call.part)} already knows {label(call)}. That took no time."
-      </p>
-      :about(call) if not game.night.sings(call) => <p>
-        "{label(call)} is set aside. Bringing it back takes no time."
-      </p>
-      :about(call) if game.song.clashes(call).is_empty() => <Fit call={call}/>
-      :about(call) => <Clash call={call}/>
+      :already_known(call) => <AlreadyKnown call={call}/>
+      :about(call) => <Report call={call}/>
     }
   </div>
 }
@@ -23,8 +17,38 @@ pub view Remarks() {
 view Invitation() {
   <p>
     "This morning’s song grows from " <b>{game.night.opening.spelling()}</b>
-    ". Teach either gibbon a call. Every beginning has to make a one-syllable word with every ending."
+    ". Teach either gibbon a call. Every beginning has to make a word with every ending: "
+    "one syllable, with no added S or ED."
   </p>
+}
+
+view AlreadyKnown(call: Call) {
+  <p>"{singers.name(call.part)} already knows {label(call)}. That took no time."</p>
+}
+
+view Report(call: Call) {
+  if is_clashing(call) {
+    <Clash call={call}/>
+  } else if game.night.sings(call) {
+    <Fit call={call}/>
+  } else {
+    <UnlessClashing>
+      <p>"{label(call)} is set aside. Bringing it back takes no time."</p>
+    </UnlessClashing>
+  }
+}
+
+fn is_clashing(call: Call) -> Bool {
+  game.night.sings(call) and not game.song.clashes(call).is_empty()
+}
+
+// A clash that's left from an earlier move matters more than small talk.
+view UnlessClashing(children: view()) {
+  if game.night.known.last_where(call => is_clashing(call)) is some(earlier) {
+    <Clash call={earlier}/>
+  } else {
+    children()
+  }
 }
 
 view Fit(call: Call) {
