@@ -57,7 +57,7 @@ main {
   font-weight: 700;
 }
 
-dialog { background: var(--card); }
+dialog { background: #152b2b; }
 
 dialog p { color: inherit; }
 

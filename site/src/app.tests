@@ -1,4 +1,4 @@
-import test_tabs { open_tab }
+import test_tabs { css, open_tab }
 import ./helpers { Ear, shown, teach }
 
 with test_tabs, Speaker = Ear {}
@@ -97,4 +97,15 @@ test "random clicking and typing breaks nothing" {
   tab = open_tab("/")
   teach(tab, "B- -ING CL-")
   tab.run_random_steps(80)
+}
+
+test "a wide grid scrolls by itself on a phone, before and after sunrise" {
+  tab = open_tab("/")
+  tab.resize(340, 700)
+  teach(tab, "-ING -ILL -ACK -UNG -OCK -ANK -OUGHT B-")
+  expect tab.overflows_horizontally(css(".scroller"))
+    and not tab.overflows_horizontally(css("html"))
+  tab.click("Sing at sunrise")
+  tab.click("Sing anyway")
+  expect not tab.overflows_horizontally(css("html"))
 }

@@ -5,7 +5,10 @@
   animation: pop 0.14s ease-out;
 }
 
-.theirs .bubble { fill: #fff7e8; }
+/* The neighbors are drawn small, but their calls still have to be read. */
+.theirs .bubbles { scale: 1.65; }
+
+.theirs .bubble { fill: #e3d5ff; }
 
 text {
   font-size: 36px;

@@ -15,18 +15,20 @@ pub view Couple(side: Side, coats: (Literal, Literal), mood: Mood) {
   }
 
   <g class={side.name}>
-    <g transform="translate(-115 0)"><Gibbon coat={coats.0} mood={mood_of(:beginning)}/></g>
-    <g class="mate" transform="translate(115 0) scale(-1 1)">
+    <g transform="translate(-130 0)"><Gibbon coat={coats.0} mood={mood_of(:beginning)}/></g>
+    <g class="mate" transform="translate(130 0) scale(-1 1)">
       <Gibbon coat={coats.1} mood={mood_of(:ending)}/>
     </g>
     if @beat is some(beat) {
-      <Bubble part={:beginning} text={beat.turn.pairing.beginning}/>
-      if beat.step != :call {
-        <Bubble
-          part={:ending}
-          text={if beat.step == :answer { beat.turn.pairing.ending[..] } else { "· · ·" }}
-        />
-      }
+      <g class="bubbles">
+        <Bubble part={:beginning} text={beat.turn.pairing.beginning}/>
+        if beat.step != :call {
+          <Bubble
+            part={:ending}
+            text={if beat.step == :answer { beat.turn.pairing.ending[..] } else { "· · ·" }}
+          />
+        }
+      </g>
     }
   </g>
 }

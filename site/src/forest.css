@@ -28,7 +28,7 @@
   opacity: calc(1 - var(--dawn) * 1.4);
 }
 
-.sun { translate: 0 calc(var(--dawn) * var(--dawn) * -290px); }
+.sun { translate: 0 calc(var(--dawn) * var(--dawn) * -330px); }
 
 .firefly {
   fill: #f4ffa8;

@@ -44,6 +44,7 @@ pub view HomeTree() {
   <path class="vine" d="M128 318 Q112 440 138 520 Q152 590 128 660 M20 200 Q-14 340 8 470"/>
   <g class="lit leaves">
     <path d={foliage(140.0, 110.0, 100.0, 2)}/>
+    <path d={foliage(25.0, 110.0, 95.0, 7)}/>
     <path d={foliage(-10.0, 190.0, 90.0, 3)}/>
     <path d={foliage(580.0, 252.0, 58.0, 4)}/>
   </g>

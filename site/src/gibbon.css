@@ -1,6 +1,6 @@
-/* A rim of light lets a dark coat show against the night. */
+/* The rim is pale against the night and dark against the sunrise, so every coat shows. */
 .gibbon {
-  filter: drop-shadow(0 0 2px #bfeaff);
+  filter: drop-shadow(0 0 2px color-mix(in srgb, #bfeaff, #2a1206 calc(var(--dawn) * 100%)));
   animation: sway var(--sway, 3.4s) ease-in-out infinite alternate;
 }
 
@@ -52,7 +52,7 @@
 
 .singing .head { rotate: -16deg; }
 
-.singing .free-arm { rotate: -38deg; }
+.singing .free-arm { rotate: -22deg; }
 
 .awkward .smile { scale: 0.8 -0.4; }
 
@@ -70,8 +70,8 @@
 }
 
 @keyframes wave {
-  from { rotate: -95deg; }
-  to { rotate: -122deg; }
+  from { rotate: -88deg; }
+  to { rotate: -108deg; }
 }
 
 @keyframes blink {

@@ -6,8 +6,8 @@ import ./rehearsal { improvising_lessons }
 import ./singers
 
 table example(part: Part) -> Str {
-  :beginning => "B, ST, CL…"
-  :ending    => "AND, ING…"
+  :beginning => "B, GR…"
+  :ending    => "ING…"
 }
 
 pub view LessonForm(part: Part) {

@@ -20,5 +20,7 @@ p { margin: 0; }
 
 button {
   height: auto;
+  border: 1px solid var(--clash);
+  background: transparent;
   white-space: normal;
 }

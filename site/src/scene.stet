@@ -54,7 +54,7 @@ pub view Scene() {
       <HomeTree/>
       <Fireflies count={game.song.score()}/>
       <g transform="translate(335 286) scale(1.1)">
-        <Couple side={:ours} coats={("#262433", "#e9b662")} mood={mood_of(:ours)}/>
+        <Couple side={:ours} coats={("#262433", "#d8923c")} mood={mood_of(:ours)}/>
       </g>
       <Undergrowth/>
     </svg>

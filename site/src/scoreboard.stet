@@ -28,9 +28,7 @@ view Score(side: Side, name: Str) {
     if stage.concert_so_far is not none {
       <small>"words so far"</small>
     } else if not @song.is_flawless() {
-      <small class="flawed">
-        {@song.silences().with_noun("awkward silence", "awkward silences")}
-      </small>
+      <small class="flawed">{@song.silences().with_noun("silence", "silences")}</small>
     } else if side == :theirs and game.duel is none {
       <small>"words to beat"</small>
     } else {

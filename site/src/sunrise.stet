@@ -20,7 +20,9 @@ pub view Sunrise(duel: Duel) {
     </div>
     <div class="row">
       if @is_singing {
-        <button on.click={stage.hush()}><Icon name={icons.skip_forward}/>"Skip to the end"</button>
+        <button class="end" on.click={stage.hush()}>
+          <Icon name={icons.skip_forward}/>"Skip to the end"
+        </button>
       } else {
         <button on.click={game.give_concert()}><Icon name={icons.repeat}/>"Encore"</button>
         <button class="primary" on.click={game.start_next_morning()}>

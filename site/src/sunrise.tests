@@ -32,7 +32,7 @@ test "both whole repertoires are sung, and a win brings on the next pair" {
 test "a flawed song is sung only after a warning, and scores nothing" {
   tab = open_tab("/")
   teach(tab, "B- S- R- -ING CL-")
-  expect tab.is_visible("1 awkward silence")
+  expect tab.is_visible("1 silence")
   tab.click("Sing at sunrise")
   tab.click("Keep rehearsing")
   tab.click("Sing at sunrise")
