@@ -69,3 +69,19 @@ test "when the night runs out, calls can still be set aside" {
   tab.click("Give up -ZZ")
   expect shown(tab, ".score b") == "20 6"
 }
+
+test "after the concert, a call of the neighbors' is sung in their voices" {
+  tab = open_tab("/")
+  for button in ["Sing at sunrise", "Sing anyway", "Skip to the end"] { tab.click(button) }
+  tab.click(css(".theirs .call", text: "ST-"))
+  wait(5s)
+  expect heard(side: :theirs) == "ST- -AND ST- -OW"
+}
+
+test "a concert stops when another tab starts the next morning" {
+  tab = open_tab("/")
+  for button in ["Sing at sunrise", "Sing anyway"] { tab.click(button) }
+  open_tab("/").click("Next morning")
+  wait(1m)
+  expect heard(side: :theirs) == "" and shown(tab, ".word") == "LIGHT"
+}
