@@ -17,8 +17,7 @@ pub table Part.other(self) -> Part {
 pub data Call { part: Part, letters: Letters }
 pub Call is Json
 
-// Reads what the player typed, in any case. A hyphen is ignored, since people write "ST-" or
-// "-ING".
+// Reads what the player typed, in any case, and with or without a hyphen, as in "st-" or "ING".
 pub fn Call.parse(part: Part, typed: Str) -> Call? {
   letters = try Letters.of(typed.replace("-", "").trim().upper_ascii())
   Call { part, letters }

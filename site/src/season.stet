@@ -17,8 +17,7 @@ pub fn Duel.outcome(self) -> Outcome {
 pub type Season {
   pub readonly earlier: List<Duel>,
   pub readonly night: Rehearsal,
-  // This is settled before the first note, so that nobody can hear the neighbors and then copy
-  // them.
+  // This is settled before the first note, so nobody can hear the neighbors and then copy them.
   pub readonly today: Duel?,
 }
 

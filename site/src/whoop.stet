@@ -17,8 +17,7 @@ pub fn of(call: Call) -> Whoop {
   Whoop { voice: call.part, notes: call.letters.bytes.map(note_for) }
 }
 
-// Seven steps and four glides have no factor in common, so their pairs repeat only after 28
-// letters.
+// Seven steps and four glides share no factor, so their pairs repeat only after 28 letters.
 fn note_for(letter: u8) -> Note {
   Note { step: Int(letter) % scale.size, glide: Glide.all[Int(letter) % Glide.all.size] }
 }
