@@ -1,8 +1,19 @@
-import test_tabs { BrowserTab, css }
+import test_tabs { BrowserTab, css, open_blank_tab }
 import ./calls { Call }
 import ./duet { Side }
 import ./singers
 import ./speaker { Speaker }
+
+// Opens a saved game whose night has just begun, from an opening that needn't be the game's own.
+pub fn open_from(beginning: Str, ending: Str) -> BrowserTab {
+  saved = `{"earlier":[],"night":{"opening":{"beginning":"$1","ending":"$2"},"known":[`
+    + `{"part":"beginning","letters":"$1"},{"part":"ending","letters":"$2"}],`
+    + `"resting":[],"minutes_left":60}}`
+  tab = open_blank_tab()
+  tab.store(:local, "season", saved.replace("$1", beginning).replace("$2", ending))
+  tab.visit("/")
+  tab
+}
 
 // Teaches calls that are written as in "B- -ING", where the hyphen says whose each one is.
 pub fn teach(tab: BrowserTab, written: Str) {

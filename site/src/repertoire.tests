@@ -23,3 +23,7 @@ test "a word that's spelled in two ways is one spelling" {
 test "a gibbon with no answer scores nothing" {
   expect Repertoire { beginnings: ["B"], endings: [] }.score() == 0
 }
+
+test "a flawless repertoire scores once for a word that it spells twice" {
+  expect Repertoire { beginnings: ["MOU", "MOUS"], endings: ["E", "SE"] }.score() == 3
+}

@@ -116,8 +116,9 @@ MAW MAX MAY MAZE ME MEAD MEAL MEAN MEANT MEAT MEEK MEET MEH MELD MELT MEME MEN M
 MESS MET METE MEW MEWL MIC MICE MID MIDGE MIDST MIEN MIFF MIGHT MIKE MILD MILE MILK MILL MIME MINCE
 MIND MINE MINK MINT MINX MIRE MIRTH MISS MIST MITE MITT MIX MOAN MOAT MOB MOCK MOD MODE MOIST MOLD
 MOLE MOLL MOLT MOM MONK MONTH MOO MOOCH MOOD MOON MOOR MOOSE MOOT MOP MOPE MORE MORGUE MORN MORPH
-MOSH MOSQUE MOSS MOST MOTE MOTH MOULD MOULT MOUND MOUNT MOURN MOUSE MOUSSE MOUTH MOVE MOW MOWN MUCH
-MUCK MUD MUFF MUG MULCH MULE MULL MUM MUNCH MURK MUSE MUSH MUSK MUSS MUST MUTE MUTT MY MYRRH MYTH
+MOSH MOSQUE MOSS MOST MOTE MOTH MOUE MOULD MOULT MOUND MOUNT MOURN MOUSE MOUSSE MOUTH MOVE MOW MOWN
+MUCH MUCK MUD MUFF MUG MULCH MULE MULL MUM MUNCH MURK MUSE MUSH MUSK MUSS MUST MUTE MUTT MY MYRRH
+MYTH
 
 NAB NAFF NAG NAH NAIL NAME NAP NAPE NAUGHT NAVE NAY NEAP NEAR NEAT NECK NEED NEIGH NERD NERVE NEST
 NET NEW NEWS NEWT NEXT NIB NICE NICHE NICK NIECE NIGH NIGHT NIL NINE NINTH NIP NIT NIX NO NOD NODE
