@@ -86,6 +86,47 @@ fn verse(side: Side, song: Repertoire, row: Size) -> List<Turn> {
 
 // A pair's score partway through the concert, which its first silence wipes out.
 pub fn tally(sung: [Turn], side: Side) -> Size {
-  pairings = sung.filter(turn => turn.side == side).map(turn => turn.pairing)
-  if pairings.all(is_word) { Set.of(pairings.map(pairing => pairing.spelling())).size } else { 0 }
+  spec has_silence = any turn in sung {
+    turn.side == side and not word_list.has(turn.pairing.beginning + turn.pairing.ending)
+  }
+
+  claim result == if has_silence { 0 } else { spellings_sung(sung, side).size }
+
+  if sung.any(turn => turn.side == side and not is_word(turn.pairing)) { return 0 }
+  spellings_sung(sung, side).size
+}
+
+fn spellings_sung(sung: [Turn], side: Side) -> Set<Text> {
+  claim every turn in sung {
+    if turn.side == side { result.has(turn.pairing.beginning + turn.pairing.ending) }
+  }
+
+  claim every spelling in result {
+    any turn in sung {
+      turn.side == side and spelling == turn.pairing.beginning + turn.pairing.ending
+    }
+  }
+
+  Set.of(sung.filter(turn => turn.side == side).map(turn => turn.pairing.spelling()))
+}
+
+pub proof fn the_tally_ends_at_the_score(ours: Repertoire, theirs: Repertoire, side: Side) {
+  spec song = if side == :ours { ours } else { theirs }
+  claim tally(concert(ours, theirs), side) == song.score()
+
+  if concert(ours, theirs) returns turns {
+    prove every beginning in song.beginnings {
+      every ending in song.endings {
+        turns.has(Turn { side, pairing: Pairing { beginning, ending } })
+      }
+    }
+
+    // Each of the two sets is within the other, so they're the same size.
+    if spellings_sung(turns, side) returns sung and song.spellings() returns known {
+      prove every spelling in sung { known.has(spelling) }
+      prove every spelling in known { sung.has(spelling) }
+      pigeonhole(sung.keys(), spelling => spelling, known.keys())
+      pigeonhole(known.keys(), spelling => spelling, sung.keys())
+    }
+  }
 }

@@ -18,3 +18,8 @@ test "the pairs trade verses, and the longer song finishes alone" {
     == "STAND STING HAT HOP HUM BAND BING CLAND CLING"
   expect tally(turns[..7], :ours) == 4 and tally(turns, :ours) == 0 and tally(turns, :theirs) == 3
 }
+
+test "the running score counts a word once, however often it's sung" {
+  split_later = Turn { side: :ours, pairing: Pairing { beginning: "CLI", ending: "NG" } }
+  expect tally([cling, split_later], :ours) == 1 and tally([cling, split_later], :theirs) == 0
+}
