@@ -1,5 +1,5 @@
 import test_tabs { css, open_tab }
-import ./helpers { Ear, shown, teach }
+import ./helpers { Ear, open_from, shown, teach }
 
 with test_tabs, Speaker = Ear {}
 
@@ -90,6 +90,23 @@ test "a saved game that breaks the rules is started afresh" {
   tab.store(:local, "season", saved.replace("57", "60"))
   tab.reload()
   expect shown(tab, ".word") == "STAND"
+}
+
+test "a saved game whose opening isn't a word is started afresh" {
+  (ending, word) = each(("ING", "CLING"), ("AND", "STAND"))
+  tab = open_from("CL", ending)
+  expect shown(tab, ".word") == word and tab.count(css(".silence, .flawed")) == 0
+}
+
+test "a saved game can't have set aside a call that was never learned" {
+  tab = open_tab("/")
+  teach(tab, "H-")
+  saved = tab.stored(:local, "season") else panic("nothing was saved")
+  resting = `"resting":[{"part":"beginning","letters":"B"}]`
+  tab.store(:local, "season", saved.replace(`"resting":[]`, resting))
+  tab.reload()
+  teach(tab, "B-")
+  expect shown(tab, ".word") == "STAND BAND"
 }
 
 test "random clicking and typing breaks nothing" {

@@ -1,8 +1,8 @@
 // The pairs that the player's gibbons sing against, from the easiest to the hardest.
-import ./calls { Call, Pairing, Part }
+import ./calls { Call, Part }
 import ./improvising { best_call }
+import ./openings { Opening }
 import ./repertoire { Repertoire }
-import ./word_list
 
 pub table Neighbors | title: Str  | lessons: Int {
   lar               | "Lars"      | 3
@@ -16,8 +16,9 @@ pub table Neighbors | title: Str  | lessons: Int {
 pub fn Neighbors.next(self) -> Neighbors? { Neighbors.all.get(Int(self) + 1) }
 
 // Returns what a pair sings after this many lessons, if it starts from the opening word.
-pub fn rehearse(opening: Pairing, lessons: Int) -> Repertoire {
-  claim if word_list.has(opening.spelling()) { result.is_flawless() }
+pub fn rehearse(opening: Opening, lessons: Int) -> Repertoire {
+  claim result.is_flawless()
+  claim result.beginnings.has(opening.beginning) and result.endings.has(opening.ending)
 
   var song = Repertoire { beginnings: [opening.beginning], endings: [opening.ending] }
   for _ in 0..lessons {

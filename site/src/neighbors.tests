@@ -1,4 +1,5 @@
 import ./openings
+import ./word_list
 
 test "from every opening, each pair sings only listed words, and more than the pair before" {
   for opening in openings.all {

@@ -1,7 +1,11 @@
 // Each morning starts both pairs from a different word, so that no one repertoire wins every day.
 import ./calls { Pairing }
+import ./repertoire { is_word }
 
-pub const all: List<Pairing> = [
+// Neither pair can give up its opening, so one that wasn't a word would spoil both songs.
+pub type Opening = Pairing where is_word(it)
+
+pub const all: List<Opening> = [
   Pairing { beginning: "ST", ending: "AND" },
   Pairing { beginning: "L", ending: "IGHT" },
   Pairing { beginning: "SW", ending: "ING" },
@@ -18,4 +22,4 @@ pub const all: List<Pairing> = [
   Pairing { beginning: "S", ending: "ING" },
 ]
 
-pub fn after(mornings: Size) -> Pairing { all[mornings % all.size] }
+pub fn after(mornings: Size) -> Opening { all[mornings % all.size] }

@@ -1,7 +1,8 @@
 // The hour before sunrise, in which the player's pair learns its calls.
 import json { Json }
 import ./calls { Call, Letters, Pairing, Part }
-import ./repertoire { Repertoire }
+import ./openings { Opening }
+import ./repertoire { Repertoire, is_word }
 
 pub const night_minutes = 60
 
@@ -32,10 +33,14 @@ pub type Rehearsal {
   claim (@known.size - 2) * Lesson.taught.minutes <= night_minutes - @minutes_left
   claim @known.has(@opening.call(:beginning)) and not @resting.has(@opening.call(:beginning))
   claim @known.has(@opening.call(:ending)) and not @resting.has(@opening.call(:ending))
+  // A saved game is tested against all of these as it's read, and the neighbors rely on this one.
+  claim is_word(@opening)
+  // allow(slow-guard): A night has time for only 22 calls.
+  claim every call in @resting { @known.has(call) }
 
 pub Rehearsal is Json
 
-pub fn Rehearsal.new(opening: Pairing) -> Rehearsal {
+pub fn Rehearsal.new(opening: Opening) -> Rehearsal {
   Rehearsal {
     opening,
     known: [opening.call(:beginning), opening.call(:ending)],
