@@ -3,7 +3,6 @@ import storage
 import ./calls { Call, Part }
 import ./duet { Side }
 import ./improvising
-import ./neighbors
 import ./repertoire { Repertoire }
 import ./season { Move, Season }
 import ./stage
@@ -24,7 +23,7 @@ pub live morning = @saved.value.earlier.size + 1
 
 // The opening has a live value of its own so that the neighbors don't rehearse again at every move.
 live opening = @night.opening
-pub live their_song = neighbors.rehearse(@opening, @rivals.lessons)
+pub live their_song = @rivals.song(@opening)
 
 pub fn song_of(side: Side) -> Repertoire {
   if side == :ours { @song } else { @their_song }

@@ -5,8 +5,11 @@ import ./singers
 import ./speaker { Speaker }
 
 // Opens a saved game whose night has just begun, from an opening that needn't be the game's own.
-pub fn open_from(beginning: Str, ending: Str) -> BrowserTab {
-  saved = `{"earlier":[],"night":{"opening":{"beginning":"$1","ending":"$2"},"known":[`
+pub fn open_from(beginning: Str, ending: Str, wins: Size = 0) -> BrowserTab {
+  win: Text = `{"opening":"STAND","rivals":"lar","ours":9,"theirs":6}`
+  saved = `{"earlier":[`
+    + List.filled(wins, win).join(",")
+    + `],"night":{"opening":{"beginning":"$1","ending":"$2"},"known":[`
     + `{"part":"beginning","letters":"$1"},{"part":"ending","letters":"$2"}],`
     + `"resting":[],"minutes_left":60}}`
   tab = open_blank_tab()

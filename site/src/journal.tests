@@ -1,7 +1,8 @@
-import test_tabs { open_tab }
-import ./helpers { Ear, shown, teach }
+import test_tabs { css, open_tab, wait }
+import ./helpers { Ear, heard, open_from, shown, teach }
 import ./openings
 import ./speaker { Speaker }
+import ./word_list
 
 with test_tabs, Speaker = Ear {}
 
@@ -39,4 +40,25 @@ test "a good player can outsing the whole valley" {
 
   expect tab.is_visible("The whole valley is yours!")
   expect shown(tab, ".beaten .title") == "Lars Agiles Silveries Hoolocks Cresteds Siamangs"
+}
+
+test "on every opening, the neighbors are given a point for each word that they're heard to sing" {
+  set_time_limit(120s)
+  tab = open_from("ST", "AND", wins: 5)
+  for _ in 0..=openings.all.size {
+    so_far = heard(side: :theirs).size
+    for button in ["Sing at sunrise", "Sing anyway"] { tab.click(button) }
+    wait(2m)
+    words = heard(side: :theirs)[so_far..].replace("- -", "").words().list().map(word => Text(word))
+    expect words == tab.texts(css(".theirs .word")) and words.all(word => word_list.has(word))
+    expect words[0] == shown(tab, ".ours .word")
+
+    score = Set.of(words).size
+    expect shown(tab, ".score b") == "1 {score}"
+    expect shown(tab, ".verdict p").starts_with("1 word to {score}.")
+    tab.click("Next morning")
+  }
+
+  tab.click("Journal")
+  expect tab.texts(css("dialog tr")).has("12 PEAK Siamangs 1 35 lost")
 }

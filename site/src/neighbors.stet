@@ -15,6 +15,14 @@ pub table Neighbors | title: Str  | lessons: Int {
 
 pub fn Neighbors.next(self) -> Neighbors? { Neighbors.all.get(Int(self) + 1) }
 
+// What they perform at sunrise, and are scored on.
+pub fn Neighbors.song(self, opening: Opening) -> Repertoire {
+  claim result.is_flawless()
+  claim result.beginnings.has(opening.beginning) and result.endings.has(opening.ending)
+
+  rehearse(opening, @lessons)
+}
+
 // Returns what a pair sings after this many lessons, if it starts from the opening word.
 pub fn rehearse(opening: Opening, lessons: Int) -> Repertoire {
   claim result.is_flawless()

@@ -5,7 +5,7 @@ import ./repertoire { is_word }
 // Neither pair can give up its opening, so one that wasn't a word would spoil both songs.
 pub type Opening = Pairing where is_word(it)
 
-pub const all: List<Opening> = [
+pub const all: List<Pairing> = [
   Pairing { beginning: "ST", ending: "AND" },
   Pairing { beginning: "L", ending: "IGHT" },
   Pairing { beginning: "SW", ending: "ING" },
@@ -21,5 +21,10 @@ pub const all: List<Opening> = [
   Pairing { beginning: "B", ending: "AND" },
   Pairing { beginning: "S", ending: "ING" },
 ]
+
+// The build works this out, since the word list is too long for the prover to search.
+const are_all_words: Bool = all.all(is_word)
+
+pub proof fn every_opening_is_a_word() { claim are_all_words }
 
 pub fn after(mornings: Size) -> Opening { all[mornings % all.size] }

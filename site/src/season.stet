@@ -1,6 +1,7 @@
 // The run of mornings: the duels so far, and the rehearsal for this one.
 import json { Json }
 import ./calls { Call }
+import ./duet
 import ./neighbors { Neighbors }
 import ./openings
 import ./rehearsal { Lesson, Rehearsal }
@@ -11,6 +12,8 @@ pub data Duel { opening: Text, rivals: Neighbors, ours: Size, theirs: Size }
 pub Duel is Json
 
 pub fn Duel.outcome(self) -> Outcome {
+  claim (result == :won) == (@ours > @theirs) and (result == :lost) == (@ours < @theirs)
+
   if @ours > @theirs { :won } else if @ours == @theirs { :tied } else { :lost }
 }
 
@@ -20,6 +23,8 @@ pub type Season {
   // This is settled before the first note, so nobody can hear the neighbors and then copy them.
   pub readonly today: Duel?,
 }
+  // No result is ever changed or lost, whatever methods are added.
+  claim every method { @duels().starts_with((old self).duels()) }
 
 pub Season is Json
 
@@ -28,6 +33,9 @@ pub fn Season.new() -> Season {
 }
 
 pub fn Season.duels(self) -> List<Duel> {
+  claim result.starts_with(@earlier) and result.get(@earlier.size) == @today
+  claim result.size <= @earlier.size + 1
+
   if @today is some(duel) { @earlier + [duel] } else { @earlier }
 }
 
@@ -53,20 +61,44 @@ pub fn Season.play(edit self, move: Move) {
 
 pub fn Season.sing(edit self) {
   claim if old @today is not none { identical(self, old self) }
+  claim identical(@night, old @night) and @earlier == old @earlier
   claim if old @today is none {
-    @today is some(duel) and duel.ours == @night.repertoire().score()
+    @today is some(duel)
+      and duel.opening == @night.opening.beginning + @night.opening.ending
+      and duel.rivals == @rivals()
+      and duel.ours == @night.repertoire().score()
+      and duel.theirs == @rivals().song(@night.opening).score()
+  }
+
+  // Each pair is given the score that a listener would count in the concert.
+  claim if old @today is none and @today is some(duel) {
+    concert = duet.concert(@night.repertoire(), duel.rivals.song(@night.opening))
+    duel.ours == duet.tally(concert, :ours) and duel.theirs == duet.tally(concert, :theirs)
   }
 
   if @today is not none { return }
+  (ours, theirs) = (@night.repertoire(), @rivals().song(@night.opening))
+  proof duet.the_tally_ends_at_the_score(ours, theirs, :ours)
+  proof duet.the_tally_ends_at_the_score(ours, theirs, :theirs)
   @today = Duel {
     opening: @night.opening.spelling(),
     rivals: @rivals(),
-    ours: @night.repertoire().score(),
-    theirs: neighbors.rehearse(@night.opening, @rivals().lessons).score(),
+    ours: ours.score(),
+    theirs: theirs.score(),
   }
 }
 
 pub fn Season.start_next_morning(edit self) {
+  claim if old @today is none { identical(self, old self) }
+  claim if old @today is some(sung) {
+    @earlier == old @earlier + [sung]
+      and @today is none
+      and @night == Rehearsal(openings.after(@earlier.size))
+  }
+
+  spec met = old @rivals()
+  claim @rivals() == if (old @today)?.outcome() == :won { met.next() else met } else { met }
+
   duel = @today.take() else return
   @earlier.push(duel)
   @night = Rehearsal(openings.after(@earlier.size))
