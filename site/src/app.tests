@@ -126,3 +126,11 @@ test "a wide grid scrolls by itself on a phone, before and after sunrise" {
   tab.click("Sing anyway")
   expect not tab.overflows_horizontally(css("html"))
 }
+
+test "a clash that's heard from the opening's side offers only the other side to give up" {
+  tab = open_tab("/")
+  teach(tab, "CL- B- Z-")
+  tab.click("Hear -AND")
+  expect shown(tab, ".remarks b") == "-AND clashes with CL- and Z-:"
+  expect shown(tab, ".remarks button") == "Keep it, and give up CL- and Z-"
+}

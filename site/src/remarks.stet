@@ -67,7 +67,9 @@ view Clash(call: Call) {
     " {@misses} {if @partners.size == 1 { "isn’t" } else { "aren’t" }} in the word list."
   </p>
   <div class="row">
-    <button class="small" on.click={game.set_aside([call])}>"Give up {label(call)}"</button>
+    if not game.night.is_opening(call) {
+      <button class="small" on.click={game.set_aside([call])}>"Give up {label(call)}"</button>
+    }
     if not @partners.any(partner => game.night.is_opening(partner)) {
       <button class="small" on.click={game.set_aside(@partners)}>
         "Keep it, and give up {@names}"
