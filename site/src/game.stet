@@ -2,7 +2,6 @@
 import storage
 import ./calls { Call, Part }
 import ./duet { Side }
-import ./improvising
 import ./repertoire { Repertoire }
 import ./season { Move, Season }
 import ./stage
@@ -41,15 +40,13 @@ pub fn teach(part: Part, typed: Str) -> Bool {
     return false
   }
 
-  play(:learn(call, :taught))
+  if not play(:teach(call)) { return false }
   try_out(call)
   true
 }
 
 pub fn improvise(part: Part) {
-  call = improvising.best_call(@song, part, except: @night.known) else return
-  play(:learn(call, :improvised))
-  try_out(call)
+  if play(:improvise(part)) and @night.known.last() is some(call) { try_out(call) }
 }
 
 pub fn set_aside(unwanted: [Call]) {
@@ -90,4 +87,5 @@ fn fall_quiet() {
   stage.hush()
 }
 
-fn play(take move: Move) { @saved.change(it => it.play(move)) }
+// The move is made on the newest saved game, which this tab may not have heard of yet.
+fn play(take move: Move) -> ignorable Bool { @saved.change(it => it.play(move)) }

@@ -5,7 +5,7 @@ import ./word_list
 
 // Returns every call that could be added to this part without a clash.
 pub fn fitting_calls(song: Repertoire, part: Part) -> List<Call> {
-  claim every call in result { song.clashes(call).is_empty() }
+  claim every call in result { call.part == part and song.clashes(call).is_empty() }
 
   partner = song.calls(part.other()).first() else return []
   completions(part, partner).filter(call => {
@@ -28,7 +28,9 @@ fn completions(part: Part, partner: Str) -> List<Call> {
 
 // Picks the fitting call that leaves the partner the most to answer with.
 pub fn best_call(song: Repertoire, part: Part, except: [Call] = []) -> Call? {
-  claim if result is some(call) { song.clashes(call).is_empty() and not except.has(call) }
+  claim if result is some(call) {
+    call.part == part and song.clashes(call).is_empty() and not except.has(call)
+  }
 
   answers = fitting_calls(song, part.other())
   choices = fitting_calls(song, part).filter(call => not except.has(call))

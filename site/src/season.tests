@@ -1,6 +1,6 @@
 fn sing_with(edit season: Season, beginnings: [Str]) {
   for typed in beginnings {
-    season.play(:learn(Call.parse(:beginning, typed) else panic("not a call"), :taught))
+    season.play(:teach(Call.parse(:beginning, typed) else panic("not a call")))
   }
 
   season.sing()
