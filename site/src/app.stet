@@ -1,4 +1,5 @@
 import icons { Icon }
+import widgets/dialog
 import ./game
 import ./help { Help }
 import ./journal { Journal, Ladder }
@@ -19,6 +20,7 @@ view Page() {
       <Scoreboard/>
       if game.duel is some(duel) { <Sunrise duel={duel}/> } else { <Night/> }
       <Ladder/>
+      <dialog.ConfirmDialog/>
     </section>
   </main>
 }

@@ -18,7 +18,7 @@ pub live song = @night.repertoire()
 pub live rivals = @saved.value.rivals()
 pub live duel = @saved.value.today
 pub live duels = @saved.value.duels()
-pub live morning = @saved.value.earlier.size + 1
+pub live morning = @saved.value.morning()
 
 // The opening has a live value of its own so that the neighbors don't rehearse again at every move.
 live opening = @night.opening
@@ -67,8 +67,10 @@ pub fn try_out(call: Call) {
 pub fn hear(side: Side, call: Call) { stage.sing(duet.tryout(side, song_of(side), call)) }
 
 pub fn sing() {
-  @saved.change(it => it.sing())
-  give_concert()
+  // Singing can't be undone, so it's only for the morning that this tab was showing.
+  shown = @morning
+  @saved.change(it => if it.morning() == shown { it.sing() })
+  if @morning == shown { give_concert() }
 }
 
 pub fn give_concert() {

@@ -17,12 +17,11 @@ pub view Night() {
   <PairingGrid side={:ours} title="Your repertoire"/>
   <SetAside/>
   <div class="row finale">
-    <button class.primary={@is_ahead} on.click={await sing_if_sure()}>
+    <button class.primary={@is_ahead} on.click={sing_if_sure()}>
       <Icon name={icons.sunrise}/>"Sing at sunrise"
     </button>
     <span class="muted">{advice()}</span>
   </div>
-  <dialog.ConfirmDialog/>
 }
 
 fn advice() -> Text {
@@ -36,7 +35,16 @@ fn advice() -> Text {
   "{needed.with_noun("more word", "more words")} to win."
 }
 
-fn sing_if_sure() {
+// If another tab sings first, a late yes would throw the next morning away.
+task withdraw_the_question {
+  restart on game.duels.size
+
+  sing_if_sure.stop()
+}
+
+action sing_if_sure() {
+  skip if running
+
   if reason_to_wait() is some(detail) {
     if not await dialog.confirm(
       "Sing now?",

@@ -9,6 +9,12 @@ fn fall_behind(tab: BrowserTab, other: BrowserTab) {
   tab.store(:local, "season", other.stored(:local, "season"), is_heard: false)
 }
 
+fn lose_a_morning(tab: BrowserTab) {
+  for button in ["Sing at sunrise", "Sing anyway", "Skip to the end", "Next morning"] {
+    tab.click(button)
+  }
+}
+
 test "a tab that's behind improvises a call that fits the newest song" {
   (tab, other) = (open_tab("/"), open_tab("/", browser: "other"))
   teach(other, "-OVE")
@@ -24,4 +30,29 @@ test "a tab that's behind can't add a call once the pair has sung" {
   fall_behind(tab, other)
   teach(tab, "B-")
   expect shown(tab, ".ours .word") == "STAND" and shown(tab, ".score b") == "1 6"
+}
+
+test "a question about singing doesn't outlast its morning" {
+  (tab, other) = (open_tab("/"), open_tab("/"))
+  tab.click("Sing at sunrise")
+  expect tab.is_visible("Sing anyway")
+  lose_a_morning(other)
+  expect not tab.is_visible("Sing anyway") and tab.is_visible("20 lessons left")
+}
+
+test "the question goes even if the tab only hears that the next morning has come" {
+  (tab, other) = (open_tab("/"), open_tab("/", browser: "other"))
+  tab.click("Sing at sunrise")
+  lose_a_morning(other)
+  tab.store(:local, "season", other.stored(:local, "season"))
+  expect not tab.is_visible("Sing anyway") and tab.is_visible("Morning 2")
+}
+
+test "a tab that's a morning behind doesn't sing the new morning away" {
+  (tab, other) = (open_tab("/"), open_tab("/", browser: "other"))
+  teach(tab, "B- S- R- -ING")
+  lose_a_morning(other)
+  fall_behind(tab, other)
+  tab.click("Sing at sunrise")
+  expect tab.is_visible("Morning 2") and tab.is_visible("20 lessons left")
 }

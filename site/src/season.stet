@@ -33,6 +33,8 @@ pub fn Season.new() -> Season {
   Season { earlier: [], night: Rehearsal(openings.after(0)), today: none }
 }
 
+pub fn Season.morning(self) -> Int { @earlier.size + 1 }
+
 pub fn Season.duels(self) -> List<Duel> {
   claim result.starts_with(@earlier) and result.get(@earlier.size) == @today
   claim result.size <= @earlier.size + 1
