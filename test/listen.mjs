@@ -33,14 +33,17 @@ const between = (sound, fromMs, toMs) => sound.subarray(fromMs * rate / 1000, to
 const peak = sound => sound.reduce((most, sample) => Math.max(most, Math.abs(sample)), 0);
 const semitonesOf = hertz => 12 * Math.log2(hertz / 440);
 
-// The pitch of the one cycle that's this far through a sound.
+// The pitch of the one cycle that's this far through a sound, and its first overtone in decibels.
 function cycleAt(sound, fraction) {
   const risesAt = i => sound[i] <= 0 && sound[i + 1] > 0;
   const crossing = i => i + sound[i] / (sound[i] - sound[i + 1]);
   let from = Math.floor(fraction * sound.length), to = from + 1;
   while (from > 0 && !risesAt(from)) from--;
   while (to < sound.length && !risesAt(to)) to++;
-  return { pitch: semitonesOf(rate / (crossing(to) - crossing(from))) };
+  const period = crossing(to) - crossing(from), cycle = sound.subarray(from, to);
+  const strength = harmonic => Math.hypot(...[Math.sin, Math.cos].map(wave =>
+    cycle.reduce((sum, sample, i) => sum + sample * wave(2 * Math.PI * harmonic * i / period), 0)));
+  return { pitch: semitonesOf(rate / period), overtone: 20 * Math.log10(strength(2) / strength(1)) };
 }
 
 // Checks that each note can be heard, and follows its drawing. Returns what it measured.
@@ -91,7 +94,7 @@ function savedGame(beginning, ending) {
   return { earlier: [], night };
 }
 
-test("each call is sung as it's drawn, and no two in one voice sound alike", async () => {
+test("each call is sung as it's drawn, and no two sound alike", async () => {
   // Each letter is a call by itself, in each voice, but for J and Q, which end no word.
   const words = `A-CE B-AND C-AB D-OG E-LF F-OX G-AS H-ILL I-NK J-AW K-EY L-IGHT M-OON N-OUGHT O-WL
     P-EAK Q-UIZ R-AIN S-QUID T-OP U-P V-AN W-AVE Y-AK Z-OO SE-A CA-B AR-C STRAN-D AC-E EL-F BA-G AS-H
@@ -103,9 +106,8 @@ test("each call is sung as it's drawn, and no two in one voice sound alike", asy
     for (const entry of await expectSong(sound, [`${beginning}- -${ending}`])) heard.set(...entry);
   }
 
-  const areAlike = (a, b) => Math.abs(a.pitch - b.pitch) < 1;
+  const areAlike = (a, b) => Math.abs(a.pitch - b.pitch) < 1 && Math.abs(a.overtone - b.overtone) < 6;
   const twins = [...heard].flatMap(([call, cycles], i) => [...heard].slice(0, i)
-    .filter(([other]) => other.startsWith("-") === call.startsWith("-"))
     .filter(([, others]) => others.length === cycles.length)
     .filter(([, others]) => cycles.every((cycle, at) => areAlike(cycle, others[at])))
     .map(([other]) => `${other} and ${call}`));

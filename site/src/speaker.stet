@@ -61,9 +61,7 @@ fn Valley.new() -> Valley {
 fn Valley.sound(self, call: Call, place: Place, seconds: F64) {
   shape = whoop.of(call)
   start = @context.current_time + 0.02
-
-  // A gibbon's voice is nearly a pure tone, with a few weak overtones.
-  timbre = PeriodicWave(@context, imag: [0.0, 1.0, 0.2, 0.07, 0.02])
+  timbre = PeriodicWave(@context, imag: shape.harmonics())
   tone = OscillatorNode(@context, periodic_wave: timbre, detune: place.cents)
   tone.frequency.set_value_curve_at_time(shape.hertz(), start, seconds)
   breath = GainNode(@context, gain: 0.0)

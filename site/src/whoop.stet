@@ -38,6 +38,15 @@ pub fn Whoop.hertz(self) -> List<F64> {
   @contour().map(semitones => keynote * 2.0.pow(semitones / 12.0))
 }
 
+// The strength of each multiple of the pitch, from 0. The two keynotes are a fifth apart, so B- and
+// -F have the same tune, and only Kiri's reedier voice tells them apart.
+pub fn Whoop.harmonics(self) -> List<F64> {
+  match @voice {
+    :beginning => [0.0, 1.0, 0.5, 0.22, 0.08]
+    :ending => [0.0, 1.0, 0.2, 0.07, 0.02]
+  }
+}
+
 // Each note swells from nothing and dies away, which hides the jump in pitch to the next.
 pub fn Whoop.loudness(self) -> List<F64> {
   @notes.flat_map(_ => through_a_note().map(at => (4.0 * at * (1.0 - at)).pow(0.8)))

@@ -13,6 +13,24 @@ test "each letter has its own curve in each voice, at a pitch that's easy to hea
   }
 }
 
+// Curves can differ by far less than anyone could hear.
+test "any two letters are a semitone apart somewhere, or one has twice the other's overtone" {
+  letters = "ABCDEFGHIJKLMNOPQRSTUVWXYZ".bytes
+  whoops = Part.all.flat_map(part => letters.map(letter => whoop_for(part, "{Char(letter)}")))
+  for later, a in whoops {
+    for b in whoops[..later] {
+      (tune, other_tune) = (a.hertz(), b.hertz())
+      gaps = List.filled_by(tune.size, i => ratio(tune[i], other_tune[i]))
+
+      // A note's ends are too faint to count.
+      is_other_tune = gaps[3..gaps.size - 3].any(gap => gap > 1.06)
+      expect is_other_tune or ratio(a.harmonics()[2], b.harmonics()[2]) >= 2.0
+    }
+  }
+}
+
+fn ratio(a: F64, b: F64) -> F64 { max(a / b, b / a) }
+
 test "a whoop is its letters' curves in order, and begins and ends in silence" {
   both = whoop_for(:beginning, "ST")
   expect both.hertz() == whoop_for(:beginning, "S").hertz() + whoop_for(:beginning, "T").hertz()
