@@ -56,6 +56,9 @@ pub fn concert(ours: Repertoire, theirs: Repertoire) -> List<Turn> {
       == (song.beginnings.has(turn.pairing.beginning) and song.endings.has(turn.pairing.ending))
   }
 
+  spec has_no_repeats = ours.has_no_call_twice() and theirs.has_no_call_twice()
+  claim if has_no_repeats { result.all_distinct(turn => turn) }
+
   var turns = List<Turn>()
   for row in 0..max(ours.beginnings.size, theirs.beginnings.size) {
     invariant every turn: Turn {
@@ -64,6 +67,8 @@ pub fn concert(ours: Repertoire, theirs: Repertoire) -> List<Turn> {
       turns.has(turn)
         == (done.has(turn.pairing.beginning) and song.endings.has(turn.pairing.ending))
     }
+
+    invariant if has_no_repeats { turns.all_distinct(turn => turn) }
 
     turns += verse(:ours, ours, row)
     turns += verse(:theirs, theirs, row)
@@ -79,6 +84,8 @@ fn verse(side: Side, song: Repertoire, row: Size) -> List<Turn> {
         and song.beginnings.get(row) == turn.pairing.beginning
         and song.endings.has(turn.pairing.ending))
   }
+
+  claim if song.has_no_call_twice() { result.all_distinct(turn => turn) }
 
   beginning = song.beginnings.get(row) else return []
   song.endings.map(ending => Turn { side, pairing: Pairing { beginning, ending } })

@@ -6,6 +6,7 @@ import ./word_list
 // Returns every call that could be added to this part without a clash.
 pub fn fitting_calls(song: Repertoire, part: Part) -> List<Call> {
   claim every call in result { call.part == part and song.clashes(call).is_empty() }
+  claim every call in result { not song.calls(part).has(call.letters) }
 
   partner = song.calls(part.other()).first() else return []
   completions(part, partner).filter(call => {

@@ -17,7 +17,7 @@ pub fn Neighbors.next(self) -> Neighbors? { Neighbors.all.get(Int(self) + 1) }
 
 // What they perform at sunrise, and are scored on.
 pub fn Neighbors.song(self, opening: Opening) -> Repertoire {
-  claim result.is_flawless()
+  claim result.is_flawless() and result.has_no_call_twice()
   claim result.beginnings.has(opening.beginning) and result.endings.has(opening.ending)
 
   rehearse(opening, @lessons)
@@ -25,7 +25,7 @@ pub fn Neighbors.song(self, opening: Opening) -> Repertoire {
 
 // Returns what a pair sings after this many lessons, if it starts from the opening word.
 pub fn rehearse(opening: Opening, lessons: Int) -> Repertoire {
-  claim result.is_flawless()
+  claim result.is_flawless() and result.has_no_call_twice()
   claim result.beginnings.has(opening.beginning) and result.endings.has(opening.ending)
 
   var song = Repertoire { beginnings: [opening.beginning], endings: [opening.ending] }

@@ -86,6 +86,7 @@ pub fn Rehearsal.bring_back(edit self, call: Call) {
 
 pub fn Rehearsal.repertoire(self) -> Repertoire {
   claim every call: Call { result.calls(call.part).has(call.letters) == @sings(call) }
+  claim result.has_no_call_twice()
 
   Repertoire { beginnings: @sung(:beginning), endings: @sung(:ending) }
 }

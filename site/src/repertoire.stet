@@ -13,6 +13,10 @@ pub fn Repertoire.calls(self, part: Part) -> [Letters] {
   }
 }
 
+pub spec fn Repertoire.has_no_call_twice(self) -> Bool {
+  @beginnings.all_distinct(letters => letters) and @endings.all_distinct(letters => letters)
+}
+
 // Returns the partner's calls that this one makes no word with.
 pub fn Repertoire.clashes(self, call: Call) -> List<Letters> {
   claim if call.part == :beginning {
