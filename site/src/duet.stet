@@ -45,6 +45,14 @@ pub fn Beat.length(self, turns_so_far: Size) -> Duration {
 
 // A call is tried against each of its partner's.
 pub fn tryout(side: Side, song: Repertoire, call: Call) -> List<Turn> {
+  spec partners = song.calls(call.part.other())
+  claim result.size == partners.size
+  claim every i, turn in result {
+    turn.side == side
+      and turn.pairing.call(call.part) == call
+      and turn.pairing.call(call.part.other()).letters == partners[i]
+  }
+
   song.calls(call.part.other()).map(partner => Turn { side, pairing: call.paired_with(partner) })
 }
 

@@ -7,6 +7,11 @@ import ./word_list
 pub fn fitting_calls(song: Repertoire, part: Part) -> List<Call> {
   claim every call in result { call.part == part and song.clashes(call).is_empty() }
   claim every call in result { not song.calls(part).has(call.letters) }
+  claim every call: Call {
+    is_new = call.part == part and not song.calls(part).has(call.letters)
+    has_partner = not song.calls(part.other()).is_empty()
+    if is_new and has_partner and song.clashes(call).is_empty() { result.has(call) }
+  }
 
   partner = song.calls(part.other()).first() else return []
   completions(part, partner).filter(call => {
@@ -15,8 +20,12 @@ pub fn fitting_calls(song: Repertoire, part: Part) -> List<Call> {
 }
 
 // Returns the calls that make a word with one call of the partner's.
-fn completions(part: Part, partner: Str) -> List<Call> {
-  word_list.all.filter_map(word => {
+fn completions(part: Part, partner: Letters) -> List<Call> {
+  claim every call: Call {
+    result.has(call) == (call.part == part and is_word(call.paired_with(partner)))
+  }
+
+  word_list.lookup.filter_map(word => {
     rest = try if part == :beginning {
       word.strip_suffix(partner)
     } else {
@@ -32,6 +41,8 @@ pub fn best_call(song: Repertoire, part: Part, except: [Call] = []) -> Call? {
   claim if result is some(call) {
     call.part == part and song.clashes(call).is_empty() and not except.has(call)
   }
+
+  claim (result is none) == every call in fitting_calls(song, part) { except.has(call) }
 
   answers = fitting_calls(song, part.other())
   choices = fitting_calls(song, part).filter(call => not except.has(call))

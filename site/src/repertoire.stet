@@ -70,5 +70,9 @@ pub fn Repertoire.score(self) -> Size {
 
 // Counts the pairings that aren't words.
 pub fn Repertoire.silences(self) -> Int {
+  claim result
+    == @beginnings.sum(beginning => @endings.count(ending => not word_list.has(beginning + ending)))
+  claim (result == 0) == @is_flawless()
+
   @beginnings.sum(letters => @clashes(Call { part: :beginning, letters }).size)
 }

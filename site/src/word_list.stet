@@ -5,6 +5,7 @@ const source: Str = embed "words.txt"
 
 pub const all: List<Text> = source.words().list().map(word => Text(word))
 
-const lookup: Set<Text> = Set.of(all)
+// This has the same words, in the same order.
+pub const lookup: Set<Text> = Set.of(all)
 
 pub fn has(word: Str) -> Bool { lookup.has(word) }

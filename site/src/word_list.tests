@@ -11,3 +11,16 @@ test "it has words of one syllable" {
 test "it has no nonsense, longer words, names or added endings" {
   expect not has(each("", "CLAND", "GIBBON", "FRANCE", "BANDS", "BAKED"))
 }
+
+// Every proof takes `has` as the meaning of "in the list", so none of them would notice a slip in
+// it.
+test "every word is found, and a near miss only if it's listed too" {
+  expect lookup.keys() == all
+  for word in all { expect has(word) }
+  for i in 0..all.size by 10 {
+    word = all[i]
+    for near in ["{word}S", "S{word}", "{word[1..]}", "{word[..word.size - 1]}"] {
+      expect has(near) == all.has(near)
+    }
+  }
+}
