@@ -56,3 +56,20 @@ test "a tab that's a morning behind doesn't sing the new morning away" {
   tab.click("Sing at sunrise")
   expect tab.is_visible("Morning 2") and tab.is_visible("20 lessons left")
 }
+
+test "two tabs that teach at once lose no call, and pay once for the same one" {
+  (call, words, left) = each(("H-", "STAND BAND HAND", 18), ("B-", "STAND BAND", 19))
+  (tab, other) = (open_tab("/"), open_tab("/", browser: "other"))
+  teach(other, "B-")
+  fall_behind(tab, other)
+  teach(tab, call)
+  expect shown(tab, ".word") == words and tab.is_visible("{left} lessons left")
+}
+
+test "a tab that's behind gets no lessons that the other has used" {
+  (tab, other) = (open_tab("/"), open_tab("/", browser: "other"))
+  teach(other, "A B C D E F G H I J K L M N O P Q R S T")
+  fall_behind(tab, other)
+  if each(true, false) { teach(tab, "GR-") } else { tab.click("Let Kiri improvise, for 3 lessons") }
+  expect shown(tab, ".call") == shown(other, ".call") and tab.is_disabled("Teach Kiri")
+}

@@ -41,6 +41,9 @@ pub type Rehearsal {
 pub Rehearsal is Json
 
 pub fn Rehearsal.new(opening: Opening) -> Rehearsal {
+  claim result.opening == opening and result.known.size == 2
+  claim result.minutes_left == 20 * Lesson.taught.minutes
+
   Rehearsal {
     opening,
     known: [opening.call(:beginning), opening.call(:ending)],
