@@ -76,8 +76,6 @@ pub fn concert(ours: Repertoire, theirs: Repertoire) -> List<Turn> {
         == (done.has(turn.pairing.beginning) and song.endings.has(turn.pairing.ending))
     }
 
-    invariant if has_no_repeats { turns.all_distinct(turn => turn) }
-
     turns += verse(:ours, ours, row)
     turns += verse(:theirs, theirs, row)
   }

@@ -153,8 +153,8 @@ pub fn Season.sing(edit self) {
 
   if @today is not none { return }
   (ours, theirs) = (@night.repertoire(), @rivals().song(@night.opening))
-  proof duet.the_tally_ends_at_the_score(ours, theirs, :ours)
-  proof duet.the_tally_ends_at_the_score(ours, theirs, :theirs)
+  proof duet.the_tally_ends_at_the_score(ours, theirs, :ours)    // A listener counts our score,
+  proof duet.the_tally_ends_at_the_score(ours, theirs, :theirs)  // and theirs.
   @today = Duel {
     opening: @night.opening.spelling(),
     rivals: @rivals(),
