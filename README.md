@@ -4,10 +4,11 @@ A word game that sings. Kiri sings beginnings, such as ST- and B-, and Mali answ
 
 It's written in Stet, whose pages are experimental. It has been tried only in Chromium.
 
-    stet run --watch    # serves the page, with Node 22.15 or later
-    stet test           # runs the tests, a few of them in Chromium
-    stet prove          # proves the claims
-    stet release        # writes the site to site/dist
+    stet run --watch       # serves the page, with Node 22.15 or later
+    stet test              # runs the tests, a few of them in Chromium
+    stet test --scripts    # also listens to the built page, in `chromium` or CHROME_PATH
+    stet prove             # proves the claims
+    stet release           # writes the site to site/dist
 
 ## Playing
 
@@ -15,38 +16,50 @@ Type a call under either gibbon and press Enter. The grid shows every pairing, a
 
 The brief left these open, and the page decides them as follows.
 
-- **The list** has about 3,700 words of one syllable, with no names and no added -S or -ED. It was written for this game without a dictionary, so it will have gaps. Add to it in site/src/words.txt, in order.
+- **The list** has about 3,700 words of one syllable, with no names and no added -S or -ED. It was written for this game without a dictionary, so it will have gaps. Add to it in site/src/words.txt, in order, and then run `stet accept site/src/app.stet site/src/rehearsal.Rehearsal:same`. That vouches that you've removed no word that a saved game may have as its opening.
 - **A call** is 1 to 5 letters, and may split a word anywhere.
 - **A clashing call stays** until it's set aside, and the score is 0 meanwhile. Setting a call aside and bringing it back are free.
 - **The night has 20 lessons.** A new call takes one, even if it clashes. For three, a gibbon improvises a call that fits. There's no real clock.
 - **Each morning has an opening word,** which both pairs start from and must keep. There are 14, which then repeat.
 - **There are six neighboring pairs,** each better than the last. A win brings on the next, and a tie doesn't.
+- **Kiri's voice is reedier than Mali's.** Some beginnings have the same tune as an ending, as B- and -F do, and that tells them apart.
+- **Tabs share one game.** A move is made on the newest save, but a tab sings only on the morning that it was showing.
 
 ## The rules, and what's proved
 
 These are proved for every input.
 
-- The score is the number of distinct words if every pairing is in the list, and otherwise 0.
-- The clashes that are found for a call are exactly the partner's calls that it makes no word with.
-- If the opening is in the list, so is every pairing of the neighbors'. An improvised call never clashes.
-- No two calls have the same voice and notes.
-- A pairing's answer is scheduled if it's a word, and a silence if it isn't.
-- The concert's program has every pairing of both repertoires, and no others.
-- The repertoire has just the calls that are known and not set aside, which always include the opening's two. No call is known twice, and each further one costs at least a lesson.
-- Once the pair has sung, no move changes that morning's repertoire or result.
+- **The score** is the number of distinct words if every pairing is in the list, and otherwise 0. The count of silences is the number of pairings that aren't in it.
+- **The clashes** that are found for a call are exactly the partner's calls that it makes no word with. The calls that are found to fit are exactly those that aren't being sung and would have no clash.
+- **The neighbors** keep the opening, and every pairing of theirs is in the list. All of the openings are words.
+- **The repertoire** has just the calls that are known and not set aside, once each, and they always include the opening's two. A night starts with those two and 20 lessons.
+- **Teaching** adds that call for one lesson. Before sunrise, it's refused only if the call is known or the lessons have run out.
+- **Improvising** gives that gibbon a call that doesn't clash, for three lessons. Before sunrise, it's refused only if fewer are left or no new call fits.
+- **Setting aside and bringing back** are free, and change just that call. A move that's refused changes nothing.
+- **No two calls have the same voice and notes.** A pairing's answer is scheduled if it's a word, and a silence if it isn't. A call that's tried out is paired with each of its partner's, in order.
+- **The concert's program** has every pairing of both repertoires once, and no others. A pair's running score is the number of distinct words that it has sung, or 0 after a silence, and it ends at the pair's score.
+- **Singing records** that morning's opening and neighbors, and the score that each pair's song reaches in the concert. The higher score wins.
+- **After that, no move changes anything,** and no step of the season changes or loses a result. The next morning can't come before the pair has sung. It has a fresh night from the next opening, and the next neighbors after a win, until the last pair.
+
+The proofs stop here.
+
+- They're about the rules' values, for calls that return. None covers what the page draws, plays or saves, or which values it passes to the rules.
+- "In the list" means that the lookup finds it. That the lookup has just the words of words.txt is only tested.
+- A result is right when it's recorded, and is taken on trust when a save is read. If the list grows or the save is edited after sunrise, the result stands, though that morning's grids, scoreboard and encore are worked out afresh.
+
+A saved game is checked each time that it's read. The game starts afresh if its opening isn't a word or isn't being sung, if it knows a call twice or more calls than it had time for, or if it has set aside a call that it doesn't know.
 
 These are only tested.
 
-- All that the page shows, including the clash messages, the grids and the scores, and that it hands the scheduled calls to the synthesizer.
-- That different letters' notes become different pitch curves. The tests don't listen to the audio itself: one checks that Chromium accepts it.
-- The concert's order, that no pairing is sung twice in it, and its running score.
-- That the openings are words, that the neighbors get stronger, and that the best of them can be beaten from every opening.
-- That the count of calls that would fit misses none.
-- Who wins, who comes next, saving, and two tabs on one game.
+- **The sound.** test/listen.mjs has Chromium render the built page's audio, and measures the samples. Each note has to be loud enough, on time and at the pitch in its drawing, and no two of the calls that it tries may sound alike. A failed pairing has to be silent, and a concert has to have both songs without clipping. Another test compares all 26 letters in both voices. "Alike" means within a semitone throughout, with first overtones within 6 dB, and no person's ear has confirmed that.
+- **All that the page shows.** The night's grid, clash messages, score and lessons are compared with a plain model on generated moves. On every opening, the neighbors' score is compared with the words that they're heard to sing. A song that spells MOUSE twice checks that the scoreboard counts words and not pairings, so keep MOUE and MOUSSE in the list.
+- How typed calls are read, and the concert's order and pace.
+- That the neighbors get stronger, and that the best of them can be beaten from every opening.
+- Saving, and two tabs on one game, even if one hasn't heard of the other's moves.
 
 ## The code
 
-It's all in site/src.
+The page and its tests are in site/src, and the script that listens to it is in test.
 
 | Files | What they have |
 |-|-|
