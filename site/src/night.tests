@@ -73,3 +73,29 @@ test "a tab that's behind gets no lessons that the other has used" {
   if each(true, false) { teach(tab, "GR-") } else { tab.click("Let Kiri improvise, for 3 lessons") }
   expect shown(tab, ".call") == shown(other, ".call") and tab.is_disabled("Teach Kiri")
 }
+
+test "a tab that's behind doesn't sing a clash that it wasn't showing" {
+  (tab, other) = (open_tab("/"), open_tab("/", browser: "other"))
+  teach(tab, "B- S- R- -ING")
+  teach(other, "B- S- R- -ING CL-")
+  fall_behind(tab, other)
+  tab.click("Sing at sunrise")
+  expect tab.is_visible("15 lessons left") and shown(tab, ".silence s") == "CLAND"
+}
+
+test "a question about singing doesn't outlast the song that it was about" {
+  (tab, other) = (open_tab("/"), open_tab("/"))
+  teach(tab, "B- S- -ING")
+  tab.click("Sing at sunrise")
+  expect tab.is_visible("Sing anyway")
+  teach(other, "CL-")
+  expect not tab.is_visible("Sing anyway") and tab.is_visible("16 lessons left")
+}
+
+test "a tab that's a morning behind spends none of the new morning's lessons" {
+  (tab, other) = (open_tab("/"), open_tab("/", browser: "other"))
+  lose_a_morning(other)
+  fall_behind(tab, other)
+  teach(tab, "GR-")
+  expect shown(tab, ".call") == "-IGHT L-" and tab.is_visible("20 lessons left")
+}
