@@ -1,4 +1,4 @@
-import test_tabs { BrowserTab, open_tab }
+import test_tabs { BrowserTab, css, open_tab }
 import ./helpers { Ear, shown, teach }
 import ./speaker { Speaker }
 
@@ -98,4 +98,67 @@ test "a tab that's a morning behind spends none of the new morning's lessons" {
   fall_behind(tab, other)
   teach(tab, "GR-")
   expect shown(tab, ".call") == "-IGHT L-" and tab.is_visible("20 lessons left")
+}
+
+// Controls are reached by the Tab key, so that any that's added later is tried too.
+fn count_controls(tab: BrowserTab) -> Int { tab.count(css("button, input, .scroller")) }
+
+// Shows one saved game while another is the newest, presses a control, and agrees to any question.
+fn press_while_behind(tab: BrowserTab, control: Int, seen: Text?, newest: Text?) {
+  tab.store(:local, "season", seen)
+  if tab.is_visible("Teach Kiri") {
+    tab.type("Kiri sings beginnings", "W")
+    tab.type("Mali sings endings", "OW")
+  }
+
+  tab.store(:local, "season", newest, is_heard: false)
+  tab.focus("How to play")
+  for _ in 0..control { tab.press("tab") }
+  tab.press("enter")
+  if tab.is_visible("Sing anyway") { tab.click("Sing anyway") }
+  tab.press("escape")
+}
+
+// Leaves B- and CL- clashing with -ILT, and S- set aside, and perhaps sings that.
+fn rehearse_badly(tab: BrowserTab, sings: Bool) {
+  teach(tab, "S- B- CL- -ILT")
+  tab.click("Set S- aside")
+  if sings {
+    for button in ["Sing at sunrise", "Sing anyway", "Skip to the end"] { tab.click(button) }
+  }
+}
+
+test "no control changes a morning that its tab wasn't showing" {
+  set_time_limit(120s)
+  (tab, other) = (open_tab("/"), open_tab("/", browser: "other"))
+  rehearse_badly(tab, each(false, true))
+  lose_a_morning(other)
+  rehearse_badly(other, each(false, true))
+  (seen, newest) = (tab.stored(:local, "season"), other.stored(:local, "season"))
+  for control in 0..count_controls(tab) {
+    press_while_behind(tab, control, seen, newest)
+    expect tab.stored(:local, "season") == newest
+  }
+}
+
+test "no control records a score that its tab wasn't showing" {
+  set_time_limit(120s)
+  (tab, other) = (open_tab("/"), open_tab("/", browser: "other"))
+  (calls, unheard) =
+    each(("B-", ""), ("B-", "CL-"), ("B- S- R- -ING", "L-"), ("B- S- R- -ING", "Set B- aside"))
+  teach(tab, calls)
+  teach(other, calls)
+  if unheard.starts_with("Set") { other.click(unheard) } else { teach(other, unheard) }
+
+  (seen, newest) = (tab.stored(:local, "season"), other.stored(:local, "season"))
+  score = shown(tab, ".score.ours b")
+  var recorded = List<Text>()
+  for control in 0..count_controls(tab) {
+    press_while_behind(tab, control, seen, newest)
+    if not tab.is_visible("Skip to the end") { continue }
+    tab.click("Skip to the end")
+    recorded.push(shown(tab, ".score.ours b"))
+  }
+
+  expect recorded == if seen == newest { [score] } else { [] }
 }
