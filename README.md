@@ -23,7 +23,7 @@ The brief left these open, and the page decides them as follows.
 - **Each morning has an opening word,** which both pairs start from and must keep. There are 14, which then repeat.
 - **There are six neighboring pairs,** each better than the last. A win brings on the next, and a tie doesn't.
 - **Kiri's voice is reedier than Mali's.** Some beginnings have the same tune as an ending, as B- and -F do, and that tells them apart.
-- **Tabs share one game.** A move is made on the newest save, but a tab sings only on the morning that it was showing.
+- **Tabs share one game.** A move is made on the newest save. But a tab changes only the morning that it was showing, and sings only the song that it was showing. Otherwise it catches up, and does nothing.
 
 ## The rules, and what's proved
 

@@ -7,7 +7,7 @@ import ./season { Move, Season }
 import ./stage
 
 // What the page has to say about the player's last move.
-pub type Remark = nothing | about(Call) | already_known(Call) | unreadable
+pub type Remark = nothing | about(Call) | already_known(Call) | unreadable | overtaken
 
 live saved = storage.slot("season", Season(), on.outside_change: fall_quiet())
 
@@ -51,12 +51,17 @@ pub fn improvise(part: Part) {
 
 pub fn set_aside(unwanted: [Call]) {
   stage.hush()
-  for call in unwanted { play(:set_aside(call)) }
+  change_this_morning(it => {
+    for call in unwanted {
+      if not it.play(:set_aside(call)) { return false }
+    }
+
+    true
+  })
 }
 
 pub fn bring_back(call: Call) {
-  play(:bring_back(call))
-  try_out(call)
+  if play(:bring_back(call)) { try_out(call) }
 }
 
 pub fn try_out(call: Call) {
@@ -67,10 +72,14 @@ pub fn try_out(call: Call) {
 pub fn hear(side: Side, call: Call) { stage.sing(duet.tryout(side, song_of(side), call)) }
 
 pub fn sing() {
-  // Singing can't be undone, so it's only for the morning that this tab was showing.
-  shown = @morning
-  @saved.change(it => if it.morning() == shown { it.sing() })
-  if @morning == shown { give_concert() }
+  // Singing can't be undone, so it's only for the song that the player has seen.
+  shown = @song
+  has_sung = change_this_morning(it => {
+    if it.night.repertoire() != shown { return false }
+    it.sing()
+    true
+  })
+  if has_sung { give_concert() }
 }
 
 pub fn give_concert() {
@@ -80,8 +89,11 @@ pub fn give_concert() {
 }
 
 pub fn start_next_morning() {
-  @saved.change(it => it.start_next_morning())
   fall_quiet()
+  change_this_morning(it => {
+    it.start_next_morning()
+    true
+  })
 }
 
 fn fall_quiet() {
@@ -89,5 +101,14 @@ fn fall_quiet() {
   stage.hush()
 }
 
-// The move is made on the newest saved game, which this tab may not have heard of yet.
-fn play(take move: Move) -> ignorable Bool { @saved.change(it => it.play(move)) }
+fn play(take move: Move) -> Bool { change_this_morning(it => it.play(move)) }
+
+// Changes the newest saved game, which this tab may not have heard of yet, unless it has gone on to
+// another morning. Even a refusal catches the tab up, so one press has to be one call of this. The
+// page offers only what the rules allow, so any refusal is another tab's doing.
+fn change_this_morning(attempt: pure fn(edit Season) -> Bool) -> ignorable Bool {
+  shown = @morning
+  is_done = @saved.change(it => it.morning() == shown and attempt(edit it))
+  if not is_done { @remark = :overtaken }
+  is_done
+}

@@ -35,9 +35,9 @@ fn advice() -> Text {
   "{needed.with_noun("more word", "more words")} to win."
 }
 
-// If another tab sings first, a late yes would throw the next morning away.
+// If another tab sings or changes the song, a late yes would be to a different question.
 task withdraw_the_question {
-  restart on game.duels.size
+  restart on game.duels.size, game.song
 
   sing_if_sure.stop()
 }

@@ -81,6 +81,7 @@ test "a tab that's behind doesn't sing a clash that it wasn't showing" {
   fall_behind(tab, other)
   tab.click("Sing at sunrise")
   expect tab.is_visible("15 lessons left") and shown(tab, ".silence s") == "CLAND"
+  expect tab.has_text(css(".remarks"), "Another tab had changed the game")
 }
 
 test "a question about singing doesn't outlast the song that it was about" {
@@ -98,6 +99,7 @@ test "a tab that's a morning behind spends none of the new morning's lessons" {
   fall_behind(tab, other)
   teach(tab, "GR-")
   expect shown(tab, ".call") == "-IGHT L-" and tab.is_visible("20 lessons left")
+  expect tab.has_text(css(".remarks"), "Another tab had changed the game")
 }
 
 // Controls are reached by the Tab key, so that any that's added later is tried too.

@@ -8,6 +8,7 @@ pub view Remarks() {
     match game.remark {
       :nothing => <UnlessClashing><Invitation/></UnlessClashing>
       :unreadable => <p>"A call is 1 to {max_letters} letters, from A to Z. That took no time."</p>
+      :overtaken => <p>"Another tab had changed the game, so nothing was done. Here it is now."</p>
       :already_known(call) => <AlreadyKnown call={call}/>
       :about(call) => <Report call={call}/>
     }
