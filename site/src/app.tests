@@ -134,3 +134,8 @@ test "a clash that's heard from the opening's side offers only the other side to
   expect shown(tab, ".remarks b") == "-AND clashes with CL- and Z-:"
   expect shown(tab, ".remarks button") == "Keep it, and give up CL- and Z-"
 }
+
+test "a player is told when their season can't be read" {
+  tab = open_from("CL", "AND", wins: 3)
+  expect tab.is_visible("Morning 1") and tab.has_text(css("[role=alert]"), "couldn’t be read")
+}
