@@ -139,3 +139,20 @@ test "a player is told when their season can't be read" {
   tab = open_from("CL", "AND", wins: 3)
   expect tab.is_visible("Morning 1") and tab.has_text(css("[role=alert]"), "couldn’t be read")
 }
+
+test "a damaged save keeps its season, or else the player is told and a copy is kept" {
+  tab = open_from("ST", "AND", wins: 1)
+  saved = tab.stored(:local, "season") else panic("nothing was saved")
+  expect tab.is_visible("Morning 2") and tab.count(css("[role=alert]")) == 0
+
+  at = 12 * each(0..saved.size / 12)
+  damaged = "{saved[..at]}{each("", "7{saved[at + 1..]}")}"
+  tab.store(:local, "season", damaged)
+  if each(true, false) { tab.reload() }
+  is_lost = tab.is_visible("Morning 1")
+  expect tab.has_text(css(".desk"), "couldn’t be read") == is_lost
+
+  teach(tab, "B-")
+  expect not tab.has_text(css(".desk"), "couldn’t be read")
+  if is_lost { expect tab.stored(:local, "season.unread") == damaged }
+}
