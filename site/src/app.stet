@@ -17,6 +17,11 @@ view Page() {
     <Scene/>
     <section class="desk" tabindex="-1">
       <Toolbar/>
+      if game.is_save_lost {
+        <p class="alert warning" role="alert">
+          "Your saved game couldn’t be read, so this is a new one. Your first move will replace it."
+        </p>
+      }
       <Scoreboard/>
       if game.duel is some(duel) { <Sunrise duel={duel}/> } else { <Night/> }
       <Ladder/>

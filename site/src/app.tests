@@ -141,18 +141,24 @@ test "a player is told when their season can't be read" {
 }
 
 test "a damaged save keeps its season, or else the player is told and a copy is kept" {
+  set_time_limit(120s)
   tab = open_from("ST", "AND", wins: 1)
   saved = tab.stored(:local, "season") else panic("nothing was saved")
-  expect tab.is_visible("Morning 2") and tab.count(css("[role=alert]")) == 0
+  (is_cut_short, reloads) = (each(true, false), each(true, false))
+  for at in 0..saved.size by 12 {
+    tab.store(:local, "season", saved)
+    tab.store(:local, "season.unread", none)
+    expect tab.is_visible("Morning 2") and tab.count(css("[role=alert]")) == 0
 
-  at = 12 * each(0..saved.size / 12)
-  damaged = "{saved[..at]}{each("", "7{saved[at + 1..]}")}"
-  tab.store(:local, "season", damaged)
-  if each(true, false) { tab.reload() }
-  is_lost = tab.is_visible("Morning 1")
-  expect tab.has_text(css(".desk"), "couldn’t be read") == is_lost
+    damaged: Text = if is_cut_short { "{saved[..at]}" } else { "{saved[..at]}7{saved[at + 1..]}" }
+    tab.store(:local, "season", damaged)
+    if reloads { tab.reload() }
+    is_lost = tab.is_visible("Morning 1")
+    expect tab.has_text(css(".desk"), "couldn’t be read") == is_lost
 
-  teach(tab, "B-")
-  expect not tab.has_text(css(".desk"), "couldn’t be read")
-  if is_lost { expect tab.stored(:local, "season.unread") == damaged }
+    teach(tab, "B-")
+    expect not tab.has_text(css(".desk"), "couldn’t be read")
+    expect tab.is_visible("Morning 2") != is_lost
+    if is_lost { expect tab.stored(:local, "season.unread") == damaged }
+  }
 }

@@ -11,6 +11,9 @@ pub type Remark = nothing | about(Call) | already_known(Call) | unreadable | ove
 
 live saved = storage.slot("season", Season(), on.outside_change: fall_quiet())
 
+// A tab that had read the game before its text was damaged still has it, and so has lost nothing.
+pub live is_save_lost = @saved.is_unreadable and @saved.value == Season()
+
 pub var remark = Remark.nothing
 
 pub live night = @saved.value.night
