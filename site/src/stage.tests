@@ -45,3 +45,14 @@ test "a real browser's synthesizer takes the whoops" with test_tabs {
   wait(500ms)
   expect shown(tab, ".bubble") == "B AND" and tab.browser_messages() == []
 }
+
+test "an ending can be heard even if it fits no beginning" with test_tabs, Speaker = Ear {} {
+  tab = open_tab("/")
+  tab.click("Mute")
+  teach(tab, "-OUND")
+  wait(5s)
+  tab.click("Mute")
+  tab.click("Hear -OUND")
+  wait(5s)
+  expect heard() == "-OUND ST-"
+}
