@@ -53,6 +53,11 @@ pub fn tryout(side: Side, song: Repertoire, call: Call) -> List<Turn> {
       and turn.pairing.call(call.part.other()).letters == partners[i]
   }
 
+  // Whoever presses a call gets to hear it.
+  claim partners.is_empty() or any turn in result {
+    any beat in turn.beats() { beat.sound() == call }
+  }
+
   song.calls(call.part.other()).map(partner => Turn { side, pairing: call.paired_with(partner) })
 }
 
