@@ -19,6 +19,7 @@ The brief left these open, and the page decides them as follows.
 - **The list** has about 3,700 words of one syllable, with no names and no added -S or -ED. It was written for this game without a dictionary, so it will have gaps. Add to it in site/src/words.txt, in order, and then run `stet accept site/src/app.stet site/src/rehearsal.Rehearsal:same`. That vouches that you've removed no word that a saved game may have as its opening.
 - **A call** is 1 to 5 letters, and may split a word anywhere.
 - **A clashing call stays** until it's set aside, and the score is 0 meanwhile. Setting a call aside and bringing it back are free.
+- **An ending that fits no beginning** is first sung alone when it's tried out, so that it can be heard.
 - **The night has 20 lessons.** A new call takes one, even if it clashes. For three, a gibbon improvises a call that fits. There's no real clock.
 - **Each morning has an opening word,** which both pairs start from and must keep. There are 14, which then repeat.
 - **There are six neighboring pairs,** each better than the last. A win brings on the next, and a tie doesn't.
@@ -36,7 +37,7 @@ These are proved for every input.
 - **Teaching** adds that call for one lesson. Before sunrise, it's refused only if the call is known or the lessons have run out.
 - **Improvising** gives that gibbon a call that doesn't clash, for three lessons. Before sunrise, it's refused only if fewer are left or no new call fits.
 - **Setting aside and bringing back** are free, and change just that call. A move that's refused changes nothing.
-- **No two calls have the same voice and notes.** A pairing's answer is scheduled if it's a word, and a silence if it isn't. A call that's tried out is paired with each of its partner's, in order.
+- **No two calls have the same voice and notes.** A pairing's answer is scheduled if it's a word, and a silence if it isn't. A call that's tried out is paired with each of its partner's, in order, and is itself sounded.
 - **The concert's program** has every pairing of both repertoires once, and no others. A pair's running score is the number of distinct words that it has sung, or 0 after a silence, and it ends at the pair's score.
 - **Singing records** that morning's opening and neighbors, and the score that each pair's song reaches in the concert. The higher score wins.
 - **After that, no move changes anything,** and no step of the season changes or loses a result. The next morning can't come before the pair has sung. It has a fresh night from the next opening, and the next neighbors after a win, until the last pair.

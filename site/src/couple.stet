@@ -21,11 +21,11 @@ pub view Couple(side: Side, coats: (Literal, Literal), mood: Mood) {
     </g>
     if @beat is some(beat) {
       <g class="bubbles">
-        <Bubble part={:beginning} text={beat.turn.pairing.beginning}/>
+        if beat.step != :solo { <Bubble part={:beginning} text={beat.turn.pairing.beginning}/> }
         if beat.step != :call {
           <Bubble
             part={:ending}
-            text={if beat.step == :answer { beat.turn.pairing.ending[..] } else { "· · ·" }}
+            text={if beat.step == :silence { "· · ·" } else { beat.turn.pairing.ending[..] }}
           />
         }
       </g>

@@ -9,12 +9,16 @@ pub type Side = ours | theirs
 // One pair's attempt at one word.
 pub data Turn { side: Side, pairing: Pairing }
 
-pub type Step = call | answer | silence
+// In a solo, the turn's ending is sung without waiting for its beginning.
+pub type Step = call | answer | silence | solo
 
 pub data Beat { turn: Turn, step: Step }
 
+// What's sung between two breaths.
+pub type Phrase = List<Beat>
+
 // The answer to a call never comes if the two don't make a word.
-pub fn Turn.beats(self) -> List<Beat> {
+pub fn Turn.beats(self) -> Phrase {
   claim result.size == 2 and result[0].sound() == @pairing.call(:beginning)
   claim if word_list.has(@pairing.beginning + @pairing.ending) {
     result[1].sound() == @pairing.call(:ending)
@@ -29,7 +33,7 @@ pub fn Turn.beats(self) -> List<Beat> {
 pub fn Beat.sound(self) -> Call? {
   match @step {
     :call => @turn.pairing.call(:beginning)
-    :answer => @turn.pairing.call(:ending)
+    :answer | :solo => @turn.pairing.call(:ending)
     :silence => none
   }
 }
@@ -43,19 +47,32 @@ pub fn Beat.length(self, turns_so_far: Size) -> Duration {
   whoop.of(call).length() * percent / 100
 }
 
-// A call is tried against each of its partner's.
-pub fn tryout(side: Side, song: Repertoire, call: Call) -> List<Turn> {
+// A call is tried against each of its partner's. An ending that fits none would never be heard, so
+// it's first sung alone.
+pub fn tryout(side: Side, song: Repertoire, call: Call) -> List<Phrase> {
+  spec pairings = turns_with(side, song, call).map(turn => turn.beats())
+  claim result.ends_with(pairings) and result.size <= pairings.size + 1
+
+  // Whoever presses a call gets to hear it.
+  claim song.calls(call.part.other()).is_empty() or any phrase in result {
+    any beat in phrase { beat.sound() == call }
+  }
+
+  turns = turns_with(side, song, call)
+  turn = turns.first() else return []
+  phrases = turns.map(other => other.beats())
+  if phrases.any(phrase => phrase.any(beat => beat.sound() == call)) { return phrases }
+  solo: List<Phrase> = [[Beat { turn, step: :solo }]]
+  solo + phrases
+}
+
+fn turns_with(side: Side, song: Repertoire, call: Call) -> List<Turn> {
   spec partners = song.calls(call.part.other())
   claim result.size == partners.size
   claim every i, turn in result {
     turn.side == side
       and turn.pairing.call(call.part) == call
       and turn.pairing.call(call.part.other()).letters == partners[i]
-  }
-
-  // Whoever presses a call gets to hear it.
-  claim partners.is_empty() or any turn in result {
-    any beat in turn.beats() { beat.sound() == call }
   }
 
   song.calls(call.part.other()).map(partner => Turn { side, pairing: call.paired_with(partner) })

@@ -3,7 +3,18 @@ const cland = Turn { side: :ours, pairing: Pairing { beginning: "CL", ending: "A
 
 test "a call is tried with each of its partner's" {
   song = Repertoire { beginnings: ["ST", "CL"], endings: ["AND", "ING"] }
-  expect tryout(:ours, song, cling.pairing.call(:beginning)) == [cland, cling]
+  expect tryout(:ours, song, cling.pairing.call(:beginning)) == [cland.beats(), cling.beats()]
+}
+
+test "a call is first sung alone only if no pairing would sound it" {
+  song = Repertoire { beginnings: ["CL", "Z"], endings: ["AND", "OCK"] }
+  (call, steps) = each(
+    (Call { part: :ending, letters: "AND" }, "solo call silence call silence"),
+    (Call { part: :ending, letters: "OCK" }, "call answer call silence"),
+    (Call { part: :beginning, letters: "Z" }, "call silence call silence"),
+  )
+  beats = tryout(:ours, song, call).flat_map(phrase => phrase)
+  expect beats.map(beat => Text(beat.step.name)).join(" ") == steps
 }
 
 test "whoops speed up to a limit, and silences don't" {

@@ -82,13 +82,14 @@ pub fn sing() {
     it.sing()
     true
   })
+
   if has_sung { give_concert() }
 }
 
 pub fn give_concert() {
   // On a phone, the gibbons may have been scrolled out of sight.
   Window.scroll_to("top")
-  stage.sing(duet.concert(@song, @their_song), is_concert: true)
+  stage.sing(duet.concert(@song, @their_song).map(turn => turn.beats()), is_concert: true)
 }
 
 pub fn start_next_morning() {

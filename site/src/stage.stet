@@ -1,6 +1,6 @@
 // What's being sung at this moment. The sound, the picture and the grid all follow it.
 import storage
-import ./duet { Beat, Turn }
+import ./duet { Beat, Phrase, Turn }
 import ./speaker { Speaker }
 
 const breath = 110ms
@@ -18,17 +18,17 @@ pub fn toggle_sound() {
   if not @is_muted { Speaker.wake() }
 }
 
-pub action sing(turns: List<Turn>, is_concert: Bool = false) {
+pub action sing(phrases: List<Phrase>, is_concert: Bool = false) {
   restart if running
 
   @concert_so_far = if is_concert { List<Turn>() } else { none }
   if not @is_muted { Speaker.wake() }
-  for index, turn in turns {
-    for next in turn.beats() {
+  for index, phrase in phrases {
+    for next in phrase {
       @beat = next
-      if next.step != :call and edit @concert_so_far is some(sung) { sung.push(turn) }
+      if next.step != :call and edit @concert_so_far is some(sung) { sung.push(next.turn) }
       length = next.length(index)
-      if not @is_muted and next.sound() is some(call) { Speaker.sing(call, turn.side, length) }
+      if not @is_muted and next.sound() is some(call) { Speaker.sing(call, next.turn.side, length) }
       await sleep(length)
     }
 

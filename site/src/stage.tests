@@ -53,6 +53,7 @@ test "an ending can be heard even if it fits no beginning" with test_tabs, Speak
   wait(5s)
   tab.click("Mute")
   tab.click("Hear -OUND")
+  expect shown(tab, ".bubble") == "OUND" and tab.count(css(".mate .singing")) == 1
   wait(5s)
   expect heard() == "-OUND ST-"
 }
