@@ -162,3 +162,10 @@ test "a damaged save keeps its season, or else the player is told and a copy is 
     if is_lost { expect tab.stored(:local, "season.unread") == damaged }
   }
 }
+
+test "a second Enter doesn't wipe out what the new call clashes with" {
+  tab = open_tab("/")
+  teach(tab, "CL-")
+  tab.press("enter")
+  expect shown(tab, ".remarks b") == "CL- clashes with -AND:" and tab.is_visible("Give up CL-")
+}
