@@ -53,7 +53,7 @@ fn Model.press(edit self, tab: BrowserTab, call: Text, is_typed: Bool) {
   }
 
   partners = @clashes(call).join(", ")
-  expect shown(tab, ".remarks b").replace(" and ", ", ")
+  expect shown(tab, ".remarks p:first-child b").replace(" and ", ", ")
     == if partners == "" { "{call} fits:" } else { "{call} clashes with {partners}:" }
 }
 
@@ -63,8 +63,17 @@ fn Model.expect_shown(self, tab: BrowserTab) {
   expect tab.texts(css(".word")) == words and tab.texts(css(".silence s")) == misses
   expect shown(tab, ".score.ours b") == "{if misses.is_empty() { Set.of(words).size } else { 0 }}"
   expect misses.is_empty() or shown(tab, ".flawed").starts_with("{misses.size} silence")
-  expect tab.texts(css(".clashing .call")).sorted()
-    == @sung().filter(call => not @clashes(call).is_empty()).sorted()
+  clashing = @sung().filter(call => not @clashes(call).is_empty())
+  expect tab.texts(css(".clashing .call")).sorted() == clashing.sorted()
+
+  // Whatever was done last, one clash is spelled out for as long as there are any.
+  told = shown(tab, ".clash b").replace(" and ", ", ")
+  expect if clashing.is_empty() {
+    told == ""
+  } else {
+    clashing.any(call => told == "{call} clashes with {@clashes(call).join(", ")}:")
+  }
+
   expect tab.texts(css(".aside button")).sorted() == @aside.sorted()
   expect shown(tab, ".clock small") == "{22 - @known.size} lessons left"
 }
