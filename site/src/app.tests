@@ -169,3 +169,10 @@ test "a second Enter doesn't wipe out what the new call clashes with" {
   tab.press("enter")
   expect shown(tab, ".remarks b") == "CL- clashes with -AND:" and tab.is_visible("Give up CL-")
 }
+
+test "a clash is still spelled out after a call that fits" {
+  tab = open_tab("/")
+  teach(tab, "CL-")
+  tab.click("Hear ST-")
+  expect shown(tab, ".remarks b") == "ST- fits: CL- clashes with -AND:"
+}

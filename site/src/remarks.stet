@@ -3,15 +3,27 @@ import ./calls { Call, max_letters }
 import ./game
 import ./singers { label, listed }
 
+// This is the last call that was tried if it clashes, or else the newest one that does.
+live clashing: Call? = if game.remark is :about(call) and is_clashing(call) {
+  call
+} else {
+  game.night.known.last_where(known => is_clashing(known))
+}
+
+fn is_clashing(call: Call) -> Bool {
+  game.night.sings(call) and not game.song.clashes(call).is_empty()
+}
+
 pub view Remarks() {
   <div class="remarks" role="status" tabindex="-1">
     match game.remark {
-      :nothing => <UnlessClashing><Invitation/></UnlessClashing>
+      :nothing => if @clashing is none { <Invitation/> }
       :unreadable => <p>"A call is 1 to {max_letters} letters, from A to Z. That took no time."</p>
       :overtaken => <p>"Another tab had changed the game, so nothing was done. Here it is now."</p>
       :already_known(call) => <AlreadyKnown call={call}/>
       :about(call) => <Report call={call}/>
     }
+    if @clashing is some(call) { <Clash call={call}/> }
   </div>
 }
 
@@ -28,27 +40,10 @@ view AlreadyKnown(call: Call) {
 }
 
 view Report(call: Call) {
-  if is_clashing(call) {
-    <Clash call={call}/>
-  } else if game.night.sings(call) {
-    <Fit call={call}/>
-  } else {
-    <UnlessClashing>
-      <p>"{label(call)} is set aside. Bringing it back takes no time."</p>
-    </UnlessClashing>
-  }
-}
-
-fn is_clashing(call: Call) -> Bool {
-  game.night.sings(call) and not game.song.clashes(call).is_empty()
-}
-
-// A clash that's left from an earlier move matters more than small talk.
-view UnlessClashing(children: view()) {
-  if game.night.known.last_where(call => is_clashing(call)) is some(earlier) {
-    <Clash call={earlier}/>
-  } else {
-    children()
+  if game.night.sings(call) {
+    if not is_clashing(call) { <Fit call={call}/> }
+  } else if @clashing is none {
+    <p>"{label(call)} is set aside. Bringing it back takes no time."</p>
   }
 }
 
