@@ -1,4 +1,4 @@
-import test_tabs { becomes_true, css, open_tab, wait }
+import test_tabs { BrowserTab, becomes_true, css, open_tab, wait }
 import ./helpers { Ear, heard, shown, teach }
 import ./speaker { Speaker }
 
@@ -84,4 +84,22 @@ test "a concert stops when another tab starts the next morning" {
   open_tab("/").click("Next morning")
   wait(1m)
   expect heard(side: :theirs) == "" and shown(tab, ".word") == "LIGHT"
+}
+
+// Opens a morning whose songs now score 8 and 6, but were recorded under another word list.
+fn open_with_result(ours: Int, theirs: Int) -> BrowserTab {
+  tab = open_tab("/")
+  teach(tab, "B- S- R- -ING")
+  tab.click("Sing at sunrise")
+  saved = tab.stored(:local, "season") else panic("nothing was saved")
+  recorded = "\"ours\":{ours},\"theirs\":{theirs}"
+  tab.store(:local, "season", saved.replace(`"ours":8,"theirs":6`, recorded))
+  tab.reload()
+  tab
+}
+
+test "a song that lost for a word that's since been listed has its result explained" {
+  tab = open_with_result(0, 6)
+  expect tab.is_visible("The Lars keep their tree") and shown(tab, ".score b") == "8 6"
+  expect tab.has_text(css(".verdict"), "The word list has changed")
 }
