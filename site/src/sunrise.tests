@@ -103,3 +103,11 @@ test "a song that lost for a word that's since been listed has its result explai
   expect tab.is_visible("The Lars keep their tree") and shown(tab, ".score b") == "8 6"
   expect tab.has_text(css(".verdict"), "The word list has changed")
 }
+
+test "the scoreboard agrees with the recorded result, or else the page gives that and says why" {
+  (ours, theirs) = (each(0, 6, 8), each(4, 6, 9))
+  tab = open_with_result(ours, theirs)
+  agrees = shown(tab, ".score b") == "{ours} {theirs}"
+  expect tab.has_text(css(".verdict"), "The word list has changed") != agrees
+  expect agrees or tab.has_text(css(".verdict"), "The result stands at {ours} to {theirs},")
+}
