@@ -46,7 +46,7 @@ The proofs stop here.
 
 - They're about the rules' values, for calls that return. None covers what the page draws, plays or saves, or which values it passes to the rules.
 - "In the list" means that the lookup finds it. That the lookup has just the words of words.txt is only tested.
-- A result is right when it's recorded, and is taken on trust when a save is read. If the list grows or the save is edited after sunrise, the result stands, though that morning's grids, scoreboard and encore are worked out afresh.
+- A result is right when it's recorded, and is taken on trust when a save is read. If the list grows or the save is edited after sunrise, the result stands, though that morning's grids, scoreboard and encore are worked out afresh. The page says so if either score has changed.
 
 A saved game is checked each time that it's read. The game starts afresh if its opening isn't a word or isn't being sung, if it knows a call twice or more calls than it had time for, or if it has set aside a call that it doesn't know. The page then says so, and at the first move the old text is kept in the browser's storage, under `season.unread`.
 

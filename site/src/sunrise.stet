@@ -7,6 +7,7 @@ import ./stage
 
 pub view Sunrise(duel: Duel) {
   live is_singing = stage.concert_so_far is not none
+  live is_outdated = duel.ours != game.song.score() or duel.theirs != game.their_song.score()
 
   <div class="verdict" class.won={not @is_singing and duel.outcome() == :won} tabindex="-1">
     <div role="status">
@@ -16,6 +17,13 @@ pub view Sunrise(duel: Duel) {
       } else {
         <h2>{headline(duel)}</h2>
         <p>{explanation(duel)}</p>
+        if @is_outdated {
+          <p>
+            "The word list has changed since sunrise. "
+            "The result stands at {duel.ours} to {duel.theirs}, "
+            "but the scoreboard, grids and encore follow the new list."
+          </p>
+        }
       }
     </div>
     <div class="row">
