@@ -176,3 +176,10 @@ test "a clash is still spelled out after a call that fits" {
   tab.click("Hear ST-")
   expect shown(tab, ".remarks b") == "ST- fits: CL- clashes with -AND:"
 }
+
+test "on a small phone, the help opens at its first rule" {
+  tab = open_tab("/")
+  tab.resize(375, 553)
+  tab.click("How to play")
+  expect tab.bounding_box(css("dialog h2")).y >= tab.bounding_box(css("dialog")).y
+}
