@@ -1,4 +1,4 @@
-import test_tabs { css, open_tab }
+import test_tabs { css, open_tab, wait }
 import ./helpers { Ear, open_from, shown, teach }
 
 with test_tabs, Speaker = Ear {}
@@ -182,4 +182,19 @@ test "on a small phone, the help opens at its first rule" {
   tab.resize(375, 553)
   tab.click("How to play")
   expect tab.bounding_box(css("dialog h2")).y >= tab.bounding_box(css("dialog")).y
+}
+
+test "every dialog opens at its top, however short the window" {
+  set_time_limit(120s)
+  tab = open_from("ST", "AND", wins: each(0, 30))
+  for (width, height) in [(340, 480), (740, 300), (1280, 800)] {
+    tab.resize(width, height)
+    for button in ["How to play", "Journal", "Sing at sunrise"] {
+      tab.click(button)
+      wait(1s)
+      expect tab.bounding_box(css("dialog h2")).y >= tab.bounding_box(css("dialog")).y
+      tab.press("escape")
+      wait(1s)
+    }
+  }
 }
