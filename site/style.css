@@ -61,6 +61,8 @@ dialog { background: #152b2b; }
 
 dialog p { color: inherit; }
 
+dialog h2 { outline: 0; }
+
 dialog.sheet { width: min(42rem, 100vw - 1.5rem); }
 
 .lessons {

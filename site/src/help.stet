@@ -6,7 +6,8 @@ import ./word_list
 
 pub view Help(on.close) {
   <dialog.Dialog class="sheet" aria-label="How to play" on.close={on.close()}>
-    <h2>"How to play"</h2>
+    // Otherwise the last button would take the focus, and scroll the first rule out of sight.
+    <h2 tabindex="-1" autofocus>"How to play"</h2>
     <p>
       <b>"Every beginning must fit every ending. "</b>
       "ST- and B- with -AND and -ILL make STAND, STILL, BAND and BILL, which scores 4. "
