@@ -62,3 +62,12 @@ test "on every opening, the neighbors are given a point for each word that they'
   tab.click("Journal")
   expect tab.texts(css("dialog tr")).has("12 PEAK Siamangs 1 35 lost")
 }
+
+test "the journal's page size can be changed back after every morning has fitted on one page" {
+  tab = open_from("ST", "AND", wins: 30)
+  tab.click("Journal")
+  for (size, rows) in [("50", 30), ("10", 10), ("100", 30), ("25", 25)] {
+    tab.type("Rows per page", size)
+    expect tab.count(css("dialog tbody tr")) == rows
+  }
+}
