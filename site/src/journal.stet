@@ -44,7 +44,7 @@ pub view Journal(on.close) {
       empty="Sing at sunrise to make the first entry."
       style.max-height="50dvh"
     />
-    if @table.page_count > 1 { <data_table.Footer table={@table}/> }
+    if not @entries.is_empty() { <data_table.Footer table={@table}/> }
     <button on.click={on.close()}>"Close"</button>
   </dialog.Dialog>
 }
