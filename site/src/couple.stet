@@ -21,7 +21,9 @@ pub view Couple(side: Side, coats: (Literal, Literal), mood: Mood) {
     </g>
     if @beat is some(beat) {
       <g class="bubbles">
-        if beat.step != :solo { <Bubble part={:beginning} text={beat.turn.pairing.beginning}/> }
+        if beat.step != :solo {
+          <Bubble part={:beginning} text={beat.turn.pairing.beginning}/>
+        }
         if beat.step != :call {
           <Bubble
             part={:ending}
