@@ -65,7 +65,7 @@ function expectWhoop(sound, call, notes, isNeighbors) {
 }
 
 // Checks that a recording is just these turns, which are written as in "B- -AND", "CL- silence" or
-// "B- -AND theirs". Returns what it measured of each of the player's calls.
+// "B- -AND theirs". Returns what it measured of each call, under a name such as "B-" or "their B-".
 async function expectSong(sound, turns) {
   const notes = await drawnNotes(), heard = new Map();
   let at = 0;
@@ -79,13 +79,22 @@ async function expectSong(sound, turns) {
       if (call === "silence") { expectRest(1100); continue; }
       const ms = (200 + 110 * (call.length - 1)) * (100 - 2 * index) / 100;
       const cycles = expectWhoop(next(ms), call, notes.get(call), side === "theirs");
-      if (side !== "theirs") heard.set(call, cycles);
+      heard.set(side === "theirs" ? `their ${call}` : call, cycles);
     }
     expectRest(110);
   }
   assert(at < 1000 * sound.length / rate, "the recording is too short");
   expectRest(Infinity);
   return heard;
+}
+
+// Names each two calls that are alike, as README.md measures that.
+function twinsIn(heard) {
+  const areAlike = (a, b) => Math.abs(a.pitch - b.pitch) < 1 && Math.abs(a.overtone - b.overtone) < 6;
+  return [...heard].flatMap(([call, cycles], i) => [...heard].slice(0, i)
+    .filter(([, others]) => others.length === cycles.length)
+    .filter(([, others]) => cycles.every((cycle, at) => areAlike(cycle, others[at])))
+    .map(([other]) => `${other} and ${call}`));
 }
 
 function savedGame(beginning, ending) {
@@ -106,12 +115,21 @@ test("each call is sung as it's drawn, and no two sound alike", async () => {
     for (const entry of await expectSong(sound, [`${beginning}- -${ending}`])) heard.set(...entry);
   }
 
-  const areAlike = (a, b) => Math.abs(a.pitch - b.pitch) < 1 && Math.abs(a.overtone - b.overtone) < 6;
-  const twins = [...heard].flatMap(([call, cycles], i) => [...heard].slice(0, i)
-    .filter(([, others]) => others.length === cycles.length)
-    .filter(([, others]) => cycles.every((cycle, at) => areAlike(cycle, others[at])))
-    .map(([other]) => `${other} and ${call}`));
-  assert.deepEqual(twins, []);
+  assert.deepEqual(twinsIn(heard), []);
+});
+
+test("none of the Lars' calls sounds like Kiri's B-, or any other in the first concert", async () => {
+  const sound = await record({ seconds: 10 }, async () => {
+    await click("Mute");
+    await teach("B-");
+    for (const button of ["Mute", "Sing at sunrise", "Sing anyway"]) await click(button);
+  });
+  const heard = await expectSong(sound, [
+    "ST- -AND", "ST- -AND theirs", "ST- -OW theirs",
+    "B- -AND", "B- -AND theirs", "B- -OW theirs",
+    "R- -AND theirs", "R- -OW theirs",
+  ]);
+  assert.deepEqual(twinsIn(heard), []);
 });
 
 async function teachAClash() {
