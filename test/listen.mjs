@@ -103,16 +103,24 @@ function savedGame(beginning, ending) {
   return { earlier: [], night };
 }
 
-test("each call is sung as it's drawn, and no two sound alike", async () => {
-  // Each letter is a call by itself, in each voice, but for J and Q, which end no word.
+// Starts the concert, and ends it once each pair has sung the opening, which has this many letters.
+async function singTheOpening(letters) {
+  for (const button of ["Sing at sunrise", "Sing anyway"]) await click(button);
+  await inPage(ms => wait(ms), 2 * (400 + 110 * letters) + 110);
+  await click("Skip to the end");
+}
+
+test("each call is sung as it's drawn, and no two sound alike, whoever sings them", async () => {
+  // Each letter is a call by itself, in all four voices, but for J and Q, which end no word.
   const words = `A-CE B-AND C-AB D-OG E-LF F-OX G-AS H-ILL I-NK J-AW K-EY L-IGHT M-OON N-OUGHT O-WL
     P-EAK Q-UIZ R-AIN S-QUID T-OP U-P V-AN W-AVE Y-AK Z-OO SE-A CA-B AR-C STRAN-D AC-E EL-F BA-G AS-H
     SK-I AR-K AL-L AR-M BA-N ZO-O CA-P CA-R GA-S CA-T FL-U RE-V CO-W BO-X BA-Y FE-Z AX-E`;
   const heard = new Map();
   for (const [beginning, ending] of words.split(/\s+/).map(word => word.split("-"))) {
-    const saved = savedGame(beginning, ending);
-    const sound = await record({ seconds: 2, saved }, () => click(`Hear ${beginning}-`));
-    for (const entry of await expectSong(sound, [`${beginning}- -${ending}`])) heard.set(...entry);
+    const saved = savedGame(beginning, ending), letters = beginning.length + ending.length;
+    const sound = await record({ seconds: 3, saved }, () => singTheOpening(letters));
+    const turn = `${beginning}- -${ending}`;
+    for (const entry of await expectSong(sound, [turn, `${turn} theirs`])) heard.set(...entry);
   }
 
   assert.deepEqual(twinsIn(heard), []);
