@@ -12,7 +12,6 @@ It's written in Stet, whose pages are experimental. It has been tried only in Ch
 
 ## Questions for the owner
 
-- **Should the neighbors have voices of their own?** They sing a fourth lower in the same two timbres, so a call of theirs can match a different one of the player's. Their B- has just the pitch and timbre of Kiri's N-, and is only fainter and further to the right.
 - **Should a hyphen on the wrong side be refused?** Hyphens are ignored, so "-ING" in Kiri's field teaches ING-, and takes a lesson.
 - **Should a double click on Improvise count once?** It improvises twice, for six lessons.
 - **Should the journal outlive a night that can't be read?** The whole season starts afresh, though only that night may be damaged.
@@ -30,7 +29,7 @@ The brief left these open, and the page decides them as follows.
 - **The night has 20 lessons.** A new call takes one, even if it clashes. For three, a gibbon improvises a call that fits. There's no real clock.
 - **Each morning has an opening word,** which both pairs start from and must keep. There are 14, which then repeat.
 - **There are six neighboring pairs,** each better than the last. A win brings on the next, and a tie doesn't.
-- **Kiri's voice is reedier than Mali's.** Some beginnings have the same tune as an ending, as B- and -F do, and that tells them apart.
+- **There are four voices, and two different calls never sound alike,** whichever gibbons sing them. Kiri is reedy and Mali is fluty. All six neighboring pairs sing a fourth lower, with brassy beginnings and hollow endings. Two singers can have the same tune, as with B- and -F, and then the timbre tells them apart. Loudness and direction don't count as a difference.
 - **Tabs share one game.** A move is made on the newest save. But a tab changes only the morning that it was showing, and sings only the song that it was showing. Otherwise the press just brings it up to date.
 
 ## The rules, and what's proved
@@ -44,7 +43,8 @@ These are proved for every input.
 - **Teaching** adds that call for one lesson. Before sunrise, it's refused only if the call is known or the lessons have run out.
 - **Improvising** gives that gibbon a call that doesn't clash, for three lessons. Before sunrise, it's refused only if fewer are left or no new call fits.
 - **Setting aside and bringing back** are free, and change just that call. A move that's refused changes nothing.
-- **No two calls of one pair have the same voice and notes.** A pairing's answer is scheduled if it's a word, and a silence if it isn't. A call that's tried out is paired with each of its partner's, in order, and its own whoop is scheduled even if it fits none.
+- **No two calls have the same voice and notes,** in one pair or across the two, and any two singers' first overtones are over 6 dB apart. That one singer's different notes are far enough apart in pitch is only tested.
+- **A tryout is complete.** A pairing's answer is scheduled if it's a word, and a silence if it isn't. A call that's tried out is paired with each of its partner's, in order, and its own whoop is scheduled even if it fits none.
 - **The concert's program** has every pairing of both repertoires once, and no others. A pair's running score is the number of distinct words that it has sung, or 0 after a silence, and it ends at the pair's score.
 - **Singing records** that morning's opening and neighbors, and the score that each pair's song reaches in the concert. The higher score wins.
 - **After that, no move changes anything,** and no step of the season changes or loses a result. The next morning can't come before the pair has sung. It has a fresh night, and the next neighbors after a win, until the last pair.
@@ -59,7 +59,7 @@ A saved game is checked each time that it's read. The game starts afresh if its 
 
 These are only tested.
 
-- **The sound.** test/listen.mjs has Chromium render the built page's audio, and measures the samples. Each note has to be loud enough, on time and at the pitch in its drawing, and no two of the player's calls that it tries may sound alike. A failed pairing has to be silent, and a concert has to have both songs without clipping. Another test compares all 26 letters in both voices. "Alike" means within a semitone throughout, with first overtones within 6 dB, and no person's ear has confirmed that.
+- **The sound.** test/listen.mjs has Chromium render the built page's audio, and measures the samples. Each note has to be loud enough, on time and at the pitch in its drawing, and no two of the calls that it tries may sound alike, whichever pair sings them. A failed pairing has to be silent, and a concert has to have both songs without clipping. Another test compares all 26 letters in all four voices. "Alike" means within a semitone throughout, with first overtones within 6 dB, and no person's ear has confirmed that.
 - **All that the page shows.** The night's grid, clash messages, score and lessons are compared with a plain model on generated moves. On every opening, the neighbors' score is compared with the words that they're heard to sing. A song that spells MOUSE twice checks that the scoreboard counts words and not pairings, so keep MOUE and MOUSSE in the list.
 - How typed calls are read, and the concert's order and pace.
 - Which word opens each morning, and which neighbors come first.

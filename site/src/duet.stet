@@ -44,7 +44,7 @@ const awkward_silence = 1100ms
 pub fn Beat.length(self, turns_so_far: Size) -> Duration {
   call = @sound() else return awkward_silence
   percent = max(45, 100 - 2 * turns_so_far)
-  whoop.of(call).length() * percent / 100
+  whoop.of(call, @turn.side).length() * percent / 100
 }
 
 // A call is tried against each of its partner's. An ending that fits none would never be heard, so

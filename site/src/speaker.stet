@@ -3,7 +3,7 @@ import browser
 import random
 import ./calls { Call }
 import ./duet { Side }
-import ./whoop
+import ./whoop { Whoop }
 
 pub port Speaker {
   // Some browsers start their sound only during a click or a key press, so call this from one.
@@ -11,11 +11,11 @@ pub port Speaker {
   sing(call: Call, side: Side, length: Duration)
 }
 
-// The neighbors are off to the right, fainter, and a fourth lower.
-table Place  | pan: F64 | volume: F64 | cents: Int {
-  near_left  | -0.5     | 0.3         | 0
-  near_right | 0.1      | 0.22        | 0
-  far        | 0.7      | 0.2         | -500
+// The neighbors are off to the right, and fainter.
+table Place  | pan: F64 | volume: F64 {
+  near_left  | -0.5     | 0.3
+  near_right | 0.1      | 0.22
+  far        | 0.7      | 0.2
 }
 
 fn place_of(call: Call, side: Side) -> Place {
@@ -47,7 +47,7 @@ pub Synthesizer is Speaker {
 
   fn sing(self, call: Call, side: Side, length: Duration) {
     outdoors = open_valley() else return
-    outdoors.sound(call, place_of(call, side), F64(length.ms()) / 1000.0)
+    outdoors.sound(whoop.of(call, side), place_of(call, side), F64(length.ms()) / 1000.0)
   }
 }
 
@@ -58,11 +58,10 @@ fn Valley.new() -> Valley {
   Valley { context, echo }
 }
 
-fn Valley.sound(self, call: Call, place: Place, seconds: F64) {
-  shape = whoop.of(call)
+fn Valley.sound(self, shape: Whoop, place: Place, seconds: F64) {
   start = @context.current_time + 0.02
   timbre = PeriodicWave(@context, imag: shape.harmonics())
-  tone = OscillatorNode(@context, periodic_wave: timbre, detune: place.cents)
+  tone = OscillatorNode(@context, periodic_wave: timbre)
   tone.frequency.set_value_curve_at_time(shape.hertz(), start, seconds)
   breath = GainNode(@context, gain: 0.0)
   breath.gain.set_value_curve_at_time(

@@ -1,5 +1,5 @@
-fn whoop_for(part: Part, typed: Str) -> Whoop {
-  of(Call.parse(part, typed) else panic("not a call"))
+fn whoop_for(part: Part, typed: Str, side: Side = :ours) -> Whoop {
+  of(Call.parse(part, typed) else panic("not a call"), side)
 }
 
 test "each letter has its own curve in each voice, at a pitch that's easy to hear" {
@@ -16,7 +16,11 @@ test "each letter has its own curve in each voice, at a pitch that's easy to hea
 // Curves can differ by far less than anyone could hear.
 test "any two letters are a semitone apart somewhere, or one has twice the other's overtone" {
   letters = "ABCDEFGHIJKLMNOPQRSTUVWXYZ".bytes
-  whoops = Part.all.flat_map(part => letters.map(letter => whoop_for(part, "{Char(letter)}")))
+  whoops = Side.all.flat_map(side => {
+    Part.all.flat_map(part => letters.map(letter => whoop_for(part, "{Char(letter)}", side)))
+  })
+
+  expect whoops.size == 4 * 26
   for later, a in whoops {
     for b in whoops[..later] {
       (tune, other_tune) = (a.hertz(), b.hertz())
