@@ -26,3 +26,31 @@ test "a gibbon can't improvise in a dead end, or without the time" {
   for _ in 0..6 { tab.click(improvise) }
   expect tab.is_visible("1 lesson left") and tab.is_disabled(improvise)
 }
+
+test "a hyphen in the wrong place is refused for nothing, and the page says whose call it is" {
+  tab = open_tab("/")
+  (kiri, mali) = ("Kiri sings beginnings", "Mali sings endings")
+  rule = "A call is 1 to 5 letters, from A to Z, with at most one hyphen,"
+  var slips: List<(Text, Text, Text)> = [
+    (kiri, "-ing", "-ING is an ending, for Mali."),
+    (mali, "B-", "B- is a beginning, for Kiri."),
+  ]
+  for typed in ["B-AND", "-B-", "B--"] {
+    slips += [(kiri, typed, "{rule} after them."), (mali, typed, "{rule} before them.")]
+  }
+
+  for (field, typed, reason) in slips {
+    tab.type(field, typed)
+    tab.press_in(field, "enter")
+    expect tab.value(field) == typed and shown(tab, ".score.ours b") == "1"
+    expect tab.is_visible("20 lessons left")
+    expect shown(tab, ".remarks p") == "{reason} That took no time."
+  }
+
+  for (field, typed) in [(kiri, " b- "), (mali, "ill")] {
+    tab.type(field, typed)
+    tab.press_in(field, "enter")
+  }
+
+  expect shown(tab, ".score.ours b") == "4" and tab.is_visible("18 lessons left")
+}
