@@ -12,7 +12,6 @@ It's written in Stet, whose pages are experimental. It has been tried only in Ch
 
 ## Questions for the owner
 
-- **Should a hyphen on the wrong side be refused?** Hyphens are ignored, so "-ING" in Kiri's field teaches ING-, and takes a lesson.
 - **Should a double click on Improvise count once?** It improvises twice, for six lessons.
 - **Should the journal outlive a night that can't be read?** The whole season starts afresh, though only that night may be damaged.
 
@@ -24,6 +23,7 @@ The brief left these open, and the page decides them as follows.
 
 - **The list** has about 3,700 words of one syllable, with no names and no added -S or -ED. It was written for this game without a dictionary, so it will have gaps. Add to it in site/src/words.txt, in order, and then run `stet accept site/src/app.stet site/src/rehearsal.Rehearsal:same`. That vouches that you've removed no word that a saved game may have as its opening.
 - **A call** is 1 to 5 letters, and may split a word anywhere.
+- **A hyphen has to face the partner.** Spaces at either end aside, Kiri's field takes letters with at most one hyphen after them, and Mali's with at most one before them. Anything else is refused, takes no lesson and stays in its field. If the other field would have read it, the page says whose call it is.
 - **A clashing call stays** until it's set aside, and the score is 0 meanwhile. Setting a call aside and bringing it back are free.
 - **An ending that fits no beginning** is first sung alone when it's tried out, so that it can be heard.
 - **The night has 20 lessons.** A new call takes one, even if it clashes. For three, a gibbon improvises a call that fits. There's no real clock.
@@ -40,6 +40,7 @@ These are proved for every input.
 - **The clashes** that are found for a call are exactly the partner's calls that it makes no word with. The calls that are found to fit are exactly those that aren't being sung and would have no clash.
 - **The neighbors** keep the opening, and every pairing of theirs is in the list. All of the openings are words.
 - **The repertoire** has just the calls that are known and not set aside, once each, and they always include the opening's two. A night starts with those two and 20 lessons.
+- **What's typed** is read as a call exactly when, spaces at either end and case aside, it's that call's letters, alone or with one hyphen on the partner's side.
 - **Teaching** adds that call for one lesson. Before sunrise, it's refused only if the call is known or the lessons have run out.
 - **Improvising** gives that gibbon a call that doesn't clash, for three lessons. Before sunrise, it's refused only if fewer are left or no new call fits.
 - **Setting aside and bringing back** are free, and change just that call. A move that's refused changes nothing.
@@ -61,7 +62,7 @@ These are only tested.
 
 - **The sound.** test/listen.mjs has Chromium render the built page's audio, and measures the samples. Each note has to be loud enough, on time and at the pitch in its drawing, and no two of the calls that it tries may sound alike, whichever pair sings them. A failed pairing has to be silent, and a concert has to have both songs without clipping. Another test compares all 26 letters in all four voices. "Alike" means within a semitone throughout, with first overtones within 6 dB, and no person's ear has confirmed that.
 - **All that the page shows.** The night's grid, clash messages, score and lessons are compared with a plain model on generated moves. On every opening, the neighbors' score is compared with the words that they're heard to sing. A song that spells MOUSE twice checks that the scoreboard counts words and not pairings, so keep MOUE and MOUSSE in the list.
-- How typed calls are read, and the concert's order and pace.
+- What the page does with a call that can't be read, and the concert's order and pace.
 - Which word opens each morning, and which neighbors come first.
 - That the neighbors learn more than the opening and get stronger, and that the best of them can be beaten from every opening.
 - That "7 more would fit" counts each call once.

@@ -17,16 +17,18 @@ pub table Part.other(self) -> Part {
 pub data Call { part: Part, letters: Letters }
 pub Call is Json
 
-// Reads what the player typed, in any case, and with or without a hyphen, as in "st-" or "ING".
+// Reads what the player typed, in any case, as in "st-", "-ing" or "ING".
 pub fn Call.parse(part: Part, typed: Str) -> Call? {
   // A call is read from just its letters, alone or with a hyphen where its partner's would go.
-  spec written = typed.trim().upper_ascii()
   claim every call: Call {
+    written = typed.trim().upper_ascii()
     with_hyphen = if part == :beginning { call.letters + "-" } else { "-" + call.letters }
     (result == call) == (call.part == part and (written == call.letters or written == with_hyphen))
   }
 
-  letters = try Letters.of(typed.replace("-", "").trim().upper_ascii())
+  text = typed.trim().upper_ascii()
+  bare = if part == :beginning { text.strip_suffix("-") } else { text.strip_prefix("-") }
+  letters = try Letters.of(bare else text)
   Call { part, letters }
 }
 

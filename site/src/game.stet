@@ -7,7 +7,14 @@ import ./season { Move, Season }
 import ./stage
 
 // What the page has to say about the player's last move.
-pub type Remark = nothing | about(Call) | already_known(Call) | unreadable | overtaken
+pub type Remark =
+  | nothing
+  | about(Call)
+  | already_known(Call)
+  | wrong_singer(Call)
+  | stray_hyphen(Part)
+  | unreadable
+  | overtaken
 
 live saved = storage.slot("season", Season(), on.outside_change: fall_quiet())
 
@@ -34,7 +41,7 @@ pub fn song_of(side: Side) -> Repertoire {
 // Returns whether the gibbon learned the call.
 pub fn teach(part: Part, typed: Str) -> Bool {
   call = Call.parse(part, typed) else {
-    @remark = :unreadable
+    @remark = why_unreadable(part, typed)
     return false
   }
 
@@ -46,6 +53,11 @@ pub fn teach(part: Part, typed: Str) -> Bool {
   if not play(:teach(call)) { return false }
   try_out(call)
   true
+}
+
+fn why_unreadable(part: Part, typed: Str) -> Remark {
+  if Call.parse(part.other(), typed) is some(call) { return :wrong_singer(call) }
+  if typed.has('-') { :stray_hyphen(part) } else { :unreadable }
 }
 
 pub fn improvise(part: Part) {

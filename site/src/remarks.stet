@@ -1,5 +1,5 @@
 // What the page says after each move, and above all which calls a new one clashes with.
-import ./calls { Call, max_letters }
+import ./calls { Call, Part, max_letters }
 import ./game
 import ./singers { label, listed }
 
@@ -19,6 +19,8 @@ pub view Remarks() {
     match game.remark {
       :nothing => if @clashing is none { <Invitation/> }
       :unreadable => <p>"A call is 1 to {max_letters} letters, from A to Z. That took no time."</p>
+      :stray_hyphen(part) => <StrayHyphen part={part}/>
+      :wrong_singer(call) => <WrongSinger call={call}/>
       :overtaken => <p>"Another tab had changed the game, so nothing was done. Here it is now."</p>
       :already_known(call) => <AlreadyKnown call={call}/>
       :about(call) => <Report call={call}/>
@@ -33,6 +35,19 @@ view Invitation() {
     ". Teach either gibbon a call. Every beginning has to make a word with every ending: "
     "one syllable, with no added S or ED."
   </p>
+}
+
+view StrayHyphen(part: Part) {
+  <p>
+    "A call is 1 to {max_letters} letters, from A to Z, with at most one hyphen, "
+    "{if part == :beginning { "after" } else { "before" }} them. That took no time."
+  </p>
+}
+
+view WrongSinger(call: Call) {
+  kind = if call.part == :beginning { "a beginning" } else { "an ending" }
+
+  <p>"{label(call)} is {kind}, for {singers.name(call.part)}. That took no time."</p>
 }
 
 view AlreadyKnown(call: Call) {
