@@ -1,4 +1,4 @@
-import test_tabs { open_tab }
+import test_tabs { open_tab, wait }
 import ./helpers { Ear, shown, teach }
 import ./speaker { Speaker }
 
@@ -53,4 +53,13 @@ test "a hyphen in the wrong place is refused for nothing, and the page says whos
   }
 
   expect shown(tab, ".score.ours b") == "4" and tab.is_visible("18 lessons left")
+}
+
+test "a double click improvises once, and a click a second later does so again" {
+  tab = open_tab("/")
+  tab.double_click(improvise)
+  expect shown(tab, "tbody .call") == "ST- B-" and tab.is_visible("17 lessons left")
+  wait(1s)
+  tab.click(improvise)
+  expect shown(tab, "tbody .call") == "ST- B- R-" and tab.is_visible("14 lessons left")
 }
