@@ -1,4 +1,4 @@
-import test_tabs { open_tab, wait }
+import test_tabs { BrowserTab, open_tab, wait }
 import ./helpers { Ear, shown, teach }
 import ./speaker { Speaker }
 
@@ -62,4 +62,51 @@ test "a double click improvises once, and a click a second later does so again" 
   wait(1s)
   tab.click(improvise)
   expect shown(tab, "tbody .call") == "ST- B- R-" and tab.is_visible("14 lessons left")
+}
+
+// The ways in which a person may press a button and mean it once.
+type Gesture = click | double_click | slow_double_click | double_tap | double_enter | held_enter
+
+fn Gesture.make(self, tab: BrowserTab, button: Str) {
+  match self {
+    :click => tab.click(button)
+    :double_click => tab.double_click(button)
+    :slow_double_click => twice(500ms, () => tab.click(button))
+    :double_tap => twice(250ms, () => tab.tap(button))
+    :double_enter => twice(100ms, () => tab.press_in(button, "enter"))
+    :held_enter => {
+      tab.focus(button)
+      tab.key_down("enter")
+      for _ in 0..10 {
+        wait(250ms)
+        tab.key_repeat("enter")
+      }
+
+      tab.key_up("enter")
+    }
+  }
+}
+
+fn twice(gap: Duration, press: fn()) {
+  press()
+  wait(gap)
+  press()
+}
+
+test "however a button is pressed, it spends its lessons once, and again a second later" {
+  gesture = Gesture.all[each(0..Gesture.all.size)]
+  (button, cost) = each(
+    (improvise, 3),
+    ("Let Mali improvise, for 3 lessons", 3),
+    ("Teach Kiri", 1),
+    ("Teach Mali", 1),
+  )
+  tab = open_tab("/")
+  for done, (beginning, ending) in [("B", "ILL"), ("S", "ACK")] {
+    tab.type("Kiri sings beginnings", beginning)
+    tab.type("Mali sings endings", ending)
+    gesture.make(tab, button)
+    expect shown(tab, ".clock small") == "{20 - cost * (done + 1)} lessons left"
+    wait(1s)
+  }
 }
