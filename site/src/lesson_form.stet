@@ -10,10 +10,21 @@ table example(part: Part) -> Str {
   :ending    => "ING…"
 }
 
+// This is short of a second, so that presses a second apart count even if the first is heard late.
+const double_press = 900ms
+
 pub view LessonForm(part: Part) {
   var typed = ""
+  var improvised_at: MonotonicTime? = none
   live is_too_late = not game.night.has_time_for(:taught)
   live still_fit = fitting_calls(game.song, part).count(call => not game.night.known.has(call))
+
+  fn improvise_once() {
+    now = Clock.monotonic()
+    if @improvised_at is some(before) and now - before < double_press { return }
+    @improvised_at = now
+    game.improvise(part)
+  }
 
   <form class={part.name} on.submit={if game.teach(part, @typed) { @typed = "" }}>
     <label for="new-{part.name}"><b>{singers.name(part)}</b>" sings {part.name}s"</label>
@@ -38,7 +49,9 @@ pub view LessonForm(part: Part) {
         class="link"
         aria-label="Let {singers.name(part)} improvise, for {improvising_lessons} lessons"
         disabled={@still_fit == 0 or not game.night.has_time_for(:improvised)}
-        on.click={game.improvise(part)}
+        on.click={improvise_once()}
+        // A browser clicks again and again for as long as Enter is held.
+        on.keydown={if event.key == "Enter" and event.repeat { event.prevent_default() }}
       >
         "Improvise ({improvising_lessons} lessons)"
       </button>

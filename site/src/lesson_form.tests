@@ -23,7 +23,11 @@ test "a gibbon can't improvise in a dead end, or without the time" {
   teach(tab, "-ZZ")
   expect tab.is_visible("No new beginning fits") and tab.is_disabled(improvise)
   tab.click("Give up -ZZ")
-  for _ in 0..6 { tab.click(improvise) }
+  for _ in 0..6 {
+    tab.click(improvise)
+    wait(1s)
+  }
+
   expect tab.is_visible("1 lesson left") and tab.is_disabled(improvise)
 }
 
@@ -94,6 +98,7 @@ fn twice(gap: Duration, press: fn()) {
 }
 
 test "however a button is pressed, it spends its lessons once, and again a second later" {
+  set_time_limit(120s)
   gesture = Gesture.all[each(0..Gesture.all.size)]
   (button, cost) = each(
     (improvise, 3),
