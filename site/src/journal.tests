@@ -1,4 +1,4 @@
-import test_tabs { css, open_tab, wait }
+import test_tabs { BrowserTab, css, open_tab, wait }
 import ./helpers { Ear, heard, open_from, shown, teach }
 import ./openings
 import ./speaker { Speaker }
@@ -70,4 +70,44 @@ test "the journal's page size can be changed back after every morning has fitted
     tab.type("Rows per page", size)
     expect tab.count(css("dialog tbody tr")) == rows
   }
+}
+
+const night_lost = "Only the night was lost"
+
+fn journal(tab: BrowserTab) -> Text {
+  tab.click("Journal")
+  entries = shown(tab, "dialog td").trim()
+  tab.click("Close")
+  entries
+}
+
+fn saved_in(tab: BrowserTab) -> Text {
+  tab.stored(:local, "season") else panic("nothing was saved")
+}
+
+test "an unsung night that can't be read starts again, and the journal and ladder are kept" {
+  tab = open_from("CL", "AND", wins: 3)
+  damaged = saved_in(tab)
+  expect tab.is_visible("Morning 4") and shown(tab, ".call") == "-ILL H-"
+  expect tab.is_visible("20 lessons left")
+  expect shown(tab, ".score.theirs") == "The Hoolocks 25 words to beat"
+  expect journal(tab) == "1 STAND Lars 9 6 won 2 STAND Lars 9 6 won 3 STAND Lars 9 6 won"
+  expect shown(tab, ".beaten .title") == "Lars" and shown(tab, ".current .title") == "Hoolocks"
+  expect tab.has_text(css("[role=alert]"), night_lost)
+
+  teach(tab, "B-")
+  tab.reload()
+  expect tab.is_visible("Morning 4") and shown(tab, ".score.ours b") == "2"
+  expect tab.stored(:local, "season.unread") == damaged and tab.count(css("[role=alert]")) == 0
+}
+
+test "a sung night that can't be read keeps its result, and the next morning starts" {
+  tab = open_tab("/")
+  teach(tab, "B- -ILL -ACK -UNK")
+  tab.click("Sing at sunrise")
+  tab.store(:local, "season", saved_in(tab).replace(`"minutes_left":48`, `"minutes_left":60`))
+  tab.reload()
+  expect tab.is_visible("Morning 2") and shown(tab, ".call") == "-IGHT L-"
+  expect shown(tab, ".score.theirs") == "The Agiles 12 words to beat"
+  expect journal(tab) == "1 STAND Lars 8 6 won" and tab.has_text(css("[role=alert]"), night_lost)
 }
