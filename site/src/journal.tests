@@ -111,3 +111,46 @@ test "a sung night that can't be read keeps its result, and the next morning sta
   expect shown(tab, ".score.theirs") == "The Agiles 12 words to beat"
   expect journal(tab) == "1 STAND Lars 8 6 won" and tab.has_text(css("[role=alert]"), night_lost)
 }
+
+// A tab may come to a damaged save afresh, or while it shows an older game, and hear of it or not.
+type Arrival = reload | heard | unheard
+
+// Returns nights that can't be read: some aren't nights, some break a rule, and some aren't JSON.
+fn spoiled(night: Str) -> List<Text> {
+  var nights: List<Text> = ["null", "7", `{}`, night.replace("57", "60"), night.replace("L", "Z")]
+  for at in 0..night.size - 1 by 25 { nights.push("{night[..at]}\n\"{night[at + 1..]}") }
+  nights
+}
+
+test "however the night is damaged, every result is kept, and no morning is sung twice" {
+  set_time_limit(120s)
+  (is_sung, arrival) = (each(false, true), Arrival.all[each(0..Arrival.all.size)])
+  tab = open_tab("/")
+  teach(tab, "B- -ILL -ACK -UNK")
+  older = saved_in(tab)
+  for button in ["Sing at sunrise", "Skip to the end", "Next morning"] { tab.click(button) }
+  teach(tab, "N-")
+  unsung = saved_in(tab)
+  night = unsung[..unsung.size - 1].cut_text(`"night":`).1 else panic("no night was saved")
+  if is_sung {
+    for button in ["Sing at sunrise", "Sing anyway", "Skip to the end"] { tab.click(button) }
+  }
+
+  (whole, results) = (saved_in(tab), journal(tab))
+  (morning, calls) = if is_sung { ("Morning 3", "-ING SW-") } else { ("Morning 2", "-IGHT L-") }
+  for other_night in spoiled(night) {
+    damaged = whole.replace(night, other_night)
+    tab.store(:local, "season", older)
+    tab.store(:local, "season", damaged, is_heard: arrival == :heard)
+    if arrival == :reload { tab.reload() }
+    if arrival == :unheard { teach(tab, "S-") }
+    expect tab.is_visible(morning) and shown(tab, ".call") == calls
+    expect tab.is_visible("20 lessons left") and tab.has_text(css(".desk"), night_lost)
+
+    teach(tab, "R-")
+    expect not tab.has_text(css(".desk"), night_lost)
+    tab.reload()
+    expect journal(tab) == results and tab.is_visible("19 lessons left")
+    expect tab.stored(:local, "season.unread") == damaged
+  }
+}
