@@ -10,15 +10,11 @@ It's written in Stet, whose pages are experimental. It has been tried only in Ch
     stet prove             # proves the claims
     stet release           # writes the site to site/dist
 
-## Questions for the owner
-
-- **Should the journal outlive a night that can't be read?** The whole season starts afresh, though only that night may be damaged.
-
 ## Playing
 
 Type a call under either gibbon and press Enter. The grid shows every pairing, and a failed one is red. Give up either side of a clash, and press **Sing at sunrise** once you're ahead. Press any call to hear it. The game is saved in the browser.
 
-The brief left these open, and the page decides them as follows.
+The brief left these open.
 
 - **The list** has about 3,700 words of one syllable, with no names and no added -S or -ED. It was written for this game without a dictionary, so it will have gaps. Add to it in site/src/words.txt, in order, and then run `stet accept site/src/app.stet site/src/rehearsal.Rehearsal:same`. That vouches that you've removed no word that a saved game may have as its opening.
 - **A call** is 1 to 5 letters, and may split a word anywhere.
@@ -30,6 +26,8 @@ The brief left these open, and the page decides them as follows.
 - **Each morning has an opening word,** which both pairs start from and must keep. There are 14, which then repeat.
 - **There are six neighboring pairs,** each better than the last. A win brings on the next, and a tie doesn't.
 - **There are four voices, and two different calls never sound alike,** whichever gibbons sing them. Kiri is reedy and Mali is fluty. All six neighboring pairs sing a fourth lower, with brassy beginnings and hollow endings. Two singers can have the same tune, as with B- and -F, and then the timbre tells them apart. Loudness and direction don't count as a difference.
+- **A result that can be read is never lost or changed because its save's night is damaged.** The journal and the ladder are kept. If that morning hadn't been sung, it starts again from its own opening with 20 lessons, and otherwise the next one starts. The page says that only the night was lost. If the results can't be read, or the text is cut short, the season starts afresh, and the page says that. Either way, at the first move the old text is kept in the browser's storage, under `season.unread`. A tab that had read the game before the damage goes on with its own night, unless the save has a result that it lacks.
+- **A result stands if the list grows after sunrise,** and the save is kept.
 - **Tabs share one game.** A move is made on the newest save. But a tab changes only the morning that it was showing, and sings only the song that it was showing. Otherwise the press just brings it up to date.
 
 ## The rules, and what's proved
@@ -49,6 +47,7 @@ These are proved for every input.
 - **The concert's program** has every pairing of both repertoires once, and no others. A pair's running score is the number of distinct words that it has sung, or 0 after a silence, and it ends at the pair's score.
 - **Singing records** that morning's opening and neighbors, and the score that each pair's song reaches in the concert. The higher score wins.
 - **After that, no move changes anything,** and no step of the season changes or loses a result. The next morning can't come before the pair has sung. It has a fresh night, and the next neighbors after a win, until the last pair.
+- **Salvaging** leaves alone a save that can be read. If only its results can be read as JSON, it keeps them all, and starts the first morning that has no result. Finding them round a night that isn't even JSON is only tested.
 
 The proofs stop here.
 
@@ -56,7 +55,7 @@ The proofs stop here.
 - "In the list" means that the lookup finds it. That the lookup has just the words of words.txt is only tested.
 - A result is right when it's recorded, and is taken on trust when a save is read. If the list grows or the save is edited after sunrise, the result stands, though that morning's grids, scoreboard and encore are worked out afresh. The page says so if either score has changed.
 
-A saved game is checked each time that it's read. The game starts afresh if its opening isn't a word or isn't being sung, if it knows a call twice or more calls than it had time for, or if it has set aside a call that it doesn't know. The page then says so, and at the first move the old text is kept in the browser's storage, under `season.unread`.
+A saved game is checked each time that it's read. Its night is damaged if it's missing or garbled, if its opening isn't a word or isn't being sung, if it knows a call twice or more calls than it had time for, or if it has set aside a call that it doesn't know.
 
 These are only tested.
 
@@ -78,7 +77,7 @@ The page and its tests are in site/src, and the script that listens to it is in 
 | word_list, calls, repertoire, rehearsal, season, openings | The rules |
 | improvising, neighbors | The search for calls that fit |
 | whoop, duet | The notes of a call, and the order of a song |
-| game, stage, speaker | The saved state, what's being sung now, and Web Audio |
+| game, salvage, stage, speaker | The saved state, what's kept of a damaged one, what's being sung now, and Web Audio |
 | scene, forest, outlines, couple, gibbon | The picture |
 | app and the rest | The controls, grids and dialogs |
 

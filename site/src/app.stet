@@ -22,6 +22,11 @@ view Page() {
           "Your saved game couldn’t be read, so this is a new one. Your first move will replace it."
         </p>
       }
+      if game.is_night_lost {
+        <p class="alert warning" role="alert">
+          "Your saved night couldn’t be read. Only the night was lost, and your results are kept."
+        </p>
+      }
       <Scoreboard/>
       if game.duel is some(duel) { <Sunrise duel={duel}/> } else { <Night/> }
       <Ladder/>

@@ -83,7 +83,7 @@ test "a clash that was left is brought up again, after the next is mended or a r
   expect shown(tab, ".remarks b") == "CL- clashes with -AND:"
 }
 
-test "a saved game that breaks the rules is started afresh" {
+test "a saved night that breaks the rules is started afresh" {
   tab = open_tab("/")
   teach(tab, "B-")
   saved = tab.stored(:local, "season") else panic("nothing was saved")
@@ -92,7 +92,7 @@ test "a saved game that breaks the rules is started afresh" {
   expect shown(tab, ".word") == "STAND"
 }
 
-test "a saved game whose opening isn't a word is started afresh" {
+test "a saved night whose opening isn't a word is started afresh" {
   (ending, word) = each(("ING", "CLING"), ("AND", "STAND"))
   tab = open_from("CL", ending)
   expect shown(tab, ".word") == word and tab.count(css(".silence, .flawed")) == 0
@@ -136,14 +136,20 @@ test "a clash that's heard from the opening's side offers only the other side to
 }
 
 test "a player is told when their season can't be read" {
-  tab = open_from("CL", "AND", wins: 3)
-  expect tab.is_visible("Morning 1") and tab.has_text(css("[role=alert]"), "couldn’t be read")
+  tab = open_from("ST", "AND", wins: 3)
+  saved = tab.stored(:local, "season") else panic("nothing was saved")
+  tab.store(:local, "season", each(saved.replace("lar", "liar"), Text(saved[..saved.size - 1])))
+  tab.reload()
+  expect tab.is_visible("Morning 1")
+  expect shown(tab, "[role=alert]")
+    == "Your saved game couldn’t be read, so this is a new one. Your first move will replace it."
 }
 
 test "a damaged save keeps its season, or else the player is told and a copy is kept" {
   set_time_limit(120s)
   tab = open_from("ST", "AND", wins: 1)
   saved = tab.stored(:local, "season") else panic("nothing was saved")
+  night_at = saved.cut_text(`,"night"`).0.size
   (is_cut_short, reloads) = (each(true, false), each(true, false))
   for at in 0..saved.size by 12 {
     tab.store(:local, "season", saved)
@@ -153,13 +159,18 @@ test "a damaged save keeps its season, or else the player is told and a copy is 
     damaged: Text = if is_cut_short { "{saved[..at]}" } else { "{saved[..at]}7{saved[at + 1..]}" }
     tab.store(:local, "season", damaged)
     if reloads { tab.reload() }
+
+    // A tab that had read the game still has it. A 7 in a result may leave one that can be read.
     is_lost = tab.is_visible("Morning 1")
-    expect tab.has_text(css(".desk"), "couldn’t be read") == is_lost
+    is_night_lost = reloads and not is_cut_short and at >= night_at
+    if not reloads or is_night_lost { expect not is_lost } else if is_cut_short { expect is_lost }
+    expect tab.has_text(css(".desk"), "couldn’t be read") == (is_lost or is_night_lost)
+    expect tab.has_text(css(".desk"), "Only the night was lost") == is_night_lost
 
     teach(tab, "B-")
     expect not tab.has_text(css(".desk"), "couldn’t be read")
     expect tab.is_visible("Morning 2") != is_lost
-    if is_lost { expect tab.stored(:local, "season.unread") == damaged }
+    if is_lost or is_night_lost { expect tab.stored(:local, "season.unread") == damaged }
   }
 }
 

@@ -3,6 +3,7 @@ import storage
 import ./calls { Call, Part }
 import ./duet { Side }
 import ./repertoire { Repertoire }
+import ./salvage
 import ./season { Move, Season }
 import ./stage
 
@@ -16,19 +17,30 @@ pub type Remark =
   | unreadable
   | overtaken
 
-live saved = storage.slot("season", Season(), on.outside_change: fall_quiet())
+const save_key = "season"
 
-// A tab that had read the game before its text was damaged still has it, and so has lost nothing.
-pub live is_save_lost = @saved.is_unreadable and @saved.value == Season()
+live saved = storage.slot(save_key, Season(), on.outside_change: fall_quiet())
+
+// The slot can't read a text whose night is damaged, so that's read here, whenever it may be new.
+var salvaged = read_salvage()
+live other_tabs = storage.watch(save_key, on.outside_change: salvage_again())
+
+// A tab that had read the game before its text was damaged still has it, and so has lost nothing,
+// unless the text has a result that's news to it.
+pub live is_night_lost = @salvaged is some(kept)
+  and not (@saved.found?.has_the_results_of(kept) else false)
+pub live is_save_lost = @saved.is_unreadable and @saved.value == Season() and not @is_night_lost
+
+live current = if @is_night_lost and @salvaged is some(kept) { kept } else { @saved.value }
 
 pub var remark = Remark.nothing
 
-pub live night = @saved.value.night
+pub live night = @current.night
 pub live song = @night.repertoire()
-pub live rivals = @saved.value.rivals()
-pub live duel = @saved.value.today
-pub live duels = @saved.value.duels()
-pub live morning = @saved.value.morning()
+pub live rivals = @current.rivals()
+pub live duel = @current.today
+pub live duels = @current.duels()
+pub live morning = @current.morning()
 
 // The opening has a live value of its own so that the neighbors don't rehearse again at every move.
 live opening = @night.opening
@@ -117,6 +129,13 @@ fn fall_quiet() {
   stage.hush()
 }
 
+fn read_salvage() -> Season? { salvage.from(try Storage.get(:local, save_key)) }
+
+fn salvage_again() {
+  @salvaged = read_salvage()
+  if @is_night_lost { fall_quiet() }
+}
+
 fn play(take move: Move) -> Bool { change_this_morning(it => it.play(move)) }
 
 // Changes the newest saved game, which this tab may not have heard of yet, unless it has gone on to
@@ -124,7 +143,16 @@ fn play(take move: Move) -> Bool { change_this_morning(it => it.play(move)) }
 // page offers only what the rules allow, so any refusal is another tab's doing.
 fn change_this_morning(attempt: pure fn(edit Season) -> Bool) -> ignorable Bool {
   shown = @morning
-  is_done = @saved.change(it => it.morning() == shown and attempt(edit it))
+  salvage_again()
+  rescued = @salvaged
+
+  // A refusal is saved too, which would take away the news of a lost night before it was shown.
+  is_news = @is_night_lost and @morning != shown
+  is_done = not is_news and @saved.change(it => {
+    if rescued is some(kept) and not it.has_the_results_of(kept) { it = copy kept }
+    it.morning() == shown and attempt(edit it)
+  })
+
   if not is_done { @remark = :overtaken }
   is_done
 }

@@ -118,7 +118,7 @@ type Arrival = reload | heard | unheard
 // Returns nights that can't be read: some aren't nights, some break a rule, and some aren't JSON.
 fn spoiled(night: Str) -> List<Text> {
   var nights: List<Text> = ["null", "7", `{}`, night.replace("57", "60"), night.replace("L", "Z")]
-  for at in 0..night.size - 1 by 25 { nights.push("{night[..at]}\n\"{night[at + 1..]}") }
+  for at in 0..night.size - 1 by 25 { nights.push(night[..at] + `\?` + night[at + 1..]) }
   nights
 }
 
@@ -141,6 +141,7 @@ test "however the night is damaged, every result is kept, and no morning is sung
   for other_night in spoiled(night) {
     damaged = whole.replace(night, other_night)
     tab.store(:local, "season", older)
+    tab.store(:local, "season.unread", none)
     tab.store(:local, "season", damaged, is_heard: arrival == :heard)
     if arrival == :reload { tab.reload() }
     if arrival == :unheard { teach(tab, "S-") }
@@ -153,4 +154,24 @@ test "however the night is damaged, every result is kept, and no morning is sung
     expect journal(tab) == results and tab.is_visible("19 lessons left")
     expect tab.stored(:local, "season.unread") == damaged
   }
+}
+
+test "a tab that had read the night before it was damaged goes on with it" {
+  tab = open_from("L", "IGHT", wins: 1)
+  teach(tab, "N-")
+  tab.store(:local, "season", saved_in(tab).replace("57", "60"), is_heard: each(true, false))
+  teach(tab, "R-")
+  tab.reload()
+  expect shown(tab, ".word") == "LIGHT NIGHT RIGHT" and journal(tab) == "1 STAND Lars 9 6 won"
+}
+
+test "two tabs that have lost the same night share the one that takes its place" {
+  tab = open_from("CL", "AND", wins: 3)
+  other = open_tab("/", browser: "other")
+  other.store(:local, "season", saved_in(tab))
+  teach(other, "B-")
+  tab.store(:local, "season", saved_in(other), is_heard: each(true, false))
+  teach(tab, "S-")
+  expect shown(tab, ".word") == "HILL BILL SILL" and tab.is_visible("Morning 4")
+  expect tab.is_visible("18 lessons left") and tab.count(css("[role=alert]")) == 0
 }

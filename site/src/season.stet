@@ -29,8 +29,14 @@ pub type Season {
 
 pub Season is Json
 
-pub fn Season.new() -> Season {
-  Season { earlier: [], night: Rehearsal(openings.after(0)), today: none }
+pub fn Season.new() -> Season { Season.after([]) }
+
+// The start of the morning that follows these results.
+pub fn Season.after(take earlier: List<Duel>) -> Season {
+  claim result.earlier == earlier and result.today is none
+  claim result.night == Rehearsal(openings.after(earlier.size))
+
+  Season { night: Rehearsal(openings.after(earlier.size)), earlier, today: none }
 }
 
 pub fn Season.morning(self) -> Int { @earlier.size + 1 }
@@ -40,6 +46,10 @@ pub fn Season.duels(self) -> List<Duel> {
   claim result.size <= @earlier.size + 1
 
   if @today is some(duel) { @earlier + [duel] } else { @earlier }
+}
+
+pub fn Season.has_the_results_of(self, other: Season) -> Bool {
+  @duels().starts_with(other.duels())
 }
 
 // Each win brings on the next pair, and the last pair keeps coming back.
