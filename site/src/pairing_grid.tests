@@ -1,5 +1,5 @@
 // The whole night's page, against a plain model that shares only the word list with it.
-import test_tabs { BrowserTab, css, open_tab }
+import test_tabs { BoundingBox, BrowserTab, becomes_true, css, open_tab, wait }
 import ./helpers { Ear, shown, teach }
 import ./speaker { Speaker }
 import ./word_list
@@ -89,4 +89,57 @@ test "the page shows and saves the words, clashes and score of a plain model" (p
 
   tab.reload()
   model.expect_shown(tab)
+}
+
+// Whether all of a box is between its grid's edges, and to the right of the beginnings.
+fn is_in_view(tab: BrowserTab, grid: Str, box: BoundingBox) -> Bool {
+  edges = tab.bounding_box(css(grid))
+  beginnings = tab.bounding_boxes(css("{grid} tbody th"))
+  beginnings.all(tile => edges.x <= tile.x and tile.x + tile.width <= box.x)
+    and box.x + box.width <= edges.x + edges.width
+}
+
+fn shows_word(tab: BrowserTab, spelling: Str) -> Bool {
+  is_in_view(tab, ".scroller.ours", tab.bounding_box(css(".ours td", showing: spelling)))
+}
+
+fn shows_column(tab: BrowserTab, ending: Str) -> Bool {
+  is_in_view(tab, ".scroller.ours", tab.bounding_box(css(".ours thead th", text: ending)))
+}
+
+const wide_song = "B- -ILL -ACK -UNK -AY -AG -ASH -AKE -OW -ALL"
+
+test "a wide grid scrolls to a new ending's column, and to a new call's red pairing" {
+  set_time_limit(120s)
+  tab = open_tab("/")
+  tab.resize(each(1280, 390), 800)
+  teach(tab, wide_song)
+  wait(5s)
+  expect shown(tab, ".score.ours b") == "20" and shows_column(tab, "-ALL")
+  expect shows_word(tab, "STALL") and shows_word(tab, "BALL")
+  teach(tab, "-EW")
+  wait(5s)
+  expect shown(tab, ".silence s") == "BEW" and shows_word(tab, "BEW")
+
+  tab.click("Give up -EW")
+  tab.scroll_by(css(".scroller"), -2000.0, 0.0)
+  wait(1s)
+  expect shows_column(tab, "-AND") and not shows_column(tab, "-ALL")
+  teach(tab, "S-")
+  wait(15s)
+  expect shown(tab, ".silence s") == "SALL" and shows_word(tab, "SALL")
+  expect tab.is_focused("Kiri sings beginnings")
+}
+
+test "on a phone, the concert scrolls to the far end of the grid and back" {
+  set_time_limit(120s)
+  tab = open_tab("/")
+  tab.resize(390, 800)
+  teach(tab, "{wide_song} S-")
+  tab.click("Give up S-")
+  tab.click("Sing at sunrise")
+  for word in ["STALL", "BAND"] {
+    expect becomes_true(20s, () => shown(tab, ".ours .sounding") == word)
+    expect shows_word(tab, word)
+  }
 }
