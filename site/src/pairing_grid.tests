@@ -1,6 +1,6 @@
 // The whole night's page, against a plain model that shares only the word list with it.
 import test_tabs { BoundingBox, BrowserTab, becomes_true, css, open_tab, wait }
-import ./helpers { Ear, shown, teach }
+import ./helpers { Ear, open_from, shown, teach }
 import ./speaker { Speaker }
 import ./word_list
 
@@ -141,5 +141,65 @@ test "on a phone, the concert scrolls to the far end of the grid and back" {
   for word in ["STALL", "BAND"] {
     expect becomes_true(20s, () => shown(tab, ".ours .sounding") == word)
     expect shows_word(tab, word)
+  }
+}
+
+// Presses Enter on a control while the grid is at one end, and expects to be shown this column.
+fn expect_scroll(tab: BrowserTab, from: F64, control: Str, ending: Str) {
+  tab.scroll_by(css(".scroller"), from, 0.0)
+  wait(500ms)
+  tab.focus(control)
+  page = tab.bounding_box(css("main"))
+  tab.press("enter")
+  wait(500ms)
+  expect shows_column(tab, ending)
+  expect (tab.bounding_box(css("main")).x, tab.bounding_box(css("main")).y) == (page.x, page.y)
+
+  // A call that's brought back takes its button with it.
+  expect tab.is_focused(if control.starts_with("Bring") { css(".aside") } else { Text(control) })
+}
+
+test "however a call comes, and wherever the grid was, only the grid moves to show it" {
+  set_time_limit(120s)
+  (width, from, is_muted) = each((340, -2000.0, true), (390, 2000.0, false), (900, -2000.0, false))
+  tab = open_tab("/")
+  tab.resize(width, 800)
+  if is_muted { tab.click("Mute") }
+  teach(tab, "B- -ILL -ACK -UNK -AY -AG -ASH -AKE")
+  expect_scroll(tab, from, "Let Mali improvise, for 3 lessons", "-ALE")
+
+  // CL- first fails with the first ending, L- with the second and R- with the fourth.
+  for (call, ending) in [("CL-", "-AND"), ("L-", "-ILL"), ("R-", "-UNK"), ("-AUGHT", "-AUGHT")] {
+    field = if call.starts_with("-") { "Mali sings endings" } else { "Kiri sings beginnings" }
+    tab.type(field, call)
+    expect_scroll(tab, from, field, ending)
+    tab.click("Give up {call}")
+    expect_scroll(tab, from, "Bring back {call}", ending)
+    tab.click("Give up {call}")
+  }
+
+  // A call that's brought back has its old place in the grid.
+  tab.click("Set -ILL aside")
+  expect_scroll(tab, from, "Bring back -ILL", "-ILL")
+}
+
+test "every pairing of a concert is in view in its own grid while it's sung" {
+  set_time_limit(120s)
+  tab = open_from("ST", "AND", wins: 5)
+  tab.resize(340, 700)
+  teach(tab, "-ILL -ACK -UNK -AY -EW")
+  for button in ["Mute", "Sing at sunrise", "Sing anyway"] { tab.click(button) }
+  wait(100ms)
+  top = tab.bounding_box(css("main")).y
+  expect tab.overflows_horizontally(css(".scroller.theirs"))
+
+  // These are the player's verse and the neighbors' first two, which start again from the left.
+  endings = tab.texts(css(".theirs thead th"))
+  turns = tab.texts(css(".ours .word")).map(word => (".scroller.ours", word))
+    + tab.texts(css(".theirs .word"))[..2 * endings.size].map(word => (".scroller.theirs", word))
+  for (grid, word) in turns {
+    expect becomes_true(2s, () => shown(tab, "{grid} .sounding") == word)
+    expect is_in_view(tab, grid, tab.bounding_box(css(".sounding")))
+    expect tab.bounding_box(css("main")).y == top
   }
 }
