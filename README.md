@@ -21,6 +21,7 @@ The brief left these open.
 - **A hyphen has to face the partner.** Spaces at either end aside, Kiri's field takes letters with at most one hyphen after them, and Mali's with at most one before them. Anything else is refused, takes no lesson and stays in its field. If the other field would have read it, the page says whose call it is.
 - **A clashing call stays** until it's set aside, and the score is 0 meanwhile. Setting a call aside and bringing it back are free.
 - **An ending that fits no beginning** is first sung alone when it's tried out, so that it can be heard.
+- **A wide grid scrolls sideways by itself.** When a call is taught, improvised or brought back, it goes to that call's first red pairing, or else to its column if it's an ending. In a concert, each grid follows the pairing that's being sung. The beginnings stay in view, and neither the page nor the keyboard's focus moves.
 - **The night has 20 lessons.** A new call takes one, even if it clashes. For three, a gibbon improvises a call that fits. There's no real clock.
 - **One press spends its lessons once.** A double click, a double tap or a held Enter on Improvise counts once, since that button ignores presses for 0.9 seconds after it has been used. Presses a second or more apart each count.
 - **Each morning has an opening word,** which both pairs start from and must keep. There are 14, which then repeat.
@@ -62,6 +63,7 @@ These are only tested.
 - **The sound.** test/listen.mjs has Chromium render the built page's audio, and measures the samples. Each note has to be loud enough, on time and at the pitch in its drawing, and no two of the calls that it tries may sound alike, whichever pair sings them. A failed pairing has to be silent, and a concert has to have both songs without clipping. Another test compares all 26 letters in all four voices. "Alike" means within a semitone throughout, with first overtones within 6 dB, and no person's ear has confirmed that.
 - **All that the page shows.** The night's grid, clash messages, score and lessons are compared with a plain model on generated moves. On every opening, the neighbors' score is compared with the words that they're heard to sing. A song that spells MOUSE twice checks that the scoreboard counts words and not pairings, so keep MOUE and MOUSSE in the list.
 - What the page does with a call that can't be read, and the concert's order and pace.
+- Where a wide grid scrolls to, which is measured in Chromium at widths from 340 to 1280.
 - That one press spends its lessons once, by mouse, finger or keyboard.
 - Which word opens each morning, and which neighbors come first.
 - That the neighbors learn more than the opening and get stronger, and that the best of them can be beaten from every opening.

@@ -1,6 +1,7 @@
 import icons { Icon }
 import widgets/dialog
 import ./game
+import ./grid_scrolling { DrawnGrids, Grids }
 import ./help { Help }
 import ./journal { Journal, Ladder }
 import ./night { Night }
@@ -10,7 +11,7 @@ import ./speaker { Speaker, Synthesizer }
 import ./stage
 import ./sunrise { Sunrise }
 
-with Speaker = Synthesizer {}
+with Speaker = Synthesizer {}, Grids = DrawnGrids {}
 
 view Page() {
   <main id="top" class="dark">

@@ -1,7 +1,7 @@
 import test_tabs { css, open_tab, wait }
-import ./helpers { Ear, open_from, shown, teach }
+import ./helpers { Ear, StillGrids, open_from, shown, teach }
 
-with test_tabs, Speaker = Ear {}
+with test_tabs, Speaker = Ear {}, Grids = StillGrids {}
 
 test "calls that fit fill the grid with words, and each is a point" {
   tab = open_tab("/")

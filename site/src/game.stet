@@ -1,7 +1,8 @@
 // The state of the game, which the browser saves, and the player's moves.
 import storage
-import ./calls { Call, Part }
+import ./calls { Call, Letters, Part }
 import ./duet { Side }
+import ./grid_scrolling { Grids }
 import ./repertoire { Repertoire }
 import ./salvage
 import ./season { Move, Season }
@@ -27,8 +28,9 @@ live other_tabs = storage.watch(save_key, on.outside_change: salvage_again())
 
 // A tab that had read the game before its text was damaged still has it, and so has lost nothing,
 // unless the text has a result that's news to it.
-pub live is_night_lost = @salvaged is some(kept)
-  and not (@saved.found?.has_the_results_of(kept) else false)
+pub live is_night_lost =
+  @salvaged is some(kept) and not (@saved.found?.has_the_results_of(kept) else false)
+
 pub live is_save_lost = @saved.is_unreadable and @saved.value == Season() and not @is_night_lost
 
 live current = if @is_night_lost and @salvaged is some(kept) { kept } else { @saved.value }
@@ -63,7 +65,7 @@ pub fn teach(part: Part, typed: Str) -> Bool {
   }
 
   if not play(:teach(call)) { return false }
-  try_out(call)
+  introduce(call)
   true
 }
 
@@ -73,7 +75,7 @@ fn why_unreadable(part: Part, typed: Str) -> Remark {
 }
 
 pub fn improvise(part: Part) {
-  if play(:improvise(part)) and @night.known.last() is some(call) { try_out(call) }
+  if play(:improvise(part)) and @night.known.last() is some(call) { introduce(call) }
 }
 
 pub fn set_aside(unwanted: [Call]) {
@@ -88,7 +90,14 @@ pub fn set_aside(unwanted: [Call]) {
 }
 
 pub fn bring_back(call: Call) {
-  if play(:bring_back(call)) { try_out(call) }
+  if play(:bring_back(call)) { introduce(call) }
+}
+
+// Tries out a call that has just joined the song, and shows its first red pairing or its column.
+fn introduce(call: Call) {
+  try_out(call)
+  column: Letters? = if call.part == :ending { call.letters } else { @song.clashes(call).first() }
+  if column is some(ending) { Grids.show_column(:ours, ending) }
 }
 
 pub fn try_out(call: Call) {

@@ -1,6 +1,7 @@
 import test_tabs { BrowserTab, css, open_blank_tab }
-import ./calls { Call }
+import ./calls { Call, Letters }
 import ./duet { Side }
+import ./grid_scrolling { Grids }
 import ./singers
 import ./speaker { Speaker }
 
@@ -43,4 +44,11 @@ pub fn heard(side: Side = :ours) -> Text {
     .filter(sung => sung.args.side == side)
     .map(sung => singers.label(sung.args.call))
     .join(" ")
+}
+
+// Measuring a grid takes Chromium, so a test that doesn't look at the scrolling leaves it out.
+pub data StillGrids {}
+
+pub StillGrids is Grids {
+  fn show_column(self, _side: Side, _ending: Letters) {}
 }

@@ -1,10 +1,11 @@
 import test_tabs { BrowserTab, css, open_tab, wait }
-import ./helpers { Ear, heard, open_from, shown, teach }
+import ./grid_scrolling { Grids }
+import ./helpers { Ear, StillGrids, heard, open_from, shown, teach }
 import ./openings
 import ./speaker { Speaker }
 import ./word_list
 
-with test_tabs, Speaker = Ear {}
+with test_tabs, Speaker = Ear {}, Grids = StillGrids {}
 
 test "the journal has each morning's scores" {
   tab = open_tab("/")

@@ -1,8 +1,9 @@
 import test_tabs { BrowserTab, open_tab, wait }
-import ./helpers { Ear, shown, teach }
+import ./grid_scrolling { Grids }
+import ./helpers { Ear, StillGrids, shown, teach }
 import ./speaker { Speaker }
 
-with test_tabs, Speaker = Ear {}
+with test_tabs, Speaker = Ear {}, Grids = StillGrids {}
 
 const improvise = "Let Kiri improvise, for 3 lessons"
 

@@ -1,8 +1,9 @@
 import test_tabs { BrowserTab, css, open_tab }
-import ./helpers { Ear, shown, teach }
+import ./grid_scrolling { Grids }
+import ./helpers { Ear, StillGrids, shown, teach }
 import ./speaker { Speaker }
 
-with test_tabs, Speaker = Ear {}
+with test_tabs, Speaker = Ear {}, Grids = StillGrids {}
 
 // Saves another tab's game without telling this one, as when the browser has frozen it.
 fn fall_behind(tab: BrowserTab, other: BrowserTab) {

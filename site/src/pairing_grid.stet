@@ -3,21 +3,37 @@ import icons { Icon }
 import ./calls { Call, Pairing }
 import ./duet { Side, Turn }
 import ./game
+import ./grid_scrolling { Grids }
 import ./repertoire { Repertoire, is_word }
 import ./singers { label }
 import ./sonogram { Sonogram }
 import ./stage
 
+task follow_the_concert {
+  run while stage.concert_so_far is not none
+  restart on stage.beat?.turn
+
+  if stage.beat is some(beat) { Grids.show_column(beat.turn.side, beat.turn.pairing.ending) }
+}
+
 pub view PairingGrid(side: Side, title: Str) {
   live song = game.song_of(side)
 
-  <div class="scroller {side.name}" role="region" aria-label={title} tabindex="0">
+  <div
+    id="grid-{side.name}"
+    class="scroller {side.name}"
+    role="region"
+    aria-label={title}
+    tabindex="0"
+  >
     <table>
       <thead>
         <tr>
           <td></td>
           for letters in @song.endings {
-            <th scope="col"><CallTile side={side} call={Call { part: :ending, letters }}/></th>
+            <th scope="col" data-ending={letters}>
+              <CallTile side={side} call={Call { part: :ending, letters }}/>
+            </th>
           }
         </tr>
       </thead>

@@ -1,8 +1,9 @@
 import test_tabs { BrowserTab, css, open_tab, wait }
-import ./helpers { Ear, teach }
+import ./grid_scrolling { Grids }
+import ./helpers { Ear, StillGrids, teach }
 import ./speaker { Speaker }
 
-with test_tabs, Speaker = Ear {}
+with test_tabs, Speaker = Ear {}, Grids = StillGrids {}
 
 test "a firefly comes for each word, and a clash embarrasses the couple" {
   tab = open_tab("/")

@@ -1,8 +1,9 @@
 import test_tabs { becomes_true, css }
-import ./helpers { Ear, open_from, shown, teach }
+import ./grid_scrolling { Grids }
+import ./helpers { Ear, StillGrids, open_from, shown, teach }
 import ./speaker { Speaker }
 
-with test_tabs, Speaker = Ear {}
+with test_tabs, Speaker = Ear {}, Grids = StillGrids {}
 
 test "a word that's spelled twice is one point, before, during and after the concert" {
   tab = open_from("MOU", "SE")

@@ -1,8 +1,9 @@
 import test_tabs { css, open_tab, wait }
-import ./helpers { Ear, heard, shown, teach }
+import ./grid_scrolling { Grids }
+import ./helpers { Ear, StillGrids, heard, shown, teach }
 
 test "a new call is sung with each answer, and a failed pairing is a silence"
-    with test_tabs, Speaker = Ear {} {
+    with test_tabs, Speaker = Ear {}, Grids = StillGrids {} {
   tab = open_tab("/")
   teach(tab, "-ING")
   wait(5s)
@@ -18,7 +19,8 @@ test "a new call is sung with each answer, and a failed pairing is a silence"
   expect heard() == "ST- -ING CL- CL- -ING" and shown(tab, ".bubble") == ""
 }
 
-test "a call that's given up isn't sung any further" with test_tabs, Speaker = Ear {} {
+test "a call that's given up isn't sung any further"
+    with test_tabs, Speaker = Ear {}, Grids = StillGrids {} {
   tab = open_tab("/")
   teach(tab, "B-")
   tab.click("Set B- aside")
@@ -26,7 +28,8 @@ test "a call that's given up isn't sung any further" with test_tabs, Speaker = E
   expect heard() == "B-" and shown(tab, ".bubble") == ""
 }
 
-test "muting lasts through a reload, until it's undone" with test_tabs, Speaker = Ear {} {
+test "muting lasts through a reload, until it's undone"
+    with test_tabs, Speaker = Ear {}, Grids = StillGrids {} {
   tab = open_tab("/")
   tab.click("Mute")
   tab.reload()
@@ -46,7 +49,8 @@ test "a real browser's synthesizer takes the whoops" with test_tabs {
   expect shown(tab, ".bubble") == "B AND" and tab.browser_messages() == []
 }
 
-test "an ending can be heard even if it fits no beginning" with test_tabs, Speaker = Ear {} {
+test "an ending can be heard even if it fits no beginning"
+    with test_tabs, Speaker = Ear {}, Grids = StillGrids {} {
   tab = open_tab("/")
   tab.click("Mute")
   teach(tab, "-OUND")

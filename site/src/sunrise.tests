@@ -1,8 +1,9 @@
 import test_tabs { BrowserTab, becomes_true, css, open_tab, wait }
-import ./helpers { Ear, heard, shown, teach }
+import ./grid_scrolling { Grids }
+import ./helpers { Ear, StillGrids, heard, shown, teach }
 import ./speaker { Speaker }
 
-with test_tabs, Speaker = Ear {}
+with test_tabs, Speaker = Ear {}, Grids = StillGrids {}
 
 test "both whole repertoires are sung, and a win brings on the next pair" {
   tab = open_tab("/")
