@@ -112,3 +112,19 @@ test "the scoreboard agrees with the recorded result, or else the page gives tha
   expect tab.has_text(css(".verdict"), "The word list has changed") != agrees
   expect agrees or tab.has_text(css(".verdict"), "The result stands at {ours} to {theirs},")
 }
+
+test "the ladder doesn't tick a win until the verdict" {
+  tab = open_tab("/")
+  teach(tab, "B- -ILL -ACK -UNK")
+  tab.click("Sing at sunrise")
+  wait(2s)
+  expect tab.count(css(".beaten, ol svg")) == 0 and not tab.has_text(css("ol"), "outsung")
+  match each("skip", "reload", "listen") {
+    "skip" => tab.click("Skip to the end")
+    "reload" => tab.reload()
+    else => wait(1m)
+  }
+
+  expect shown(tab, ".beaten .title") == "Lars" and tab.count(css("ol svg")) == 1
+  expect tab.has_text(css("ol"), "outsung")
+}
