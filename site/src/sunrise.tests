@@ -1,6 +1,6 @@
 import test_tabs { BrowserTab, becomes_true, css, open_tab, wait }
 import ./grid_scrolling { Grids }
-import ./helpers { Ear, StillGrids, heard, shown, teach }
+import ./helpers { Ear, StillGrids, heard, open_from, shown, teach }
 import ./speaker { Speaker }
 
 with test_tabs, Speaker = Ear {}, Grids = StillGrids {}
@@ -127,4 +127,29 @@ test "the ladder doesn't tick a win until the verdict" {
 
   expect shown(tab, ".beaten .title") == "Lars" and tab.count(css("ol svg")) == 1
   expect tab.has_text(css("ol"), "outsung")
+}
+
+// Returns what the page and its journal show at the concert's start, if this result was recorded.
+fn start_of_concert(ours: Int, theirs: Int) -> Text {
+  tab = open_with_result(ours, theirs)
+  tab.click("Encore")
+  page = "{tab.screen()} {tab.count(css(".won, .beaten, .proud, .glum"))}"
+  tab.click("Journal")
+  journal = shown(tab, "dialog")
+  tab.store(:local, "season", none)
+  tab.close()
+  page + journal
+}
+
+test "nothing that's shown during a concert depends on who has won it" {
+  (ours, theirs) = each((8, 6), (6, 6))
+  expect start_of_concert(ours, theirs) == start_of_concert(4, 6)
+}
+
+test "earlier wins stay in the ladder and the journal during a concert" {
+  tab = open_from("ST", "AND", wins: 1)
+  for button in ["Sing at sunrise", "Sing anyway", "Journal"] { tab.click(button) }
+  expect tab.count(css(".beaten")) == 1 and shown(tab, "dialog td").trim() == "1 STAND Lars 9 6 won"
+  wait(1m)
+  expect shown(tab, "dialog td").trim() == "1 STAND Lars 9 6 won 2 STAND Agiles 1 12 lost"
 }
