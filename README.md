@@ -26,6 +26,7 @@ The brief left these open.
 - **One press spends its lessons once.** A double click, a double tap or a held Enter on Improvise counts once, since that button ignores presses for 0.9 seconds after it has been used. Presses a second or more apart each count.
 - **Each morning has an opening word,** which both pairs start from and must keep. There are 14, which then repeat.
 - **There are six neighboring pairs,** each better than the last. A win brings on the next, and a tie doesn't.
+- **The ladder and the journal wait for the verdict.** Neither shows today's result during a concert or an encore.
 - **There are four voices, and two different calls never sound alike,** whichever gibbons sing them. Kiri is reedy and Mali is fluty. All six neighboring pairs sing a fourth lower, with brassy beginnings and hollow endings. Two singers can have the same tune, as with B- and -F, and then the timbre tells them apart. Loudness and direction don't count as a difference.
 - **A result that can be read is never lost or changed because its save's night is damaged.** The journal and the ladder are kept. If that morning hadn't been sung, it starts again from its own opening with 20 lessons, and otherwise the next one starts. The page says that only the night was lost. If the results can't be read, or the text is cut short, the season starts afresh, and the page says that. Either way, at the first move the old text is kept in the browser's storage, under `season.unread`. A tab that had read the game before the damage goes on with its own night, unless the save has a result that it lacks.
 - **A result stands if the list grows after sunrise,** and the save is kept.

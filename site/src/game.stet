@@ -44,6 +44,9 @@ pub live duel = @current.today
 pub live duels = @current.duels()
 pub live morning = @current.morning()
 
+// Today's result is recorded before the first note, but isn't told until the verdict.
+pub live told_duels = if stage.concert_so_far is none { @duels } else { @current.earlier }
+
 // The opening has a live value of its own so that the neighbors don't rehearse again at every move.
 live opening = @night.opening
 pub live their_song = @rivals.song(@opening)

@@ -22,7 +22,7 @@ fn entry_for(index: Int, duel: Duel) -> Entry {
 }
 
 pub view Journal(on.close) {
-  live entries = List.filled_by(game.duels.size, i => entry_for(i, game.duels[i]))
+  live entries = List.filled_by(game.told_duels.size, i => entry_for(i, game.told_duels[i]))
   live columns = [
     data_table.column("morning", "Morning"),
     data_table.column("opening", "Opening"),
@@ -53,7 +53,7 @@ pub view Ladder() {
   <h3 id="ladder">"Neighbors to outsing"</h3>
   <ol aria-labelledby="ladder">
     for pair in Neighbors.all {
-      is_beaten = game.duels.any(duel => duel.rivals == pair and duel.outcome() == :won)
+      is_beaten = game.told_duels.any(duel => duel.rivals == pair and duel.outcome() == :won)
       <li class.beaten={is_beaten} class.current={pair == game.rivals}>
         if is_beaten { <Icon name={icons.check}/> }
         <span class="title">{pair.title}</span>
