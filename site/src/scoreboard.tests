@@ -32,3 +32,13 @@ test "the first silence wipes out the running score, and no later word brings it
     expect shown(tab, ".score.ours b, .score.ours small") == "{score} words so far"
   }
 }
+
+test "the clock gives a time of day at every lesson, from 5:00 a.m. until sunrise" {
+  tab = open_from("ST", "AND")
+  for lessons, letter in "ABCDEFGHIJKLMNOPQRST".bytes {
+    expect shown(tab, ".clock b") == "5:{(3 * lessons).zero_pad(2)} a.m."
+    teach(tab, "{Char(letter)}-")
+  }
+
+  expect shown(tab, ".clock b") == "6:00 a.m."
+}
