@@ -22,7 +22,7 @@ The brief left these open.
 - **A clashing call stays** until it's set aside, and the score is 0 meanwhile. Setting a call aside and bringing it back are free.
 - **An ending that fits no beginning** is first sung alone when it's tried out, so that it can be heard.
 - **A wide grid scrolls sideways by itself.** When a call is taught, improvised or brought back, it goes to that call's first red pairing, or else to its column if it's an ending. In a concert, each grid follows the pairing that's being sung. The beginnings stay in view, and neither the page nor the keyboard's focus moves.
-- **The night has 20 lessons.** A new call takes one, even if it clashes. For three, a gibbon improvises a call that fits. There's no real clock.
+- **The night has 20 lessons.** A new call takes one, even if it clashes. For three, a gibbon improvises a call that fits. The clock shows a time of day, from 5:00 a.m., and only lessons move it.
 - **One press spends its lessons once.** A double click, a double tap or a held Enter on Improvise counts once, since that button ignores presses for 0.9 seconds after it has been used. Presses a second or more apart each count.
 - **Each morning has an opening word,** which both pairs start from and must keep. There are 14, which then repeat.
 - **There are six neighboring pairs,** each better than the last. A win brings on the next, and a tie doesn't.

@@ -31,7 +31,10 @@ small { color: var(--muted-foreground); }
   text-align: center;
 }
 
-.clock b { font-size: 1.3rem; }
+.clock b {
+  font-size: 1.3rem;
+  white-space: nowrap;
+}
 
 .track, .track span {
   display: block;

@@ -43,7 +43,7 @@ view NightClock() {
   live lessons = @minutes_left / Lesson.taught.minutes
 
   <p class="clock">
-    <b>"{@now / 60}:{(@now % 60).zero_pad(2)}"</b>
+    <b>"{@now / 60}:{(@now % 60).zero_pad(2)} a.m."</b>
     <span class="track">
       <span style.width="{100 - 100 * @minutes_left / night_minutes}%"></span>
     </span>

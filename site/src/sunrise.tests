@@ -9,7 +9,7 @@ test "both whole repertoires are sung, and a win brings on the next pair" {
   tab = open_tab("/")
   tab.click("Mute")
   teach(tab, "B- S- R- -ING")
-  expect shown(tab, ".clock b, .clock small") == "5:12 16 lessons left"
+  expect shown(tab, ".clock b, .clock small") == "5:12 a.m. 16 lessons left"
   expect shown(tab, ".score b, .score small") == "8 4 × 2, all words 6 words to beat"
   tab.click("Mute")
   tab.click("Sing at sunrise")
@@ -66,7 +66,9 @@ test "when the night runs out, calls can still be set aside" {
   )
   expect tab.is_visible("1 lesson left")
   teach(tab, "-ZZ")
-  expect tab.is_visible("6:00") and tab.is_disabled("Teach Kiri") and tab.is_disabled("Teach Mali")
+  expect tab.is_visible("6:00 a.m.")
+    and tab.is_disabled("Teach Kiri")
+    and tab.is_disabled("Teach Mali")
   tab.click("Give up -ZZ")
   expect shown(tab, ".score b") == "20 6"
 }
