@@ -14,7 +14,7 @@ It's written in Stet, whose pages are experimental. It has been tried only in Ch
 
 Type a call under either gibbon and press Enter. The grid shows every pairing, and a failed one is red. Give up either side of a clash, and press **Sing at sunrise** once you're ahead. Press any call to hear it. The game is saved in the browser.
 
-The brief left these open.
+The brief left these open, and the page settles them as follows.
 
 - **The list** has about 3,700 words of one syllable, with no names and no added -S or -ED. It was written for this game without a dictionary, so it will have gaps. Add to it in site/src/words.txt, in order, and then run `stet accept site/src/app.stet site/src/rehearsal.Rehearsal:same`. That vouches that you've removed no word that a saved game may have as its opening.
 - **A call** is 1 to 5 letters, and may split a word anywhere.
@@ -23,7 +23,7 @@ The brief left these open.
 - **An ending that fits no beginning** is first sung alone when it's tried out, so that it can be heard.
 - **A wide grid scrolls sideways by itself.** When a call is taught, improvised or brought back, it goes to that call's first red pairing, or else to its column if it's an ending. In a concert, each grid follows the pairing that's being sung. The beginnings stay in view, and neither the page nor the keyboard's focus moves.
 - **The night has 20 lessons.** A new call takes one, even if it clashes. For three, a gibbon improvises a call that fits. The clock shows a time of day, from 5:00 a.m., and only lessons move it.
-- **One press spends its lessons once.** A double click, a double tap or a held Enter on Improvise counts once, since that button ignores presses for 0.9 seconds after it has been used. Presses a second or more apart each count.
+- **What's refused costs nothing, and one press spends its lessons once.** A double click, a double tap or a held Enter on Improvise counts once, since that button ignores presses for 0.9 seconds after it has been used. Presses a second or more apart each count.
 - **Each morning has an opening word,** which both pairs start from and must keep. There are 14, which then repeat.
 - **There are six neighboring pairs,** each better than the last. A win brings on the next, and a tie doesn't.
 - **The ladder and the journal wait for the verdict.** Neither shows today's result during a concert or an encore.
@@ -63,6 +63,7 @@ These are only tested.
 
 - **The sound.** test/listen.mjs has Chromium render the built page's audio, and measures the samples. Each note has to be loud enough, on time and at the pitch in its drawing, and no two of the calls that it tries may sound alike, whichever pair sings them. A failed pairing has to be silent, and a concert has to have both songs without clipping. Another test compares all 26 letters in all four voices. "Alike" means within a semitone throughout, with first overtones within 6 dB, and no person's ear has confirmed that.
 - **All that the page shows.** The night's grid, clash messages, score and lessons are compared with a plain model on generated moves. On every opening, the neighbors' score is compared with the words that they're heard to sing. A song that spells MOUSE twice checks that the scoreboard counts words and not pairings, so keep MOUE and MOUSSE in the list.
+- That nothing on the page gives away a concert's ending.
 - What the page does with a call that can't be read, and the concert's order and pace.
 - Where a wide grid scrolls to, which is measured in Chromium at widths from 340 to 1280.
 - That one press spends its lessons once, by mouse, finger or keyboard.
