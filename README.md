@@ -21,7 +21,7 @@ The brief left these open, and the page settles them as follows.
 - **A hyphen has to face the partner.** Spaces at either end aside, Kiri's field takes letters with at most one hyphen after them, and Mali's with at most one before them. Anything else is refused, takes no lesson and stays in its field. If the other field would have read it, the page says whose call it is.
 - **A clashing call stays** until it's set aside, and the score is 0 meanwhile. Setting a call aside and bringing it back are free.
 - **An ending that fits no beginning** is first sung alone when it's tried out, so that it can be heard.
-- **A wide grid scrolls sideways by itself.** When a call is taught, improvised or brought back, it goes to that call's first red pairing, or else to its column if it's an ending. In a concert, each grid follows the pairing that's being sung. The beginnings stay in view, and neither the page nor the keyboard's focus moves.
+- **A wide grid scrolls sideways by itself.** When a call is taught, improvised or brought back, it goes to that call's first red pairing, or else to its column if it's an ending. In a concert, each grid follows the pairing that's being sung. The beginnings stay in view, the corner above them stays empty, and neither the page nor the keyboard's focus moves.
 - **The night has 20 lessons.** A new call takes one, even if it clashes. For three, a gibbon improvises a call that fits. The clock shows a time of day, from 5:00 a.m., and only lessons move it.
 - **What's refused costs nothing, and one press spends its lessons once.** A double click, a double tap or a held Enter on Improvise counts once, since that button ignores presses for 0.9 seconds after it has been used. Presses a second or more apart each count.
 - **Each morning has an opening word,** which both pairs start from and must keep. There are 14, which then repeat.
@@ -30,7 +30,19 @@ The brief left these open, and the page settles them as follows.
 - **There are four voices, and two different calls never sound alike,** whichever gibbons sing them. Kiri is reedy and Mali is fluty. All six neighboring pairs sing a fourth lower, with brassy beginnings and hollow endings. Two singers can have the same tune, as with B- and -F, and then the timbre tells them apart. Loudness and direction don't count as a difference.
 - **A result that can be read is never lost or changed because its save's night is damaged.** The journal and the ladder are kept. If that morning hadn't been sung, it starts again from its own opening with 20 lessons, and otherwise the next one starts. The page says that only the night was lost. If the results can't be read, or the text is cut short, the season starts afresh, and the page says that. Either way, at the first move the old text is kept in the browser's storage, under `season.unread`. A tab that had read the game before the damage goes on with its own night, unless the save has a result that it lacks.
 - **A result stands if the list grows after sunrise,** and the save is kept.
-- **Tabs share one game.** A move is made on the newest save. But a tab changes only the morning that it was showing, and sings only the song that it was showing. Otherwise the press just brings it up to date.
+- **Tabs share one game.** A move is made on the newest save. But a tab changes only the morning or the practice that it was showing, and sings only the song that it was showing. Otherwise the press just brings it up to date.
+
+### The songbook and practice
+
+- **An opening's perfect score** is the most that any song from it can score in 20 lessons. Each build works it out from the list, and the page is given only the number. The night shows it, with the player's best.
+- **The songbook** lists the 14 openings in order, each with its perfect score, best and medal. Bronze takes half of the perfect score, silver three quarters and gold all of it, with no rounding. A best stands if the list grows, and its medal is worked out afresh.
+- **Any song that's been sung counts,** won, lost or in practice, unless it scored 0. A result from before the songbook counts by its score, and has its song only if that morning is still showing. A tie is no new best, and keeps the earlier song, or supplies one if there was none.
+- **A kept song** can be seen as a grid, and heard except during a concert. It stops when it's put away.
+- **A verdict** gives the perfect score, the song's medal, and whether it was a new best when it was sung. For a song that scored, two hints come below its buttons. One lists the unsung calls that would have fitted, including any that were set aside. The other names the call that alone kept out the most unsung calls. That's never one of the opening's two, and a tie goes to the call that was learned first.
+- **The songbook and the hints wait for the verdict.** During a concert or an encore, the songbook is as it would be without that song.
+- **An opening can be practiced** once it's been sung at a sunrise, but not while it's the opening of an unsung morning. A practice is a fresh night under the usual rules, with no neighbors, and counts only for the songbook. It never changes the morning, the journal or the ladder.
+- **There's one practice at a time,** which outlasts a reload and which tabs share. Leaving or replacing it drops it, after a question if it's unsung and has used lessons. A tab drops only the practice that it was showing, as it was showing it.
+- **The season, the songbook and the practice are saved apart,** so damage to one doesn't cost the others, and the page says what was lost. A damaged kept song costs just that song, and its score stands. But if a song is flawless and has some other score than the one beside it, either could be wrong, so both go. A practice is also dropped if damage to the season leaves its opening one that can't be practiced.
 
 ## The rules, and what's proved
 
