@@ -116,3 +116,22 @@ test "every pairing of a concert is in view in its own grid while it's sung" {
     expect tab.bounding_box(css("main")).y == top
   }
 }
+
+test "the corner above the beginnings stays empty while the endings scroll" {
+  set_time_limit(120s)
+  tab = open_tab("/")
+  tab.resize(each(1280, 390), 800)
+  teach(tab, wide_song)
+  wait(5s)
+  corner = tab.bounding_box(css("thead td"))
+  beginning = tab.bounding_boxes(css("tbody th"))[0]
+  expect tab.bounding_boxes(css("thead th")).any(ending => ending.overlaps(corner))
+  expect (corner.x, corner.width) == (beginning.x, beginning.width)
+
+  // This fails if anything is drawn over the corner at that point.
+  for x in 1..10 {
+    for y in [1.0, corner.height / 2.0] {
+      tab.point_at(css("thead td"), corner.width * F64(x) / 10.0, y)
+    }
+  }
+}

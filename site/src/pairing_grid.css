@@ -28,6 +28,20 @@ tbody th {
   z-index: 1;
 }
 
+/* The endings slide under the corner, along with their buttons, which stick out above them. */
+thead td {
+  position: sticky;
+  left: 0;
+  z-index: 2;
+}
+
+thead td::before {
+  content: "";
+  position: absolute;
+  inset: -10px 0 -4px -4px;
+  background: var(--grid-ground, var(--background));
+}
+
 .word, .silence {
   width: 5.5rem;
   padding: 0 0.45rem;
