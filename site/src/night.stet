@@ -6,10 +6,12 @@ import ./game
 import ./lesson_form { LessonForm }
 import ./pairing_grid { PairingGrid, SetAside }
 import ./remarks { Remarks }
+import ./target { Target }
 
 live is_ahead = game.song.score() > game.their_song.score()
 
 pub view Night() {
+  <Target/>
   <div class="lessons">
     for part in Part.all { <LessonForm part={part}/> }
   </div>

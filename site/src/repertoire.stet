@@ -6,6 +6,11 @@ pub data Repertoire { beginnings: List<Letters>, endings: List<Letters> }
 
 pub fn is_word(pairing: Pairing) -> Bool { word_list.has(pairing.spelling()) }
 
+// The song that's just one pairing.
+pub fn Repertoire.of(pairing: Pairing) -> Repertoire {
+  Repertoire { beginnings: [pairing.beginning], endings: [pairing.ending] }
+}
+
 pub fn Repertoire.calls(self, part: Part) -> [Letters] {
   match part {
     :beginning => @beginnings
@@ -15,6 +20,11 @@ pub fn Repertoire.calls(self, part: Part) -> [Letters] {
 
 pub spec fn Repertoire.has_no_call_twice(self) -> Bool {
   @beginnings.all_distinct(letters => letters) and @endings.all_distinct(letters => letters)
+}
+
+pub spec fn Repertoire.is_within(self, other: Repertoire) -> Bool {
+  (every letters in @beginnings { other.beginnings.has(letters) })
+    and (every letters in @endings { other.endings.has(letters) })
 }
 
 // Returns the partner's calls that this one makes no word with.
@@ -49,9 +59,17 @@ pub fn Repertoire.spellings(self) -> Set<Text> {
     }
   }
 
+  claim result.size <= @beginnings.size * @endings.size
+
   var found = Set<Text>()
-  for beginning in @beginnings {
-    for ending in @endings { found.add(beginning + ending) }
+  for row, beginning in @beginnings {
+    invariant found.size <= row * @endings.size
+
+    for column, ending in @endings {
+      invariant found.size <= row * @endings.size + column
+
+      found.add(beginning + ending)
+    }
   }
 
   found

@@ -1,0 +1,4 @@
+p {
+  margin: 0;
+  color: var(--muted-foreground);
+}
