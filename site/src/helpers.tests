@@ -28,6 +28,19 @@ pub fn teach(tab: BrowserTab, written: Str) {
   }
 }
 
+// Teaches a song of 36 words from STAND, with one call that fits set aside.
+pub fn teach_the_first_song(tab: BrowserTab) {
+  teach(tab, "H- B- L- R- S- -ACK -AG -AKE -ASH -OW -ANK")
+  tab.click("Set -ANK aside")
+}
+
+// Sings, whether or not the page asks first, and skips to the verdict.
+pub fn sing(tab: BrowserTab) {
+  tab.click("Sing at sunrise")
+  if tab.is_visible("Sing anyway") { tab.click("Sing anyway") }
+  tab.click("Skip to the end")
+}
+
 // Returns the text of everything that matches a selector, with spaces between.
 pub fn shown(tab: BrowserTab, selector: Str) -> Text { tab.texts(css(selector)).join(" ") }
 

@@ -1,5 +1,6 @@
 // The concert, and its verdict.
 import icons { Icon }
+import ./appraisal { Hints, Standing }
 import ./game
 import ./pairing_grid { PairingGrid }
 import ./season { Duel }
@@ -17,6 +18,7 @@ pub view Sunrise(duel: Duel) {
       } else {
         <h2>{headline(duel)}</h2>
         <p>{explanation(duel)}</p>
+        <Standing score={duel.ours}/>
         if @is_outdated {
           <p>
             "The word list has changed since sunrise. "
@@ -39,6 +41,7 @@ pub view Sunrise(duel: Duel) {
       }
     </div>
   </div>
+  if not @is_singing and duel.ours > 0 { <Hints/> }
   <div class="songs">
     <div><h3>"Kiri & Mali"</h3><PairingGrid side={:ours} title="Your repertoire"/></div>
     <div>

@@ -1,0 +1,58 @@
+// What a verdict says of the song itself: how near it came to perfect, and what it missed.
+import icons { Icon }
+import ./calls { Part }
+import ./game
+import ./hints
+import ./medals { Medal }
+import ./perfect
+import ./singers { label, listed }
+
+pub view Standing(score: Size) {
+  if perfect.score(game.night.opening) is some(most) {
+    <p class="standing">
+      <Award medal={medals.earned(score, most)}/>
+      " {score} out of a perfect {most}."
+    </p>
+  }
+}
+
+pub view Award(medal: Medal?) {
+  if medal is some(won) {
+    <span class="medal {won.name}"><Icon name={icons.medal}/>{won.title}</span>
+  } else {
+    <span class="medal">"No medal"</span>
+  }
+}
+
+// These come after the verdict's buttons, and a long list scrolls.
+pub view Hints() {
+  <div class="hints" role="region" aria-label="What you missed" tabindex="0">
+    <h3>"What you missed"</h3>
+    <InTheWay/>
+    for part in Part.all { <WouldFit part={part}/> }
+  </div>
+}
+
+view WouldFit(part: Part) {
+  live missed = hints.would_fit(game.night, part).map(label)
+
+  <p class="missed {part.name}">
+    <b>"{singers.name(part)}: "</b>
+    if @missed.is_empty() {
+      "No other {part.name} would have fitted."
+    } else {
+      "{@missed.size.with_noun(part.name, "{part.name}s")} would have fitted: {listed(@missed)}."
+    }
+  </p>
+}
+
+view InTheWay() {
+  live worst = hints.most_in_the_way(game.night)
+
+  if @worst is some(call) {
+    <p class="in-the-way {call.part.name}">
+      <b>{label(call)}</b>
+      " was most in the way. It kept out {listed(hints.kept_out(game.night, call).map(label))}."
+    </p>
+  }
+}
