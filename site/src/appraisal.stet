@@ -11,7 +11,14 @@ pub view Standing(score: Size) {
   if perfect.score(game.night.opening) is some(most) {
     <p class="standing">
       <Award medal={medals.earned(score, most)}/>
-      " {score} out of a perfect {most}."
+      " {score} out of a perfect {most}. "
+      if game.told_book.is_new_best(game.night_id) {
+        <b>"A new best!"</b>
+      } else if score > 0 {
+        "Not a new best: yours is {game.told_book.best_score(game.night.opening.spelling())}."
+      } else {
+        "Not a new best."
+      }
     </p>
   }
 }

@@ -6,6 +6,7 @@ import ./grid_scrolling { Grids }
 import ./repertoire { Repertoire }
 import ./salvage
 import ./season { Move, Season }
+import ./songbook { NightId, Songbook }
 import ./stage
 
 // What the page has to say about the player's last move.
@@ -35,6 +36,12 @@ pub live is_save_lost = @saved.is_unreadable and @saved.value == Season() and no
 
 live current = if @is_night_lost and @salvaged is some(kept) { kept } else { @saved.value }
 
+// The songbook is saved apart from the season, so that damage to one doesn't cost the other.
+live saved_book = storage.slot("songbook", Songbook())
+
+// A season that was saved before there was a songbook has results that aren't in it yet.
+live book = filed(@saved_book.value, @current)
+
 pub var remark = Remark.nothing
 
 pub live night = @current.night
@@ -43,9 +50,11 @@ pub live rivals = @current.rivals()
 pub live duel = @current.today
 pub live duels = @current.duels()
 pub live morning = @current.morning()
+pub live night_id = NightId.morning(@morning)
 
 // Today's result is recorded before the first note, but isn't told until the verdict.
 pub live told_duels = if stage.concert_so_far is none { @duels } else { @current.earlier }
+pub live told_book = if stage.concert_so_far is none { @book } else { @book.without(@night_id) }
 
 // The opening has a live value of its own so that the neighbors don't rehearse again at every move.
 live opening = @night.opening
@@ -53,6 +62,11 @@ pub live their_song = @rivals.song(@opening)
 
 pub fn song_of(side: Side) -> Repertoire {
   if side == :ours { @song } else { @their_song }
+}
+
+fn filed(take book: Songbook, season: Season) -> Songbook {
+  book.file(season)
+  book
 }
 
 // Returns whether the gibbon learned the call.
@@ -119,7 +133,9 @@ pub fn sing() {
     true
   })
 
-  if has_sung { give_concert() }
+  if not has_sung { return }
+  save_the_songs()
+  give_concert()
 }
 
 pub fn give_concert() {
@@ -150,17 +166,33 @@ fn salvage_again() {
 
 fn play(take move: Move) -> Bool { change_this_morning(it => it.play(move)) }
 
+fn save_the_songs() {
+  season = @current
+  @saved_book.change(it => it.file(season))
+}
+
+// Reads what other tabs have saved. Returns false if this tab was showing some other night.
+fn catch_up() -> Bool {
+  shown = @night_id
+  @saved.read_again()
+  salvage_again()
+  if @night_id != shown { return false }
+
+  // The press may be about to drop a night whose song isn't in the saved book.
+  save_the_songs()
+  true
+}
+
 // Changes the newest saved game, which this tab may not have heard of yet, unless it has gone on to
 // another morning. Even a refusal catches the tab up, so one press has to be one call of this. The
 // page offers only what the rules allow, so any refusal is another tab's doing.
 fn change_this_morning(attempt: pure fn(edit Season) -> Bool) -> ignorable Bool {
   shown = @morning
-  salvage_again()
-  rescued = @salvaged
 
   // A refusal is saved too, which would take away the news of a lost night before it was shown.
-  is_news = @is_night_lost and @morning != shown
-  is_done = not is_news and @saved.change(it => {
+  is_current = catch_up()
+  rescued = @salvaged
+  is_done = is_current and @saved.change(it => {
     if rescued is some(kept) and not it.has_the_results_of(kept) { it = copy kept }
     it.morning() == shown and attempt(edit it)
   })

@@ -1,8 +1,10 @@
 // What a pair of gibbons sings, which of its calls clash, and what it scores.
+import json { Json }
 import ./calls { Call, Letters, Pairing, Part }
 import ./word_list
 
 pub data Repertoire { beginnings: List<Letters>, endings: List<Letters> }
+pub Repertoire is Json
 
 pub fn is_word(pairing: Pairing) -> Bool { word_list.has(pairing.spelling()) }
 

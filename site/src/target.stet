@@ -3,7 +3,13 @@ import ./game
 import ./perfect
 
 pub view Target() {
+  live opening = game.night.opening.spelling()
+  live best = game.told_book.best_score(@opening)
+
   if perfect.score(game.night.opening) is some(most) {
-    <p class="target">"A perfect song from {game.night.opening.spelling()} scores {most}."</p>
+    <p class="target">
+      "A perfect song from {@opening} scores {most}. "
+      if @best == 0 { "You have no best yet." } else { "Your best is {@best}." }
+    </p>
   }
 }

@@ -1,0 +1,94 @@
+// The best song from each opening.
+import json { Json }
+import ./repertoire { Repertoire }
+import ./season { Season }
+
+// Tells one night from every other.
+pub type NightId = morning(Int)
+pub NightId is Json
+
+// This isn't an optional, so that a save which has lost the field is seen to be damaged.
+pub type Song = kept(Repertoire) | missing
+pub Song is Json
+
+// `night` lets a verdict find its own song.
+pub data Entry { opening: Text, score: Size, night: NightId?, song: Song }
+pub Entry is Json
+
+// An entry stays after it's been beaten, because an encore shows the book without its own song.
+pub type Songbook { pub readonly entries: List<Entry> }
+  claim every entry in @entries { entry.score > 0 and entry.has_its_own_song() }
+
+pub Songbook is Json
+
+pub fn Songbook.new() -> Songbook { Songbook { entries: [] } }
+
+// Whether the song, if there is one, has the opening word and the score.
+pub fn Entry.has_its_own_song(self) -> Bool {
+  :kept(song) = @song else return true
+  song.score() == @score
+    and song.spellings().has(@opening)
+    and Set.of(song.beginnings).size == song.beginnings.size
+    and Set.of(song.endings).size == song.endings.size
+}
+
+// A higher score is better, and so is the same score with a song.
+fn Entry.beats(self, other: Entry) -> Bool {
+  @score > other.score or (@score == other.score and @song is :kept(_) and other.song is :missing)
+}
+
+pub fn Songbook.best(self, opening: Str) -> Entry? {
+  claim (result is none) == every entry in @entries { entry.opening != opening }
+  claim if result is some(best) {
+    @entries.has(best)
+      and best.opening == opening
+      and every entry in @entries { entry.opening != opening or not entry.beats(best) }
+  }
+
+  var best: Entry? = none
+  for entry in @entries {
+    if entry.opening != opening { continue }
+    if best is some(so_far) and not entry.beats(so_far) { continue }
+    best = entry
+  }
+
+  best
+}
+
+// This is 0 if the opening has no best.
+pub fn Songbook.best_score(self, opening: Str) -> Size { @best(opening)?.score else 0 }
+
+pub fn Songbook.add(edit self, take entry: Entry) {
+  if not entry.has_its_own_song() { entry.song = :missing }
+  is_outdone = @entries.any(other => other.opening == entry.opening and not entry.beats(other))
+  if entry.score > 0 and not is_outdone { @entries.push(entry) }
+}
+
+// Adds all that's been sung and isn't in the book yet.
+pub fn Songbook.file(edit self, season: Season) {
+  for duel in season.earlier {
+    @add(Entry { opening: duel.opening, score: duel.ours, night: none, song: :missing })
+  }
+
+  night = NightId.morning(season.morning())
+  if season.today is some(duel) {
+    song = Song.kept(season.night.repertoire())
+    @add(Entry { opening: duel.opening, score: duel.ours, night, song })
+  } else {
+    // A season that was lost may have had a morning with the same number.
+    for edit entry in @entries {
+      if entry.night == night { entry.night = none }
+    }
+  }
+}
+
+// Whether this night's song scored more than any before it from the same opening.
+pub fn Songbook.is_new_best(self, night: NightId) -> Bool {
+  at = @entries.find_where(entry => entry.night == night) else return false
+  sung = @entries[at]
+  @entries[..at].all(earlier => earlier.opening != sung.opening or earlier.score < sung.score)
+}
+
+pub fn Songbook.without(self, night: NightId) -> Songbook {
+  Songbook { ..self, entries: @entries.filter(entry => entry.night != night) }
+}
