@@ -7,6 +7,7 @@ import ./journal { Journal, Ladder }
 import ./night { Night }
 import ./scene { Scene }
 import ./scoreboard { Scoreboard }
+import ./songbook_sheet { SongbookSheet }
 import ./speaker { Speaker, Synthesizer }
 import ./stage
 import ./sunrise { Sunrise }
@@ -36,7 +37,7 @@ view Page() {
   </main>
 }
 
-type Sheet = help | journal
+type Sheet = help | journal | songbook
 
 view Toolbar() {
   var open: Sheet? = none
@@ -45,10 +46,12 @@ view Toolbar() {
     <h2>"Morning {game.morning}"</h2>
     <button class="ghost small" on.click={@open = :help}>"How to play"</button>
     <button class="ghost small" on.click={@open = :journal}>"Journal"</button>
+    <button class="ghost small" on.click={@open = :songbook}>"Songbook"</button>
     <SoundButton/>
   </header>
   if @open == :help { <Help on.close={@open = none}/> }
   if @open == :journal { <Journal on.close={@open = none}/> }
+  if @open == :songbook { <SongbookSheet on.close={@open = none}/> }
 }
 
 view SoundButton() {

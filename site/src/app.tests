@@ -200,7 +200,7 @@ test "every dialog opens at its top, however short the window" {
   tab = open_from("ST", "AND", wins: each(0, 30))
   for (width, height) in [(340, 480), (740, 300), (1280, 800)] {
     tab.resize(width, height)
-    for button in ["How to play", "Journal", "Sing at sunrise"] {
+    for button in ["How to play", "Journal", "Songbook", "Sing at sunrise"] {
       tab.click(button)
       wait(1s)
       expect tab.bounding_box(css("dialog h2")).y >= tab.bounding_box(css("dialog")).y

@@ -124,6 +124,14 @@ pub fn try_out(call: Call) {
 
 pub fn hear(side: Side, call: Call) { stage.sing(duet.tryout(side, song_of(side), call)) }
 
+pub fn hear_kept(song: Repertoire, call: Call) {
+  stage.sing(duet.tryout(:ours, song, call), is_kept: true)
+}
+
+pub fn recite(song: Repertoire) {
+  stage.sing(duet.concert(song, repertoire.silent).map(turn => turn.beats()), is_kept: true)
+}
+
 pub fn sing() {
   // Singing can't be undone, so it's only for the song that the player has seen.
   shown = @song

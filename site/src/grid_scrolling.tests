@@ -1,5 +1,5 @@
 import test_tabs { BoundingBox, BrowserTab, becomes_true, css, open_tab, wait }
-import ./helpers { Ear, open_from, shown, teach }
+import ./helpers { Ear, open_from, shown, sing, teach }
 import ./speaker { Speaker }
 
 with test_tabs, Speaker = Ear {}
@@ -115,6 +115,21 @@ test "every pairing of a concert is in view in its own grid while it's sung" {
     expect is_in_view(tab, grid, tab.bounding_box(css(".sounding")))
     expect tab.bounding_box(css("main")).y == top
   }
+}
+
+test "a kept song's grid follows the song as it's played" {
+  set_time_limit(120s)
+  tab = open_tab("/")
+  tab.resize(390, 800)
+  teach(tab, wide_song)
+  sing(tab)
+  for button in ["Songbook", "See your song from STAND", "Play"] { tab.click(button) }
+  for word in ["STALL", "BAND"] {
+    expect becomes_true(20s, () => shown(tab, ".sounding") == word)
+    expect is_in_view(tab, ".scroller.kept", tab.bounding_box(css(".sounding")))
+  }
+
+  expect not tab.overflows_horizontally(css("dialog"))
 }
 
 test "the corner above the beginnings stays empty while the endings scroll" {

@@ -1,7 +1,7 @@
 import test_tabs { BrowserTab, css, open_blank_tab }
 import ./calls { Call, Letters }
 import ./duet { Side }
-import ./grid_scrolling { Grids }
+import ./grid_scrolling { Grid, Grids }
 import ./singers
 import ./speaker { Speaker }
 
@@ -44,6 +44,15 @@ pub fn sing(tab: BrowserTab) {
 // Returns the text of everything that matches a selector, with spaces between.
 pub fn shown(tab: BrowserTab, selector: Str) -> Text { tab.texts(css(selector)).join(" ") }
 
+// Returns an opening's best, medal and song, as the songbook lists them.
+pub fn best_of(tab: BrowserTab, opening: Str) -> Text {
+  tab.click("Songbook")
+  row = tab.texts(css("dialog td:first-child")).find(opening) else panic("no such opening")
+  line = shown(tab, "dialog tr:nth-child({row + 1}) td:nth-child(n + 3):nth-child(-n + 5)")
+  tab.click("Close")
+  line.trim()
+}
+
 // Takes the synthesizer's place, for a test that asks what was `heard`.
 pub data Ear {}
 
@@ -63,5 +72,5 @@ pub fn heard(side: Side = :ours) -> Text {
 pub data StillGrids {}
 
 pub StillGrids is Grids {
-  fn show_column(self, _side: Side, _ending: Letters) {}
+  fn show_column(self, _grid: Grid, _ending: Letters) {}
 }

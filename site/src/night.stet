@@ -16,7 +16,7 @@ pub view Night() {
     for part in Part.all { <LessonForm part={part}/> }
   </div>
   <Remarks/>
-  <PairingGrid side={:ours} title="Your repertoire"/>
+  <PairingGrid grid={:ours} song={game.song} title="Your repertoire"/>
   <SetAside/>
   <div class="row finale">
     <button class.primary={@is_ahead} on.click={sing_if_sure()}>

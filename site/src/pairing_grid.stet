@@ -3,25 +3,33 @@ import icons { Icon }
 import ./calls { Call, Pairing }
 import ./duet { Side, Turn }
 import ./game
-import ./grid_scrolling { Grids }
+import ./grid_scrolling { Grid, Grids }
 import ./repertoire { Repertoire, is_word }
 import ./singers { label }
 import ./sonogram { Sonogram }
 import ./stage
 
-task follow_the_concert {
-  run while stage.concert_so_far is not none
+task follow_the_song {
+  run while stage.concert_so_far is not none or stage.is_from_songbook
   restart on stage.beat?.turn
 
-  if stage.beat is some(beat) { Grids.show_column(beat.turn.side, beat.turn.pairing.ending) }
+  if stage.beat is some(beat) { Grids.show_column(grid_for(beat.turn), beat.turn.pairing.ending) }
 }
 
-pub view PairingGrid(side: Side, title: Str) {
-  live song = game.song_of(side)
+// Returns the grid that has a turn which is being sung.
+fn grid_for(turn: Turn) -> Grid {
+  if stage.is_from_songbook { :kept } else if turn.side == :ours { :ours } else { :theirs }
+}
 
+table side_of(grid: Grid) -> Side {
+  :ours or :kept => :ours
+  :theirs => :theirs
+}
+
+pub view PairingGrid(grid: Grid, song: Repertoire, title: Str) {
   <div
-    id="grid-{side.name}"
-    class="scroller {side.name}"
+    id="grid-{grid.name}"
+    class="scroller {grid.name}"
     role="region"
     aria-label={title}
     tabindex="0"
@@ -30,21 +38,21 @@ pub view PairingGrid(side: Side, title: Str) {
       <thead>
         <tr>
           <td></td>
-          for letters in @song.endings {
+          for letters in song.endings {
             <th scope="col" data-ending={letters}>
-              <CallTile side={side} call={Call { part: :ending, letters }}/>
+              <CallTile grid={grid} song={song} call={Call { part: :ending, letters }}/>
             </th>
           }
         </tr>
       </thead>
       <tbody>
-        for beginning in @song.beginnings {
+        for beginning in song.beginnings {
           <tr>
             <th scope="row">
-              <CallTile side={side} call={Call { part: :beginning, letters: beginning }}/>
+              <CallTile grid={grid} song={song} call={Call { part: :beginning, letters: beginning }}/>
             </th>
-            for ending in @song.endings {
-              <Cell turn={Turn { side, pairing: Pairing { beginning, ending } }}/>
+            for ending in song.endings {
+              <Cell grid={grid} turn={Turn { side: side_of(grid), pairing: Pairing { beginning, ending } }}/>
             }
           </tr>
         }
@@ -53,20 +61,27 @@ pub view PairingGrid(side: Side, title: Str) {
   </div>
 }
 
-view CallTile(side: Side, call: Call) {
+view CallTile(grid: Grid, song: Repertoire, call: Call) {
+  live is_rehearsing = grid != :kept and game.duel is none
+
+  fn hear() {
+    if grid == :kept { return game.hear_kept(song, call) }
+    if @is_rehearsing { game.try_out(call) } else { game.hear(side_of(grid), call) }
+  }
+
   <div
     class="tile {call.part.name}"
-    class.clashing={not game.song_of(side).clashes(call).is_empty()}
+    class.clashing={not song.clashes(call).is_empty()}
   >
     <button
       class="plain call"
       aria-label="Hear {label(call)}"
       disabled={stage.concert_so_far is not none}
-      on.click={if game.duel is none { game.try_out(call) } else { game.hear(side, call) }}
+      on.click={hear()}
     >
       {label(call)}<Sonogram call={call}/>
     </button>
-    if game.duel is none and not game.night.is_opening(call) {
+    if @is_rehearsing and not game.night.is_opening(call) {
       <button
         class="plain remove"
         aria-label="Set {label(call)} aside"
@@ -78,13 +93,13 @@ view CallTile(side: Side, call: Call) {
   </div>
 }
 
-view Cell(turn: Turn) {
+view Cell(grid: Grid, turn: Turn) {
   live works = is_word(turn.pairing)
 
   <td
     class={if @works { "word" } else { "silence" }}
-    class.sounding={stage.beat?.turn == turn}
-    class.unsung={stage.concert_so_far is some(sung) and not sung.has(turn)}
+    class.sounding={stage.beat?.turn == turn and grid_for(turn) == grid}
+    class.unsung={grid != :kept and stage.concert_so_far is some(sung) and not sung.has(turn)}
   >
     if @works {
       {turn.pairing.spelling()}

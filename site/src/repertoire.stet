@@ -8,6 +8,8 @@ pub Repertoire is Json
 
 pub fn is_word(pairing: Pairing) -> Bool { word_list.has(pairing.spelling()) }
 
+pub const silent = Repertoire { beginnings: [], endings: [] }
+
 // The song that's just one pairing.
 pub fn Repertoire.of(pairing: Pairing) -> Repertoire {
   Repertoire { beginnings: [pairing.beginning], endings: [pairing.ending] }

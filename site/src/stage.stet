@@ -13,15 +13,19 @@ pub var beat: Beat? = none
 // The turns that have been taken, while the sunrise concert is on.
 pub var concert_so_far: List<Turn>? = none
 
+// Whether what's being sung is from a kept song, and not the night's.
+pub var is_from_songbook = false
+
 pub fn toggle_sound() {
   @muted.set(not @is_muted)
   if not @is_muted { Speaker.wake() }
 }
 
-pub action sing(phrases: List<Phrase>, is_concert: Bool = false) {
+pub action sing(phrases: List<Phrase>, is_concert: Bool = false, is_kept: Bool = false) {
   restart if running
 
   @concert_so_far = if is_concert { List<Turn>() } else { none }
+  @is_from_songbook = is_kept
   if not @is_muted { Speaker.wake() }
   for index, phrase in phrases {
     for next in phrase {
@@ -46,4 +50,5 @@ pub fn hush() {
 fn clear() {
   @beat = none
   @concert_so_far = none
+  @is_from_songbook = false
 }

@@ -43,10 +43,10 @@ pub view Sunrise(duel: Duel) {
   </div>
   if not @is_singing and duel.ours > 0 { <Hints/> }
   <div class="songs">
-    <div><h3>"Kiri & Mali"</h3><PairingGrid side={:ours} title="Your repertoire"/></div>
+    <div><h3>"Kiri & Mali"</h3><PairingGrid grid={:ours} song={game.song} title="Your repertoire"/></div>
     <div>
       <h3>"The {duel.rivals.title}"</h3>
-      <PairingGrid side={:theirs} title="The neighbors’ repertoire"/>
+      <PairingGrid grid={:theirs} song={game.their_song} title="The neighbors’ repertoire"/>
     </div>
   </div>
 }

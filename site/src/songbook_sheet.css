@@ -1,0 +1,4 @@
+.kept-song {
+  --grid-ground: var(--card);
+  min-width: 0;
+}

@@ -1,0 +1,111 @@
+// The songbook, as the player sees it.
+import fields
+import icons { Icon }
+import extra/data_table
+import widgets/dialog
+import ./appraisal { Award }
+import ./calls { Pairing }
+import ./game
+import ./medals
+import ./openings
+import ./pairing_grid { PairingGrid }
+import ./perfect
+import ./repertoire { Repertoire }
+import ./stage
+
+// `best` is 0 if there's none.
+data Line { opening: Text, perfect: Size, best: Size }
+Line is fields.Fields
+
+fn line_for(opening: Pairing) -> Line {
+  Line {
+    opening: opening.spelling(),
+    perfect: perfect.score(opening) else panic("each of the game's openings has a perfect score"),
+    best: game.told_book.best_score(opening.spelling()),
+  }
+}
+
+fn kept_song(opening: Str) -> Repertoire? {
+  if game.told_book.best(opening)?.song is some(:kept(song)) { song } else { none }
+}
+
+pub view SongbookSheet(on.close) {
+  var chosen: Text? = none
+
+  fn put_away() {
+    if stage.is_from_songbook { stage.hush() }
+    @chosen = none
+  }
+
+  fn close() {
+    put_away()
+    on.close()
+  }
+
+  <dialog.Dialog class="sheet" aria-label="Songbook" on.close={close()}>
+    if @chosen is some(opening) and kept_song(opening) is some(song) {
+      <KeptSong opening={opening} song={song} on.back={put_away()}/>
+    } else {
+      <Contents on.choose={@chosen = value}/>
+    }
+    <button on.click={close()}>"Close"</button>
+  </dialog.Dialog>
+}
+
+view Contents(on.choose: Text) {
+  live lines = openings.all.map(line_for)
+  live columns = [
+    data_table.column("opening", "Opening", sortable: false),
+    data_table.column("perfect", "Perfect", sortable: false),
+    data_table.column("best", "Best", sortable: false),
+    data_table.column("medal", "Medal", has_data: false),
+    data_table.column("song", "Song", has_data: false),
+  ]
+  live table = data_table.table(@lines, line => line.opening, @columns)
+
+  <h2 tabindex="-1" autofocus>"Songbook"</h2>
+  <p>"Bronze takes half of the perfect score, silver three quarters, and gold all of it."</p>
+  <data_table.Table table={@table} label="Openings">
+    view cell(line, field) {
+      match field {
+        "best" if line.best == 0 => "None"
+        "medal" => <Award medal={medals.earned(line.best, line.perfect)}/>
+        "song" => if kept_song(line.opening) is not none {
+          <button
+            class="small"
+            aria-label="See your song from {line.opening}"
+            on.click={on.choose(line.opening)}
+          >
+            "See"
+          </button>
+        } else if line.best > 0 {
+          <span class="muted">"Not kept"</span>
+        }
+        else => "{@table.cell_text(line, field)}"
+      }
+    }
+  </data_table.Table>
+}
+
+view KeptSong(opening: Str, song: Repertoire, on.back) {
+  <h2 tabindex="-1" autofocus>"Your best from {opening}"</h2>
+  <p>
+    "{song.score().with_noun("word", "words")}, {song.beginnings.size} by {song.endings.size}."
+    if stage.is_muted { " The sound is muted." }
+  </p>
+  <div class="row">
+    <button on.click={on.back()}><Icon name={icons.arrow_left}/>"All openings"</button>
+    <button
+      class="primary"
+      disabled={stage.concert_so_far is not none}
+      on.click={if stage.is_from_songbook { stage.hush() } else { game.recite(song) }}
+    >
+      if stage.is_from_songbook {
+        <Icon name={icons.square}/>"Stop"
+      } else {
+        <Icon name={icons.play}/>"Play"
+      }
+    </button>
+  </div>
+  <div class="kept-song"><PairingGrid grid={:kept} song={song} title="Your best song"/></div>
+}

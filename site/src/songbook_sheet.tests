@@ -1,0 +1,73 @@
+import test_tabs { css, open_tab, wait }
+import ./grid_scrolling { Grids }
+import ./helpers { Ear, StillGrids, best_of, heard, shown, sing, teach, teach_the_first_song }
+import ./speaker { Speaker }
+
+with test_tabs, Speaker = Ear {}, Grids = StillGrids {}
+
+test "a new songbook has each opening in order, with its perfect score and no best or medal" {
+  tab = open_tab("/")
+  tab.click("Songbook")
+  expect shown(tab, "dialog td:nth-child(-n + 2)")
+    == "STAND 72 LIGHT 72 SWING 51 HILL 80 RAIN 72 WAKE 68 SUN 72 CLING 68 RAY 80 SOUND 80 "
+      + "STAR 72 PEAK 72 BAND 75 SING 72"
+  expect tab.texts(css("dialog td:nth-child(3)")) == List.filled(14, Text("None"))
+  expect tab.texts(css("dialog .medal")) == List.filled(14, Text("No medal"))
+  expect tab.count(css("dialog td button")) == 0
+}
+
+test "the songbook waits for the verdict, and then has the song to see and to hear" {
+  tab = open_tab("/")
+  tab.click("Mute")
+  teach_the_first_song(tab)
+  for button in ["Sing at sunrise", "Encore"] {
+    tab.click(button)
+    expect best_of(tab, "STAND") == "None No medal"
+    tab.click("Skip to the end")
+    expect best_of(tab, "STAND") == "36 Bronze See"
+  }
+
+  for button in ["Mute", "Songbook", "See your song from STAND"] { tab.click(button) }
+  expect shown(tab, "dialog .call") == "-AND -ACK -AG -AKE -ASH -OW ST- H- B- L- R- S-"
+  expect tab.is_visible("36 words, 6 by 6.") and tab.count(css("dialog .remove")) == 0
+  tab.click("Play")
+  expect shown(tab, ".sounding") == "STAND" and shown(tab, "dialog .sounding") == "STAND"
+  wait(1m)
+  expect heard().replace("- -", "") == shown(tab, "dialog .word") and heard(side: :theirs) == ""
+  expect Set.of(tab.texts(css("dialog .word"))).size == 36 and tab.is_visible("Play")
+}
+
+test "during a concert, the songbook has the song that's about to be beaten" {
+  tab = open_tab("/")
+  teach(tab, "B-")
+  for _ in openings.all {
+    sing(tab)
+    tab.click("Next morning")
+  }
+
+  teach(tab, "H- L-")
+  for button in ["Sing at sunrise", "Sing anyway", "Songbook", "See your song from STAND"] {
+    tab.click(button)
+  }
+
+  expect shown(tab, "dialog .word") == "STAND BAND" and tab.is_disabled("Play")
+  expect tab.count(css("dialog .unsung, dialog .sounding")) == 0
+  wait(1m)
+  expect shown(tab, "dialog .word") == "STAND HAND LAND" and tab.is_enabled("Play")
+}
+
+test "a kept song is sung apart from the night's, and stops when it's put away" {
+  tab = open_tab("/")
+  tab.click("Mute")
+  teach(tab, "B-")
+  sing(tab)
+  for button in ["Next morning", "Mute", "Songbook", "See your song from STAND", "Hear B-"] {
+    tab.click(button)
+  }
+
+  wait(5s)
+  tab.click("Play")
+  tab.click(each("Stop", "All openings", "Close"))
+  wait(5s)
+  expect heard() == "B- -AND ST-"
+}
