@@ -3,9 +3,10 @@ import storage
 import ./calls { Call, Letters, Part }
 import ./duet { Side }
 import ./grid_scrolling { Grids }
+import ./moves { Move }
 import ./repertoire { Repertoire }
 import ./salvage
-import ./season { Move, Season }
+import ./season { Season }
 import ./songbook { NightId, Songbook }
 import ./stage
 

@@ -1,8 +1,7 @@
 // The run of mornings: the duels so far, and the rehearsal for this one.
 import json { Json }
-import ./calls { Call, Part }
 import ./duet
-import ./improvising { best_call }
+import ./moves { Move, has_played, is_allowed }
 import ./neighbors { Neighbors }
 import ./openings
 import ./rehearsal { Rehearsal }
@@ -58,8 +57,6 @@ pub fn Season.rivals(self) -> Neighbors {
   Neighbors.all[min(wins, Neighbors.all.size - 1)]
 }
 
-pub type Move = teach(Call) | improvise(Part) | set_aside(Call) | bring_back(Call)
-
 // Returns false if the rules refuse the move, which then does nothing.
 pub fn Season.play(edit self, move: Move) -> ignorable Bool {
   spec before = old @night
@@ -73,75 +70,7 @@ pub fn Season.play(edit self, move: Move) -> ignorable Bool {
   }
 
   if @today is not none { return false }
-  match move {
-    :teach(call) => @night.learn(call, :taught) catch _ { return false }
-    :improvise(part) => {
-      call = best_call(@night.repertoire(), part, except: @night.known) else return false
-      @night.learn(call, :improvised) catch _ { return false }
-      proof a_fitting_call_spoils_nothing(before, call, @night)
-    }
-    :set_aside(call) => @night.set_aside(call)
-    :bring_back(call) => @night.bring_back(call)
-  }
-
-  true
-}
-
-spec fn is_allowed(night: Rehearsal, move: Move) -> Bool {
-  match move {
-    :teach(call) => night.minutes_left >= 3 and not night.known.has(call)
-    :improvise(part) => night.minutes_left >= 9
-      and best_call(night.repertoire(), part, except: night.known) is not none
-    :set_aside(_) | :bring_back(_) => true
-  }
-}
-
-spec fn has_played(before: Rehearsal, move: Move, after: Rehearsal) -> Bool {
-  spent = before.minutes_left - after.minutes_left
-  is_free = spent == 0 and after.known == before.known
-  match move {
-    :teach(call) => spent == 3 and has_learned(before, call, after)
-    :improvise(part) => spent == 9
-      and after.known.last() is some(call)
-      and has_learned(before, call, after)
-      and call.part == part
-      and before.repertoire().clashes(call).is_empty()
-    :set_aside(call) => is_free
-      and after.sings(call) == before.is_opening(call)
-      and keeps_the_others(before, call, after)
-    :bring_back(call) => is_free
-      and after.sings(call) == before.known.has(call)
-      and keeps_the_others(before, call, after)
-  }
-}
-
-spec fn has_learned(before: Rehearsal, call: Call, after: Rehearsal) -> Bool {
-  after.known == before.known + [call]
-    and after.sings(call)
-    and keeps_the_others(before, call, after)
-}
-
-spec fn keeps_the_others(before: Rehearsal, call: Call, after: Rehearsal) -> Bool {
-  every other in before.known { other == call or after.sings(other) == before.sings(other) }
-}
-
-proof fn a_fitting_call_spoils_nothing(before: Rehearsal, call: Call, after: Rehearsal) {
-  spec was = before.repertoire()
-  spec now = after.repertoire()
-
-  require has_learned(before, call, after)
-
-  claim if was.is_flawless() and was.clashes(call).is_empty() { now.is_flawless() }
-
-  prove every letters in now.beginnings { after.sings(Call { part: :beginning, letters }) }
-  prove every letters in now.endings { after.sings(Call { part: :ending, letters }) }
-  prove every letters in now.beginnings {
-    was.beginnings.has(letters) or call == Call { part: :beginning, letters }
-  }
-
-  prove every letters in now.endings {
-    was.endings.has(letters) or call == Call { part: :ending, letters }
-  }
+  moves.play(edit @night, move)
 }
 
 pub fn Season.sing(edit self) {

@@ -1,3 +1,5 @@
+import ./calls { Call }
+
 fn sing_with(edit season: Season, beginnings: [Str]) {
   for typed in beginnings {
     season.play(:teach(Call.parse(:beginning, typed) else panic("not a call")))

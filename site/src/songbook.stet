@@ -1,10 +1,11 @@
 // The best song from each opening.
 import json { Json }
+import ./practice { Practice }
 import ./repertoire { Repertoire }
 import ./season { Season }
 
 // Tells one night from every other.
-pub type NightId = morning(Int)
+pub type NightId = morning(Int) | practice(Text)
 pub NightId is Json
 
 // This isn't an optional, so that a save which has lost the field is seen to be damaged.
@@ -65,7 +66,7 @@ pub fn Songbook.add(edit self, take entry: Entry) {
 }
 
 // Adds all that's been sung and isn't in the book yet.
-pub fn Songbook.file(edit self, season: Season) {
+pub fn Songbook.file(edit self, season: Season, practice: Practice? = none) {
   for duel in season.earlier {
     @add(Entry { opening: duel.opening, score: duel.ours, night: none, song: :missing })
   }
@@ -79,6 +80,11 @@ pub fn Songbook.file(edit self, season: Season) {
     for edit entry in @entries {
       if entry.night == night { entry.night = none }
     }
+  }
+
+  if practice is some(sung) and sung.score is some(score) {
+    (opening, song) = (sung.night.opening.spelling(), Song.kept(sung.night.repertoire()))
+    @add(Entry { opening, score, night: NightId.practice(sung.id), song })
   }
 }
 

@@ -1,0 +1,58 @@
+// A night with no neighbors, which counts only for the songbook.
+import json { Json }
+import ./moves { Move, has_played, is_allowed }
+import ./openings { Opening }
+import ./rehearsal { Rehearsal }
+import ./season { Duel }
+
+pub type Practice {
+  // This tells it from the practice before, which may have had the same opening.
+  pub readonly id: Text,
+  pub readonly night: Rehearsal,
+  // This is none until it's been sung.
+  pub readonly score: Size?,
+}
+  // A song that had a silence may have lost it since, if the list has grown.
+  claim if @score is some(sung) { sung == 0 or sung == @night.repertoire().score() }
+
+pub Practice is Json
+
+pub fn Practice.new(id: Text, opening: Opening) -> Practice {
+  claim result.night == Rehearsal(opening) and result.score is none
+
+  Practice { id, night: Rehearsal(opening), score: none }
+}
+
+// Returns false if the rules refuse the move, which then does nothing.
+pub fn Practice.play(edit self, move: Move) -> ignorable Bool {
+  spec before = old @night
+  claim result == (old @score is none and is_allowed(before, move))
+  claim if result { has_played(before, move, @night) } else { identical(self, old self) }
+  claim @id == old @id and @score == old @score and @night.opening == before.opening
+
+  @score is none and moves.play(edit @night, move)
+}
+
+pub fn Practice.sing(edit self) {
+  claim @id == old @id and identical(@night, old @night)
+  claim @score == (old @score else @night.repertoire().score())
+
+  if @score is none { @score = @night.repertoire().score() }
+}
+
+// Whether the player would lose anything if it were dropped.
+pub fn Practice.has_unsung_work(self) -> Bool {
+  @score is none and @night.minutes_left < rehearsal.night_minutes
+}
+
+pub type Obstacle = still_to_sing | never_sung
+
+// Says why an opening can't be practiced. `unsung` is the morning's opening, until that's been
+// sung.
+pub fn obstacle(opening: Str, duels: [Duel], unsung: Text?) -> Obstacle? {
+  claim (result is none) == (unsung != opening and any duel in duels { duel.opening == opening })
+  claim (result == :still_to_sing) == (unsung == opening)
+
+  if unsung == opening { return :still_to_sing }
+  if duels.any(duel => duel.opening == opening) { none } else { :never_sung }
+}
