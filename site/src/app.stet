@@ -5,12 +5,13 @@ import ./grid_scrolling { DrawnGrids, Grids }
 import ./help { Help }
 import ./journal { Journal, Ladder }
 import ./night { Night }
+import ./practice_bar { PracticeBar }
 import ./scene { Scene }
 import ./scoreboard { Scoreboard }
 import ./songbook_sheet { SongbookSheet }
 import ./speaker { Speaker, Synthesizer }
 import ./stage
-import ./sunrise { Sunrise }
+import ./sunrise { PracticeSunrise, Sunrise }
 
 with Speaker = Synthesizer {}, Grids = DrawnGrids {}
 
@@ -29,9 +30,17 @@ view Page() {
           "Your saved night couldn’t be read. Only the night was lost, and your results are kept."
         </p>
       }
+      if game.is_practice { <PracticeBar/> }
       <Scoreboard/>
-      if game.duel is some(duel) { <Sunrise duel={duel}/> } else { <Night/> }
-      <Ladder/>
+      if game.duel is some(duel) {
+        <Sunrise duel={duel}/>
+      } else if game.practicing?.score is some(score) {
+        <PracticeSunrise score={score}/>
+      } else {
+        // What was typed for one night isn't carried into a practice, or out of it.
+        <Night key={game.practicing?.id else ""}/>
+      }
+      if not game.is_practice { <Ladder/> }
       <dialog.ConfirmDialog/>
     </section>
   </main>
@@ -43,7 +52,7 @@ view Toolbar() {
   var open: Sheet? = none
 
   <header class="row">
-    <h2>"Morning {game.morning}"</h2>
+    <h2>if game.is_practice { "Practice" } else { "Morning {game.morning}" }</h2>
     <button class="ghost small" on.click={@open = :help}>"How to play"</button>
     <button class="ghost small" on.click={@open = :journal}>"Journal"</button>
     <button class="ghost small" on.click={@open = :songbook}>"Songbook"</button>

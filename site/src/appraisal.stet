@@ -15,7 +15,7 @@ pub view Standing(score: Size) {
       if game.told_book.is_new_best(game.night_id) {
         <b>"A new best!"</b>
       } else if score > 0 {
-        "Not a new best: yours is {game.told_book.best_score(game.night.opening.spelling())}."
+        "Not a new best: yours is {game.best}."
       } else {
         "Not a new best."
       }

@@ -1,9 +1,12 @@
 // The state of the game, which the browser saves, and the player's moves.
+import page
 import storage
 import ./calls { Call, Letters, Part }
 import ./duet { Side }
 import ./grid_scrolling { Grids }
 import ./moves { Move }
+import ./openings { Opening }
+import ./practice { Obstacle, Practice, Practicing }
 import ./repertoire { Repertoire }
 import ./salvage
 import ./season { Season }
@@ -37,37 +40,52 @@ pub live is_save_lost = @saved.is_unreadable and @saved.value == Season() and no
 
 live current = if @is_night_lost and @salvaged is some(kept) { kept } else { @saved.value }
 
-// The songbook is saved apart from the season, so that damage to one doesn't cost the other.
+// These are saved apart from the season, so that damage to one doesn't cost the others.
 live saved_book = storage.slot("songbook", Songbook())
+live saved_practice = storage.slot("practice", Practicing.idle, on.outside_change: fall_quiet())
+
+// While there's a practice, the page shows that in place of the morning.
+pub live practicing = @saved_practice.value.practice()
+pub live is_practice = @practicing is not none
 
 // A season that was saved before there was a songbook has results that aren't in it yet.
-live book = filed(@saved_book.value, @current)
+live book = filed(@saved_book.value, @current, @practicing)
 
 pub var remark = Remark.nothing
 
-pub live night = @current.night
+pub live night = @practicing?.night else @current.night
 pub live song = @night.repertoire()
 pub live rivals = @current.rivals()
-pub live duel = @current.today
+pub live duel = if @is_practice { none } else { @current.today }
+pub live is_sung = @duel is not none or @practicing?.score is not none
 pub live duels = @current.duels()
 pub live morning = @current.morning()
-pub live night_id = NightId.morning(@morning)
+pub live night_id = if @practicing is some(it) { NightId.practice(it.id) } else { NightId.morning(@morning) }
 
 // Today's result is recorded before the first note, but isn't told until the verdict.
-pub live told_duels = if stage.concert_so_far is none { @duels } else { @current.earlier }
+live is_morning_concert = stage.concert_so_far is not none and not @is_practice
+pub live told_duels = if @is_morning_concert { @current.earlier } else { @duels }
 pub live told_book = if stage.concert_so_far is none { @book } else { @book.without(@night_id) }
+
+pub live best = @told_book.best_score(@night.opening.spelling())
 
 // The opening has a live value of its own so that the neighbors don't rehearse again at every move.
 live opening = @night.opening
-pub live their_song = @rivals.song(@opening)
+pub live their_song = if @is_practice { repertoire.silent } else { @rivals.song(@opening) }
 
 pub fn song_of(side: Side) -> Repertoire {
   if side == :ours { @song } else { @their_song }
 }
 
-fn filed(take book: Songbook, season: Season) -> Songbook {
-  book.file(season)
+fn filed(take book: Songbook, season: Season, latest: Practice?) -> Songbook {
+  book.file(season, practice: latest)
   book
+}
+
+// Says why this opening can't be practiced.
+pub fn obstacle_to(word: Str) -> Obstacle? {
+  is_told = @current.today is not none and not @is_morning_concert
+  practice.obstacle(word, @told_duels, if is_told { none } else { @current.night.opening.spelling() })
 }
 
 // Returns whether the gibbon learned the call.
@@ -82,7 +100,7 @@ pub fn teach(part: Part, typed: Str) -> Bool {
     return false
   }
 
-  if not play(:teach(call)) { return false }
+  if not play([:teach(call)]) { return false }
   introduce(call)
   true
 }
@@ -93,22 +111,16 @@ fn why_unreadable(part: Part, typed: Str) -> Remark {
 }
 
 pub fn improvise(part: Part) {
-  if play(:improvise(part)) and @night.known.last() is some(call) { introduce(call) }
+  if play([:improvise(part)]) and @night.known.last() is some(call) { introduce(call) }
 }
 
 pub fn set_aside(unwanted: [Call]) {
   stage.hush()
-  change_this_morning(it => {
-    for call in unwanted {
-      if not it.play(:set_aside(call)) { return false }
-    }
-
-    true
-  })
+  play(unwanted.map(call => Move.set_aside(call)))
 }
 
 pub fn bring_back(call: Call) {
-  if play(:bring_back(call)) { introduce(call) }
+  if play([:bring_back(call)]) { introduce(call) }
 }
 
 // Tries out a call that has just joined the song, and shows its first red pairing or its column.
@@ -136,11 +148,19 @@ pub fn recite(song: Repertoire) {
 pub fn sing() {
   // Singing can't be undone, so it's only for the song that the player has seen.
   shown = @song
-  has_sung = change_this_morning(it => {
-    if it.night.repertoire() != shown { return false }
-    it.sing()
-    true
-  })
+  has_sung = if @is_practice {
+    change_this_practice(it => {
+      if it.night.repertoire() != shown { return false }
+      it.sing()
+      true
+    })
+  } else {
+    change_this_morning(it => {
+      if it.night.repertoire() != shown { return false }
+      it.sing()
+      true
+    })
+  }
 
   if not has_sung { return }
   save_the_songs()
@@ -161,6 +181,23 @@ pub fn start_next_morning() {
   })
 }
 
+// Drops any practice, for a new one from this opening, or else to go back to the morning.
+pub fn switch_to(next: Opening?) {
+  // The player has agreed to lose only what they've seen.
+  shown = @practicing
+  fall_quiet()
+  is_current = catch_up()
+  is_barred = next is some(word) and obstacle_to(word.spelling()) is not none
+  id = page.uuid()
+  is_done = is_current and not is_barred and @saved_practice.change(it => {
+    if it.practice() != shown { return false }
+    it = if next is some(word) { :under_way(Practice(id, word)) } else { :idle }
+    true
+  })
+
+  if not is_done { @remark = :overtaken }
+}
+
 fn fall_quiet() {
   @remark = :nothing
   stage.hush()
@@ -173,17 +210,21 @@ fn salvage_again() {
   if @is_night_lost { fall_quiet() }
 }
 
-fn play(take move: Move) -> Bool { change_this_morning(it => it.play(move)) }
+fn play(wanted: [Move]) -> ignorable Bool {
+  if @is_practice { return change_this_practice(it => wanted.all(move => it.play(move))) }
+  change_this_morning(it => wanted.all(move => it.play(move)))
+}
 
 fn save_the_songs() {
-  season = @current
-  @saved_book.change(it => it.file(season))
+  (season, latest) = (@current, @practicing)
+  @saved_book.change(it => it.file(season, practice: latest))
 }
 
 // Reads what other tabs have saved. Returns false if this tab was showing some other night.
 fn catch_up() -> Bool {
   shown = @night_id
   @saved.read_again()
+  @saved_practice.read_again()
   salvage_again()
   if @night_id != shown { return false }
 
@@ -204,6 +245,17 @@ fn change_this_morning(attempt: pure fn(edit Season) -> Bool) -> ignorable Bool 
   is_done = is_current and @saved.change(it => {
     if rescued is some(kept) and not it.has_the_results_of(kept) { it = copy kept }
     it.morning() == shown and attempt(edit it)
+  })
+
+  if not is_done { @remark = :overtaken }
+  is_done
+}
+
+// Does the same for the practice that this tab is showing.
+fn change_this_practice(attempt: pure fn(edit Practice) -> Bool) -> Bool {
+  shown = @practicing?.id
+  is_done = catch_up() and @saved_practice.change(it => {
+    edit it is :under_way(newest) and newest.id == shown and attempt(edit newest)
   })
 
   if not is_done { @remark = :overtaken }

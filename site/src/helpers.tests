@@ -53,6 +53,18 @@ pub fn best_of(tab: BrowserTab, opening: Str) -> Text {
   line.trim()
 }
 
+pub fn start_practice(tab: BrowserTab, opening: Str) {
+  tab.click("Songbook")
+  tab.click("Practice {opening}")
+}
+
+pub fn journal_of(tab: BrowserTab) -> Text {
+  tab.click("Journal")
+  entries = shown(tab, "dialog td").trim()
+  tab.click("Close")
+  entries
+}
+
 // Takes the synthesizer's place, for a test that asks what was `heard`.
 pub data Ear {}
 

@@ -1,6 +1,6 @@
 import test_tabs { BrowserTab, css, open_tab, wait }
 import ./grid_scrolling { Grids }
-import ./helpers { Ear, StillGrids, heard, open_from, shown, teach }
+import ./helpers { Ear, StillGrids, heard, journal_of, open_from, shown, teach }
 import ./openings
 import ./speaker { Speaker }
 import ./word_list
@@ -75,13 +75,6 @@ test "the journal's page size can be changed back after every morning has fitted
 
 const night_lost = "Only the night was lost"
 
-fn journal(tab: BrowserTab) -> Text {
-  tab.click("Journal")
-  entries = shown(tab, "dialog td").trim()
-  tab.click("Close")
-  entries
-}
-
 fn saved_in(tab: BrowserTab) -> Text {
   tab.stored(:local, "season") else panic("nothing was saved")
 }
@@ -92,7 +85,7 @@ test "an unsung night that can't be read starts again, and the journal and ladde
   expect tab.is_visible("Morning 4") and shown(tab, ".call") == "-ILL H-"
   expect tab.is_visible("20 lessons left")
   expect shown(tab, ".score.theirs") == "The Hoolocks 25 words to beat"
-  expect journal(tab) == "1 STAND Lars 9 6 won 2 STAND Lars 9 6 won 3 STAND Lars 9 6 won"
+  expect journal_of(tab) == "1 STAND Lars 9 6 won 2 STAND Lars 9 6 won 3 STAND Lars 9 6 won"
   expect shown(tab, ".beaten .title") == "Lars" and shown(tab, ".current .title") == "Hoolocks"
   expect tab.has_text(css("[role=alert]"), night_lost)
 
@@ -110,7 +103,7 @@ test "a sung night that can't be read keeps its result, and the next morning sta
   tab.reload()
   expect tab.is_visible("Morning 2") and shown(tab, ".call") == "-IGHT L-"
   expect shown(tab, ".score.theirs") == "The Agiles 12 words to beat"
-  expect journal(tab) == "1 STAND Lars 8 6 won" and tab.has_text(css("[role=alert]"), night_lost)
+  expect journal_of(tab) == "1 STAND Lars 8 6 won" and tab.has_text(css("[role=alert]"), night_lost)
 }
 
 // A tab may come to a damaged save afresh, or while it shows an older game, and hear of it or not.
@@ -137,7 +130,7 @@ test "however the night is damaged, every result is kept, and no morning is sung
     for button in ["Sing at sunrise", "Sing anyway", "Skip to the end"] { tab.click(button) }
   }
 
-  (whole, results) = (saved_in(tab), journal(tab))
+  (whole, results) = (saved_in(tab), journal_of(tab))
   (morning, calls) = if is_sung { ("Morning 3", "-ING SW-") } else { ("Morning 2", "-IGHT L-") }
   for other_night in spoiled(night) {
     damaged = whole.replace(night, other_night)
@@ -152,7 +145,7 @@ test "however the night is damaged, every result is kept, and no morning is sung
     teach(tab, "R-")
     expect not tab.has_text(css(".desk"), night_lost)
     tab.reload()
-    expect journal(tab) == results and tab.is_visible("19 lessons left")
+    expect journal_of(tab) == results and tab.is_visible("19 lessons left")
     expect tab.stored(:local, "season.unread") == damaged
   }
 }
@@ -163,7 +156,7 @@ test "a tab that had read the night before it was damaged goes on with it" {
   tab.store(:local, "season", saved_in(tab).replace("57", "60"), is_heard: each(true, false))
   teach(tab, "R-")
   tab.reload()
-  expect shown(tab, ".word") == "LIGHT NIGHT RIGHT" and journal(tab) == "1 STAND Lars 9 6 won"
+  expect shown(tab, ".word") == "LIGHT NIGHT RIGHT" and journal_of(tab) == "1 STAND Lars 9 6 won"
 }
 
 test "two tabs that have lost the same night share the one that takes its place" {

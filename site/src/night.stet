@@ -5,10 +5,12 @@ import ./calls { Part }
 import ./game
 import ./lesson_form { LessonForm }
 import ./pairing_grid { PairingGrid, SetAside }
+import ./perfect
 import ./remarks { Remarks }
 import ./target { Target }
 
-live is_ahead = game.song.score() > game.their_song.score()
+live to_beat = if game.is_practice { game.best } else { game.their_song.score() }
+live is_ahead = game.song.score() > @to_beat
 
 pub view Night() {
   <Target/>
@@ -29,17 +31,22 @@ pub view Night() {
 fn advice() -> Text {
   if not game.song.is_flawless() { return "Set calls aside until no pairing is red." }
   if not game.night.has_time_for(:taught) { return "There’s no time for more lessons." }
+  if game.is_practice and perfect.score(game.night.opening) is some(most) and @to_beat >= most {
+    return "Your best is perfect already."
+  }
+
   if @is_ahead {
     return "You’re ahead. Sing now, or go on for a higher score."
   }
 
-  needed = game.their_song.score() + 1 - game.song.score()
-  "{needed.with_noun("more word", "more words")} to win."
+  needed = @to_beat + 1 - game.song.score()
+  goal = if game.is_practice { "for a new best" } else { "to win" }
+  "{needed.with_noun("more word", "more words")} {goal}."
 }
 
 // If another tab sings or changes the song, a late yes would be to a different question.
 task withdraw_the_question {
-  restart on game.duels.size, game.song
+  restart on game.night_id, game.is_sung, game.song
 
   sing_if_sure.stop()
 }
@@ -63,6 +70,6 @@ action sing_if_sure() {
 
 fn reason_to_wait() -> Text? {
   if not game.song.is_flawless() { return "A song with a silence in it scores nothing." }
-  if @is_ahead or not game.night.has_time_for(:taught) { return none }
+  if game.is_practice or @is_ahead or not game.night.has_time_for(:taught) { return none }
   "You aren’t ahead of the {game.rivals.title} yet, and there’s time for more lessons."
 }

@@ -62,7 +62,7 @@ pub view PairingGrid(grid: Grid, song: Repertoire, title: Str) {
 }
 
 view CallTile(grid: Grid, song: Repertoire, call: Call) {
-  live is_rehearsing = grid != :kept and game.duel is none
+  live is_rehearsing = grid != :kept and not game.is_sung
 
   fn hear() {
     if grid == :kept { return game.hear_kept(song, call) }

@@ -45,6 +45,14 @@ pub fn Practice.has_unsung_work(self) -> Bool {
   @score is none and @night.minutes_left < rehearsal.night_minutes
 }
 
+// What the browser has saved.
+pub type Practicing = idle | under_way(Practice)
+pub Practicing is Json
+
+pub fn Practicing.practice(self) -> Practice? {
+  if self is :under_way(practice) { practice } else { none }
+}
+
 pub type Obstacle = still_to_sing | never_sung
 
 // Says why an opening can't be practiced. `unsung` is the morning's opening, until that's been

@@ -31,7 +31,8 @@ pub view Remarks() {
 
 view Invitation() {
   <p>
-    "This morning’s song grows from " <b>{game.night.opening.spelling()}</b>
+    "This {if game.is_practice { "practice" } else { "morning’s" }} song grows from "
+    <b>{game.night.opening.spelling()}</b>
     ". Teach either gibbon a call. Every beginning has to make a word with every ending: "
     "one syllable, with no added S or ED."
   </p>

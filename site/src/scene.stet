@@ -12,7 +12,13 @@ import ./stage
 const first_light = 0.62
 
 live night_spent = F64(night_minutes - game.night.minutes_left) / F64(night_minutes)
-live dawn = if game.duel is none { first_light * @night_spent } else { 1.0 }
+live dawn = if game.is_sung { 1.0 } else { first_light * @night_spent }
+
+live company: Text = if game.is_practice {
+  "alone in the valley"
+} else {
+  "across the valley from the {game.rivals.title}"
+}
 
 fn mood_of(side: Side) -> Mood {
   if stage.sing.running { return :calm }
@@ -43,14 +49,16 @@ pub view Scene() {
       viewBox="0 40 800 760"
       preserveAspectRatio="xMidYMax meet"
       role="img"
-      aria-label="Kiri and Mali hang from a branch, across the valley from the {game.rivals.title}"
+      aria-label="Kiri and Mali hang from a branch, {@company}"
     >
       <Sky/>
       <Hills/>
       <NeighborsTree/>
-      <g transform="translate(660 528) scale(0.52)">
-        <Couple side={:theirs} coats={coats(game.rivals)} mood={mood_of(:theirs)}/>
-      </g>
+      if not game.is_practice {
+        <g transform="translate(660 528) scale(0.52)">
+          <Couple side={:theirs} coats={coats(game.rivals)} mood={mood_of(:theirs)}/>
+        </g>
+      }
       <HomeTree/>
       <Fireflies count={game.song.score()}/>
       <g transform="translate(335 286) scale(1.1)">

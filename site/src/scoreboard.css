@@ -24,7 +24,7 @@ small { color: var(--muted-foreground); }
 
 .flawed, .ours:has(.flawed) b { color: var(--clash); }
 
-.theirs { text-align: right; }
+.theirs, .best { text-align: right; }
 
 .clock {
   gap: 0.3rem;

@@ -10,7 +10,13 @@ pub view Scoreboard() {
   <div class="scoreboard">
     <Score side={:ours} name="Kiri & Mali"/>
     <NightClock/>
-    <Score side={:theirs} name="The {game.rivals.title}"/>
+    if game.is_practice {
+      <p class="score best">
+        <span>"Your best"</span><b>"{game.best}"</b><small>"no neighbors"</small>
+      </p>
+    } else {
+      <Score side={:theirs} name="The {game.rivals.title}"/>
+    }
   </div>
 }
 
@@ -38,7 +44,7 @@ view Score(side: Side, name: Str) {
 }
 
 view NightClock() {
-  live minutes_left: Int = if game.duel is none { game.night.minutes_left } else { 0 }
+  live minutes_left: Int = if game.is_sung { 0 } else { game.night.minutes_left }
   live now = sunrise_minute - @minutes_left
   live lessons = @minutes_left / Lesson.taught.minutes
 

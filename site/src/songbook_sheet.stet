@@ -10,16 +10,19 @@ import ./medals
 import ./openings
 import ./pairing_grid { PairingGrid }
 import ./perfect
+import ./practice_bar
 import ./repertoire { Repertoire }
 import ./stage
 
 // `best` is 0 if there's none.
-data Line { opening: Text, perfect: Size, best: Size }
+data Line { opening: Text, position: Size, perfect: Size, best: Size }
 Line is fields.Fields
 
-fn line_for(opening: Pairing) -> Line {
+fn line_for(position: Size) -> Line {
+  opening = openings.all[position]
   Line {
     opening: opening.spelling(),
+    position,
     perfect: perfect.score(opening) else panic("each of the game's openings has a perfect score"),
     best: game.told_book.best_score(opening.spelling()),
   }
@@ -42,24 +45,30 @@ pub view SongbookSheet(on.close) {
     on.close()
   }
 
+  fn start_practice(opening: Pairing) {
+    close()
+    practice_bar.switch_if_sure(opening)
+  }
+
   <dialog.Dialog class="sheet" aria-label="Songbook" on.close={close()}>
     if @chosen is some(opening) and kept_song(opening) is some(song) {
       <KeptSong opening={opening} song={song} on.back={put_away()}/>
     } else {
-      <Contents on.choose={@chosen = value}/>
+      <Contents on.choose={@chosen = value} on.practice={start_practice(value)}/>
     }
     <button on.click={close()}>"Close"</button>
   </dialog.Dialog>
 }
 
-view Contents(on.choose: Text) {
-  live lines = openings.all.map(line_for)
+view Contents(on.choose: Text, on.practice: Pairing) {
+  live lines = List.filled_by(openings.all.size, line_for)
   live columns = [
     data_table.column("opening", "Opening", sortable: false),
     data_table.column("perfect", "Perfect", sortable: false),
     data_table.column("best", "Best", sortable: false),
     data_table.column("medal", "Medal", has_data: false),
     data_table.column("song", "Song", has_data: false),
+    data_table.column("practice", "Practice", cell_class: "wrap", has_data: false),
   ]
   live table = data_table.table(@lines, line => line.opening, @columns)
 
@@ -80,6 +89,19 @@ view Contents(on.choose: Text) {
           </button>
         } else if line.best > 0 {
           <span class="muted">"Not kept"</span>
+        }
+        "practice" => match game.obstacle_to(line.opening) {
+          some(:still_to_sing) => <span class="muted">
+            "It’s this morning’s, so sing that first."
+          </span>
+          some(:never_sung) => <span class="muted">"Not yet sung at a sunrise."</span>
+          none => <button
+            class="small"
+            aria-label="Practice {line.opening}"
+            on.click={on.practice(openings.all[line.position])}
+          >
+            "Practice"
+          </button>
         }
         else => "{@table.cell_text(line, field)}"
       }

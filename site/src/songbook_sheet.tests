@@ -1,4 +1,4 @@
-import test_tabs { css, open_tab, wait }
+import test_tabs { css, open_blank_tab, open_tab, wait }
 import ./grid_scrolling { Grids }
 import ./helpers { Ear, StillGrids, best_of, heard, shown, sing, teach, teach_the_first_song }
 import ./speaker { Speaker }
@@ -14,6 +14,34 @@ test "a new songbook has each opening in order, with its perfect score and no be
   expect tab.texts(css("dialog td:nth-child(3)")) == List.filled(14, Text("None"))
   expect tab.texts(css("dialog .medal")) == List.filled(14, Text("No medal"))
   expect tab.count(css("dialog td button")) == 0
+  expect tab.texts(css("dialog td:last-child"))[..2]
+    == ["It’s this morning’s, so sing that first.", "Not yet sung at a sunrise."]
+}
+
+test "a save from before the songbook counts by its scores, and its openings can be practiced" {
+  scores = [9, 9, 25, 60, 53, 0, 9, 9, 9, 9, 9, 9, 9, 9]
+  results = List.filled_by(14, i => {
+    `{"opening":"$","rivals":"lar","ours":#,"theirs":6}`
+      .replace("$", openings.all[i].spelling())
+      .replace("#", "{scores[i]}")
+  })
+
+  night = `{"opening":{"beginning":"ST","ending":"AND"},"known":[`
+    + `{"part":"beginning","letters":"ST"},{"part":"ending","letters":"AND"}],`
+    + `"resting":[],"minutes_left":60}`
+  tab = open_blank_tab()
+  tab.store(:local, "season", `{"earlier":[` + results.join(",") + `],"night":` + night + "}")
+  tab.visit("/")
+  expect ["SWING", "HILL", "RAIN", "WAKE"].map(opening => best_of(tab, opening))
+    == ["25 No medal Not kept", "60 Silver Not kept", "53 Bronze Not kept", "None No medal"]
+
+  tab.click("Songbook")
+  expect tab.count(css("dialog td button")) == 13 and not tab.is_visible("Practice STAND")
+  expect tab.is_visible("It’s this morning’s, so sing that first.")
+  for button in ["Close", "Sing at sunrise", "Sing anyway", "Songbook"] { tab.click(button) }
+  expect not tab.is_visible("Practice STAND")
+  wait(1m)
+  expect tab.count(css("dialog td button")) == 14 and tab.is_visible("Practice STAND")
 }
 
 test "the songbook waits for the verdict, and then has the song to see and to hear" {

@@ -3,6 +3,7 @@ import icons { Icon }
 import ./appraisal { Hints, Standing }
 import ./game
 import ./pairing_grid { PairingGrid }
+import ./practice_bar { GoBack }
 import ./season { Duel }
 import ./stage
 
@@ -30,9 +31,7 @@ pub view Sunrise(duel: Duel) {
     </div>
     <div class="row">
       if @is_singing {
-        <button class="end" on.click={stage.hush()}>
-          <Icon name={icons.skip_forward}/>"Skip to the end"
-        </button>
+        <Skip/>
       } else {
         <button on.click={game.give_concert()}><Icon name={icons.repeat}/>"Encore"</button>
         <button class="primary" on.click={game.start_next_morning()}>
@@ -43,12 +42,52 @@ pub view Sunrise(duel: Duel) {
   </div>
   if not @is_singing and duel.ours > 0 { <Hints/> }
   <div class="songs">
-    <div><h3>"Kiri & Mali"</h3><PairingGrid grid={:ours} song={game.song} title="Your repertoire"/></div>
+    <div>
+      <h3>"Kiri & Mali"</h3><PairingGrid grid={:ours} song={game.song} title="Your repertoire"/>
+    </div>
     <div>
       <h3>"The {duel.rivals.title}"</h3>
       <PairingGrid grid={:theirs} song={game.their_song} title="The neighbors’ repertoire"/>
     </div>
   </div>
+}
+
+pub view PracticeSunrise(score: Size) {
+  live is_singing = stage.concert_so_far is not none
+
+  <div class="verdict" tabindex="-1">
+    <div role="status">
+      if @is_singing {
+        <h2>"The sun is up"</h2>
+        <p>"Kiri and Mali sing every pairing, with the valley to themselves."</p>
+      } else {
+        <h2>"{score.with_noun("word", "words")} in practice"</h2>
+        if score == 0 { <p>"A song with a silence in it scores nothing."</p> }
+        <Standing score={score}/>
+        if score != game.song.score() {
+          <p>"The word list has changed since this was sung, and the grid follows the new list."</p>
+        }
+      }
+    </div>
+    <div class="row">
+      if @is_singing {
+        <Skip/>
+      } else {
+        <button class="primary" on.click={game.switch_to(game.night.opening)}>
+          <Icon name={icons.rotate_ccw}/>"Try again"
+        </button>
+        <GoBack/>
+      }
+    </div>
+  </div>
+  if not @is_singing and score > 0 { <Hints/> }
+  <PairingGrid grid={:ours} song={game.song} title="Your repertoire"/>
+}
+
+view Skip() {
+  <button class="end" on.click={stage.hush()}>
+    <Icon name={icons.skip_forward}/>"Skip to the end"
+  </button>
 }
 
 fn headline(duel: Duel) -> Text {

@@ -4,12 +4,11 @@ import ./perfect
 
 pub view Target() {
   live opening = game.night.opening.spelling()
-  live best = game.told_book.best_score(@opening)
 
   if perfect.score(game.night.opening) is some(most) {
     <p class="target">
       "A perfect song from {@opening} scores {most}. "
-      if @best == 0 { "You have no best yet." } else { "Your best is {@best}." }
+      if game.best == 0 { "You have no best yet." } else { "Your best is {game.best}." }
     </p>
   }
 }

@@ -1,0 +1,48 @@
+// What marks a night as practice, and the ways into it and out of it.
+import icons { Icon }
+import widgets/dialog
+import ./game
+import ./openings { Opening }
+import ./stage
+
+pub view PracticeBar() {
+  live has_verdict = game.is_sung and stage.concert_so_far is none
+
+  <div class="row practice">
+    <p>
+      <b>"You’re practicing {game.night.opening.spelling()}."</b>
+      " It counts only for your songbook."
+    </p>
+    if not @has_verdict { <GoBack/> }
+  </div>
+}
+
+pub view GoBack() {
+  <button on.click={switch_if_sure(none)}>
+    <Icon name={icons.arrow_left}/>"Back to the morning"
+  </button>
+}
+
+// If another tab changes the practice, a late yes would be to a different question.
+task withdraw_the_question {
+  restart on game.practicing
+
+  switch_if_sure.stop()
+}
+
+// Starts to practice this opening, or else goes back to the morning.
+pub action switch_if_sure(next: Opening?) {
+  skip if running
+
+  if game.practicing?.has_unsung_work() == true
+      and not await dialog.confirm(
+        "Drop this practice?",
+        detail: "It hasn’t been sung, and its calls won’t be kept.",
+        accept: "Drop it",
+        decline: "Keep practicing",
+      ) {
+    return
+  }
+
+  game.switch_to(next)
+}
