@@ -57,7 +57,10 @@ main {
   font-weight: 700;
 }
 
-dialog { background: #152b2b; }
+dialog {
+  --grid-ground: #152b2b;
+  background: #152b2b;
+}
 
 dialog p { color: inherit; }
 
@@ -77,6 +80,16 @@ dialog.sheet { width: min(42rem, 100vw - 1.5rem); }
   .desk {
     min-height: 0;
     padding: 0.9rem;
+  }
+}
+
+/* This keeps the toolbar to one row on a phone. */
+@media (max-width: 480px) {
+  .desk > header h2 { font-size: 1.1rem; }
+
+  .desk > header > .small {
+    padding-inline: 0.2rem;
+    font-size: 0.85rem;
   }
 }
 

@@ -35,3 +35,5 @@ h3, p { margin: 0; }
 }
 
 .hints b { color: var(--voice); }
+
+.whole, .standing b { white-space: nowrap; }

@@ -1,11 +1,11 @@
 // What a verdict says of the song itself: how near it came to perfect, and what it missed.
 import icons { Icon }
-import ./calls { Part }
+import ./calls { Call, Part }
 import ./game
 import ./hints
 import ./medals { Medal }
 import ./perfect
-import ./singers { label, listed }
+import ./singers { label }
 
 pub view Standing(score: Size) {
   if perfect.score(game.night.opening) is some(most) {
@@ -41,14 +41,15 @@ pub view Hints() {
 }
 
 view WouldFit(part: Part) {
-  live missed = hints.would_fit(game.night, part).map(label)
+  live missed = hints.would_fit(game.night, part)
 
   <p class="missed {part.name}">
     <b>"{singers.name(part)}: "</b>
     if @missed.is_empty() {
       "No other {part.name} would have fitted."
     } else {
-      "{@missed.size.with_noun(part.name, "{part.name}s")} would have fitted: {listed(@missed)}."
+      "{@missed.size.with_noun(part.name, "{part.name}s")} would have fitted: "
+      <Calls list={@missed}/>
     }
   </p>
 }
@@ -59,7 +60,16 @@ view InTheWay() {
   if @worst is some(call) {
     <p class="in-the-way {call.part.name}">
       <b>{label(call)}</b>
-      " was most in the way. It kept out {listed(hints.kept_out(game.night, call).map(label))}."
+      " was most in the way. It kept out "
+      <Calls list={hints.kept_out(game.night, call)}/>
     </p>
+  }
+}
+
+// Ends a sentence with these calls. In plain text, a line could break at an ending's hyphen.
+view Calls(list: List<Call>) {
+  for i, call in list key i {
+    <span class="whole">{label(call)}</span>
+    if i == list.size - 1 { "." } else if i == list.size - 2 { " and " } else { ", " }
   }
 }

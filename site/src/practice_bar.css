@@ -6,6 +6,9 @@
   border-radius: var(--radius);
 }
 
-p { margin: 0; }
+p {
+  flex: 1 1 14rem;
+  margin: 0;
+}
 
 b { color: #e3d5ff; }

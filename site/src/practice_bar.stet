@@ -11,7 +11,7 @@ pub view PracticeBar() {
   <div class="row practice">
     <p>
       <b>"You’re practicing {game.night.opening.spelling()}."</b>
-      " It counts only for your songbook."
+      " Nobody sings against you, and it counts only for your songbook."
     </p>
     if not @has_verdict { <GoBack/> }
   </div>

@@ -1,4 +1,1 @@
-.kept-song {
-  --grid-ground: var(--card);
-  min-width: 0;
-}
+.kept-song { min-width: 0; }
