@@ -8,6 +8,7 @@ import ./night { Night }
 import ./practice_bar { PracticeBar }
 import ./scene { Scene }
 import ./scoreboard { Scoreboard }
+import ./songbook { Loss }
 import ./songbook_sheet { SongbookSheet }
 import ./speaker { Speaker, Synthesizer }
 import ./stage
@@ -30,6 +31,12 @@ view Page() {
           "Your saved night couldn’t be read. Only the night was lost, and your results are kept."
         </p>
       }
+      if game.is_practice_lost {
+        <p class="alert warning" role="alert">
+          "Your saved practice was lost, so you’re back at the morning."
+        </p>
+      }
+      for loss in game.losses key news_of(loss) { <p class="alert warning" role="alert">{news_of(loss)}</p> }
       if game.is_practice { <PracticeBar/> }
       <Scoreboard/>
       if game.duel is some(duel) {
@@ -44,6 +51,14 @@ view Page() {
       <dialog.ConfirmDialog/>
     </section>
   </main>
+}
+
+fn news_of(loss: Loss) -> Text {
+  match loss {
+    :song(opening) => "Your kept song from {opening} couldn’t be read, and was lost. Its score stands."
+    :best(opening) => "A kept song from {opening} didn’t match its score, so both were lost."
+    :something => "Part of your songbook couldn’t be read, so a song or a score from practice may have been lost."
+  }
 }
 
 type Sheet = help | journal | songbook

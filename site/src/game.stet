@@ -10,7 +10,8 @@ import ./practice { Obstacle, Practice, Practicing }
 import ./repertoire { Repertoire }
 import ./salvage
 import ./season { Season }
-import ./songbook { NightId, Songbook }
+import ./songbook { Loss, NightId, Songbook }
+import ./songbook_salvage
 import ./stage
 
 // What the page has to say about the player's last move.
@@ -41,15 +42,19 @@ pub live is_save_lost = @saved.is_unreadable and @saved.value == Season() and no
 live current = if @is_night_lost and @salvaged is some(kept) { kept } else { @saved.value }
 
 // These are saved apart from the season, so that damage to one doesn't cost the others.
-live saved_book = storage.slot("songbook", Songbook())
-live saved_practice = storage.slot("practice", Practicing.idle, on.outside_change: fall_quiet())
+live saved_book = storage.slot("songbook", Songbook(), from_text: songbook_salvage.read)
+live saved_practice = storage.slot("practice", Practicing.idle, from_text: practice.read, on.outside_change: fall_quiet())
 
 // While there's a practice, the page shows that in place of the morning.
-pub live practicing = @saved_practice.value.practice()
+pub live practicing: Practice? = if @saved_practice.value is :under_way(it) and is_allowed(it) { it } else { none }
 pub live is_practice = @practicing is not none
+pub live is_practice_lost = @saved_practice.value != :idle and not @is_practice
 
 // A season that was saved before there was a songbook has results that aren't in it yet.
 live book = filed(@saved_book.value, @current, @practicing)
+
+// A damaged song is no loss if it's been beaten, or if its night still has it.
+pub live losses = @book.losses.filter(loss => not (loss is :song(word) and @book.best(word)?.song is some(:kept(_))))
 
 pub var remark = Remark.nothing
 
@@ -82,10 +87,15 @@ fn filed(take book: Songbook, season: Season, latest: Practice?) -> Songbook {
   book
 }
 
+// Damage to the season can bring on the morning that has a practice's opening, or lose its result.
+fn is_allowed(started: Practice) -> Bool {
+  practice.obstacle(started.night.opening.spelling(), @duels, @current.unsung_opening()) is none
+}
+
 // Says why this opening can't be practiced.
 pub fn obstacle_to(word: Str) -> Obstacle? {
-  is_told = @current.today is not none and not @is_morning_concert
-  practice.obstacle(word, @told_duels, if is_told { none } else { @current.night.opening.spelling() })
+  unsung = if @is_morning_concert { @current.night.opening.spelling() } else { @current.unsung_opening() }
+  practice.obstacle(word, @told_duels, unsung)
 }
 
 // Returns whether the gibbon learned the call.
@@ -217,16 +227,23 @@ fn play(wanted: [Move]) -> ignorable Bool {
 
 fn save_the_songs() {
   (season, latest) = (@current, @practicing)
-  @saved_book.change(it => it.file(season, practice: latest))
+  @saved_book.change(it => {
+    it.file(season, practice: latest)
+    it.forget_the_losses()
+  })
 }
 
-// Reads what other tabs have saved. Returns false if this tab was showing some other night.
+// Reads what other tabs have saved. Returns false if this tab was showing some other night, or has
+// yet to show that something was lost. Otherwise that's been seen, and the damaged text is replaced.
 fn catch_up() -> Bool {
-  shown = @night_id
+  (shown, seen_losses, knew_of_practice) = (@night_id, @losses, @is_practice_lost)
   @saved.read_again()
+  @saved_book.read_again()
   @saved_practice.read_again()
   salvage_again()
-  if @night_id != shown { return false }
+  is_news = @losses.any(loss => not seen_losses.has(loss)) or (@is_practice_lost and not knew_of_practice)
+  if @night_id != shown or is_news { return false }
+  if @is_practice_lost { @saved_practice.set(:idle) }
 
   // The press may be about to drop a night whose song isn't in the saved book.
   save_the_songs()

@@ -46,8 +46,11 @@ pub fn Practice.has_unsung_work(self) -> Bool {
 }
 
 // What the browser has saved.
-pub type Practicing = idle | under_way(Practice)
+pub type Practicing = idle | under_way(Practice) | unreadable
 pub Practicing is Json
+
+// The result is never none, so that a damaged text is a value for the next move to replace.
+pub fn read(text: Str) -> Practicing? { json.try_decode<Practicing>(text) else :unreadable }
 
 pub fn Practicing.practice(self) -> Practice? {
   if self is :under_way(practice) { practice } else { none }

@@ -26,6 +26,14 @@ pub spec fn Repertoire.has_no_call_twice(self) -> Bool {
   @beginnings.all_distinct(letters => letters) and @endings.all_distinct(letters => letters)
 }
 
+// Tests that of a song that's been read from a save.
+pub fn Repertoire.is_well_formed(self) -> Bool {
+  Set.of(@beginnings).size == @beginnings.size and Set.of(@endings).size == @endings.size
+}
+
+// A night's song starts with its opening.
+pub fn Repertoire.first_word(self) -> Text? { (try @beginnings.first()) + (try @endings.first()) }
+
 pub spec fn Repertoire.is_within(self, other: Repertoire) -> Bool {
   (every letters in @beginnings { other.beginnings.has(letters) })
     and (every letters in @endings { other.endings.has(letters) })

@@ -40,6 +40,10 @@ pub fn Season.after(take earlier: List<Duel>) -> Season {
 
 pub fn Season.morning(self) -> Int { @earlier.size + 1 }
 
+pub fn Season.unsung_opening(self) -> Text? {
+  if @today is none { @night.opening.spelling() } else { none }
+}
+
 pub fn Season.duels(self) -> List<Duel> {
   claim result.starts_with(@earlier) and result.get(@earlier.size) == @today
   claim result.size <= @earlier.size + 1

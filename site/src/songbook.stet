@@ -16,21 +16,28 @@ pub Song is Json
 pub data Entry { opening: Text, score: Size, night: NightId?, song: Song }
 pub Entry is Json
 
+// What a damaged save has cost: an opening's song, the score with it, or who knows what.
+pub type Loss = song(Text) | best(Text) | something
+pub Loss is Json
+
 // An entry stays after it's been beaten, because an encore shows the book without its own song.
-pub type Songbook { pub readonly entries: List<Entry> }
+pub type Songbook { pub readonly entries: List<Entry>, pub readonly losses: List<Loss> }
   claim every entry in @entries { entry.score > 0 and entry.has_its_own_song() }
 
 pub Songbook is Json
 
-pub fn Songbook.new() -> Songbook { Songbook { entries: [] } }
+pub fn Songbook.new() -> Songbook { Songbook { entries: [], losses: [] } }
 
-// Whether the song, if there is one, has the opening word and the score.
+pub fn Songbook.note(edit self, take loss: Loss) {
+  if not @losses.has(loss) { @losses.push(loss) }
+}
+
+pub fn Songbook.forget_the_losses(edit self) { @losses = [] }
+
+// Whether the song, if there is one, starts with the opening and has the score.
 pub fn Entry.has_its_own_song(self) -> Bool {
   :kept(song) = @song else return true
-  song.score() == @score
-    and song.spellings().has(@opening)
-    and Set.of(song.beginnings).size == song.beginnings.size
-    and Set.of(song.endings).size == song.endings.size
+  song.score() == @score and song.first_word() == @opening and song.is_well_formed()
 }
 
 // A higher score is better, and so is the same score with a song.

@@ -1,0 +1,125 @@
+// Damage to one of the three saves, and what the page keeps and says.
+import test_tabs { BrowserTab, css, open_tab }
+import ./grid_scrolling { Grids }
+import ./helpers {
+  Ear, StillGrids, best_of, journal_of, open_from, shown, sing, start_practice, teach,
+  teach_the_first_song,
+}
+import ./speaker { Speaker }
+
+with test_tabs, Speaker = Ear {}, Grids = StillGrids {}
+
+fn damage(tab: BrowserTab, key: Str, from: Str, to: Str, is_heard: Bool = true) {
+  saved = tab.stored(:local, key) else panic("nothing was saved")
+  expect saved.contains(from)
+  tab.store(:local, key, saved.replace(from, to), is_heard: is_heard)
+}
+
+fn alerts(tab: BrowserTab) -> Text { shown(tab, "[role=alert]") }
+
+// Opens morning 2 with B- taught, after STAND has been sung for 36 and practiced for 72.
+fn open_with_gold() -> BrowserTab {
+  tab = open_tab("/")
+  teach_the_first_song(tab)
+  sing(tab)
+  start_practice(tab, "STAND")
+  teach(tab, "R- S- L- -ACK -AG -AID -AKE -ANK -ASH -ATE -AVE -AY -ENT -ICK -ING -INK -OCK -OW")
+  teach(tab, "-UCK -UMP")
+  sing(tab)
+  for button in ["Back to the morning", "Next morning"] { tab.click(button) }
+  teach(tab, "B-")
+  tab
+}
+
+fn expect_the_morning(tab: BrowserTab) {
+  expect tab.is_visible("Morning 2") and shown(tab, "tbody .call") == "L- B-"
+  expect tab.is_visible("19 lessons left") and journal_of(tab) == "1 STAND Lars 36 6 won"
+}
+
+const practice_lost = "Your saved practice was lost, so you’re back at the morning."
+
+test "a damaged night doesn't cost the songbook, and a damaged practice costs only itself" {
+  set_time_limit(120s)
+  spoiled = each(`"minutes_left":60`, `"minutes_left`)
+  tab = open_with_gold()
+  damage(tab, "season", `"minutes_left":57`, spoiled)
+  tab.reload()
+  expect tab.is_visible("Morning 2") and tab.is_visible("20 lessons left")
+  for button in ["Songbook", "See your song from STAND"] { tab.click(button) }
+  expect tab.count(css("dialog .word")) == 72
+  tab.click("Close")
+
+  teach(tab, "B-")
+  book = tab.stored(:local, "songbook")
+  start_practice(tab, "STAND")
+  teach(tab, "R-")
+  damage(tab, "practice", `"minutes_left":57`, spoiled)
+  tab.reload()
+  expect alerts(tab) == practice_lost and best_of(tab, "STAND") == "72 Gold See"
+  expect_the_morning(tab)
+
+  teach(tab, "N-")
+  tab.reload()
+  expect alerts(tab) == "" and tab.stored(:local, "songbook") == book
+}
+
+test "a damaged kept song costs only itself, and the page says so before it's replaced" {
+  set_time_limit(120s)
+  arrival = each("reload", "heard", "unheard")
+  tab = open_with_gold()
+  damage(tab, "songbook", `"UMP"]`, `"UMP`, is_heard: arrival == "heard")
+  if arrival == "reload" { tab.reload() }
+  if arrival == "unheard" { teach(tab, "N-") }
+  expect alerts(tab)
+    == "Your kept song from STAND couldn’t be read, and was lost. Its score stands."
+  expect best_of(tab, "STAND") == "72 Gold Not kept"
+  expect_the_morning(tab)
+
+  teach(tab, "N-")
+  tab.reload()
+  expect alerts(tab) == "" and best_of(tab, "STAND") == "72 Gold Not kept"
+}
+
+test "a songbook that can't be read at all starts again from the results" {
+  set_time_limit(120s)
+  tab = open_with_gold()
+  tab.store(:local, "songbook", "?")
+  tab.reload()
+  expect alerts(tab).starts_with("Part of your songbook couldn’t be read")
+  expect best_of(tab, "STAND") == "36 Bronze Not kept"
+  expect_the_morning(tab)
+}
+
+test "a song outlasts the night that it was sung in, even if that's damaged at once" {
+  tab = open_tab("/")
+  teach(tab, "B-")
+  sing(tab)
+  (key, from) =
+    each(("season", `"minutes_left":57`), ("season", `"earlier"`), ("songbook", `"AND"`))
+  damage(tab, key, from, "?")
+  tab.reload()
+  expect best_of(tab, "STAND") == "2 No medal See" and not alerts(tab).contains("song")
+}
+
+test "a practice is dropped if a damaged night brings on the morning with its opening" {
+  tab = open_from("S", "ING", wins: 13)
+  teach(tab, "B-")
+  sing(tab)
+  start_practice(tab, "STAND")
+  damage(tab, "season", `"minutes_left":57`, `"minutes_left":60`)
+  tab.reload()
+  expect tab.is_visible("Morning 15") and alerts(tab).ends_with(practice_lost)
+  sing(tab)
+  expect tab.is_visible("Morning 15") and alerts(tab) == ""
+}
+
+test "while nothing can be saved, the songbook and practice still work" {
+  tab = open_tab("/")
+  tab.set_storage_full(true)
+  sing(tab)
+  start_practice(tab, "STAND")
+  teach(tab, "B-")
+  sing(tab)
+  tab.click("Back to the morning")
+  expect best_of(tab, "STAND") == "2 No medal See" and journal_of(tab) == "1 STAND Lars 1 6 lost"
+}
