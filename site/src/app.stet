@@ -36,7 +36,9 @@ view Page() {
           "Your saved practice was lost, so you’re back at the morning."
         </p>
       }
-      for loss in game.losses key news_of(loss) { <p class="alert warning" role="alert">{news_of(loss)}</p> }
+      for loss in game.losses key news_of(loss) {
+        <p class="alert warning" role="alert">{news_of(loss)}</p>
+      }
       if game.is_practice { <PracticeBar/> }
       <Scoreboard/>
       if game.duel is some(duel) {
@@ -55,7 +57,8 @@ view Page() {
 
 fn news_of(loss: Loss) -> Text {
   match loss {
-    :song(opening) => "Your kept song from {opening} couldn’t be read, and was lost. Its score stands."
+    :song(opening) =>
+      "Your kept song from {opening} couldn’t be read, and was lost. Its score stands."
     :best(opening) => "A kept song from {opening} didn’t match its score, so both were lost."
     :something => "Part of your songbook couldn’t be read, so a song or a score from practice may have been lost."
   }
@@ -67,7 +70,9 @@ view Toolbar() {
   var open: Sheet? = none
 
   <header class="row">
-    <h2>if game.is_practice { "Practice" } else { "Morning {game.morning}" }</h2>
+    <h2>
+      if game.is_practice { "Practice" } else { "Morning {game.morning}" }
+    </h2>
     <button class="ghost small" on.click={@open = :help}>"How to play"</button>
     <button class="ghost small" on.click={@open = :journal}>"Journal"</button>
     <button class="ghost small" on.click={@open = :songbook}>"Songbook"</button>

@@ -75,6 +75,14 @@ test "the example in the help scores what it says" {
   }
 }
 
+test "the help explains the songbook, the hints and practice" {
+  tab = open_tab("/")
+  tab.click("How to play")
+  for topic in ["perfect score", "bronze", "most in the way", "Practice an opening"] {
+    expect tab.has_text(css("dialog"), topic)
+  }
+}
+
 test "a clash that was left is brought up again, after the next is mended or a reload" {
   tab = open_tab("/")
   teach(tab, "CL- Z-")

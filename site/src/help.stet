@@ -31,6 +31,22 @@ pub view Help(on.close) {
       <b>"There are {Neighbors.all.size} neighboring pairs to outsing. "</b>
       "They obey the same list, and start from the same opening word."
     </p>
+    <p>
+      <b>"The songbook keeps your best song from each opening, "</b>
+      "won or lost, to see and to hear. An opening’s perfect score is the most that any song from "
+      "it can score in one night. Half of that earns bronze, three quarters silver, and all of it gold."
+    </p>
+    <p>
+      <b>"The verdict shows what you missed, "</b>
+      "if the song had no silence. It lists the other calls that would have fitted, and names the "
+      "call that was most in the way: the one that clashed, all by itself, with the most of the rest."
+    </p>
+    <p>
+      <b>"Practice an opening from the songbook, "</b>
+      "as often as you like, once you’ve sung it at a sunrise. This morning’s has to be sung first. "
+      "A practice is a fresh night with no neighbors, and counts only for the songbook. "
+      "Leaving it drops it, and you’ll find the morning as you left it."
+    </p>
     <button class="primary" on.click={on.close()}>"Got it"</button>
   </dialog.Dialog>
 }

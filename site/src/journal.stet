@@ -61,4 +61,9 @@ pub view Ladder() {
       </li>
     }
   </ol>
+  if game.told_duels.any(duel => duel.rivals.next() is none and duel.outcome() == :won) {
+    <small class="muted">
+      "You’ve outsung them all. There’s a gold medal for each opening in the songbook."
+    </small>
+  }
 }

@@ -32,6 +32,7 @@ test "a good player can outsing the whole valley" {
   tab = open_tab("/")
   for morning in 0..6 {
     if morning > 0 { tab.click("Next morning") }
+    expect not tab.has_text(css(".desk"), "gold medal for each opening")
     song = neighbors.rehearse(openings.after(morning), 11)
     for letters in song.beginnings[1..] { teach(tab, "{letters}-") }
     for letters in song.endings[1..] { teach(tab, "-{letters}") }
@@ -41,6 +42,9 @@ test "a good player can outsing the whole valley" {
 
   expect tab.is_visible("The whole valley is yours!")
   expect shown(tab, ".beaten .title") == "Lars Agiles Silveries Hoolocks Cresteds Siamangs"
+  expect tab.has_text(css(".verdict"), "go for the medals in your songbook")
+  tab.click("Next morning")
+  expect tab.has_text(css(".desk"), "gold medal for each opening")
 }
 
 test "on every opening, the neighbors are given a point for each word that they're heard to sing" {
