@@ -59,7 +59,7 @@ fn news_of(loss: Loss) -> Text {
   match loss {
     :song(opening) =>
       "Your kept song from {opening} couldn’t be read, and was lost. Its score stands."
-    :best(opening) => "A kept song from {opening} didn’t match its score, so both were lost."
+    :best(opening) => "A kept song from {opening} didn’t match its score, so it was lost, and your best may be lower."
     :something => "Part of your songbook couldn’t be read, so a song or a score from practice may have been lost."
   }
 }

@@ -43,10 +43,21 @@ live current = if @is_night_lost and @salvaged is some(kept) { kept } else { @sa
 
 // These are saved apart from the season, so that damage to one doesn't cost the others.
 live saved_book = storage.slot("songbook", Songbook(), from_text: songbook_salvage.read)
-live saved_practice = storage.slot("practice", Practicing.idle, from_text: practice.read, on.outside_change: fall_quiet())
+
+live saved_practice = storage.slot(
+  "practice",
+  Practicing.idle,
+  from_text: practice.read,
+  on.outside_change: fall_quiet(),
+)
 
 // While there's a practice, the page shows that in place of the morning.
-pub live practicing: Practice? = if @saved_practice.value is :under_way(it) and is_allowed(it) { it } else { none }
+pub live practicing: Practice? = if @saved_practice.value is :under_way(it) and is_allowed(it) {
+  it
+} else {
+  none
+}
+
 pub live is_practice = @practicing is not none
 pub live is_practice_lost = @saved_practice.value != :idle and not @is_practice
 
@@ -54,7 +65,9 @@ pub live is_practice_lost = @saved_practice.value != :idle and not @is_practice
 live book = filed(@saved_book.value, @current, @practicing)
 
 // A damaged song is no loss if it's been beaten, or if its night still has it.
-pub live losses = @book.losses.filter(loss => not (loss is :song(word) and @book.best(word)?.song is some(:kept(_))))
+pub live losses = @book.losses.filter(
+  loss => not (loss is :song(word) and @book.best(word)?.song is some(:kept(_)))
+)
 
 pub var remark = Remark.nothing
 
@@ -65,7 +78,12 @@ pub live duel = if @is_practice { none } else { @current.today }
 pub live is_sung = @duel is not none or @practicing?.score is not none
 pub live duels = @current.duels()
 pub live morning = @current.morning()
-pub live night_id = if @practicing is some(it) { NightId.practice(it.id) } else { NightId.morning(@morning) }
+
+pub live night_id = if @practicing is some(it) {
+  NightId.practice(it.id)
+} else {
+  NightId.morning(@morning)
+}
 
 // Today's result is recorded before the first note, but isn't told until the verdict.
 live is_morning_concert = stage.concert_so_far is not none and not @is_practice
@@ -94,7 +112,12 @@ fn is_allowed(started: Practice) -> Bool {
 
 // Says why this opening can't be practiced.
 pub fn obstacle_to(word: Str) -> Obstacle? {
-  unsung = if @is_morning_concert { @current.night.opening.spelling() } else { @current.unsung_opening() }
+  unsung = if @is_morning_concert {
+    @current.night.opening.spelling()
+  } else {
+    @current.unsung_opening()
+  }
+
   practice.obstacle(word, @told_duels, unsung)
 }
 
@@ -221,7 +244,10 @@ fn salvage_again() {
 }
 
 fn play(wanted: [Move]) -> ignorable Bool {
-  if @is_practice { return change_this_practice(it => wanted.all(move => it.play(move))) }
+  if @is_practice {
+    return change_this_practice(it => wanted.all(move => it.play(move)))
+  }
+
   change_this_morning(it => wanted.all(move => it.play(move)))
 }
 
@@ -234,14 +260,16 @@ fn save_the_songs() {
 }
 
 // Reads what other tabs have saved. Returns false if this tab was showing some other night, or has
-// yet to show that something was lost. Otherwise that's been seen, and the damaged text is replaced.
+// yet to show that something was lost. Otherwise that's been seen, and the damaged text is
+// replaced.
 fn catch_up() -> Bool {
   (shown, seen_losses, knew_of_practice) = (@night_id, @losses, @is_practice_lost)
   @saved.read_again()
   @saved_book.read_again()
   @saved_practice.read_again()
   salvage_again()
-  is_news = @losses.any(loss => not seen_losses.has(loss)) or (@is_practice_lost and not knew_of_practice)
+  is_news =
+    @losses.any(loss => not seen_losses.has(loss)) or (@is_practice_lost and not knew_of_practice)
   if @night_id != shown or is_news { return false }
   if @is_practice_lost { @saved_practice.set(:idle) }
 

@@ -13,7 +13,9 @@ task follow_the_song {
   run while stage.concert_so_far is not none or stage.is_from_songbook
   restart on stage.beat?.turn
 
-  if stage.beat is some(beat) { Grids.show_column(grid_for(beat.turn), beat.turn.pairing.ending) }
+  if stage.beat is some(beat) {
+    Grids.show_column(grid_for(beat.turn), beat.turn.pairing.ending)
+  }
 }
 
 // Returns the grid that has a turn which is being sung.
@@ -23,7 +25,7 @@ fn grid_for(turn: Turn) -> Grid {
 
 table side_of(grid: Grid) -> Side {
   :ours or :kept => :ours
-  :theirs => :theirs
+  :theirs        => :theirs
 }
 
 pub view PairingGrid(grid: Grid, song: Repertoire, title: Str) {
@@ -49,10 +51,17 @@ pub view PairingGrid(grid: Grid, song: Repertoire, title: Str) {
         for beginning in song.beginnings {
           <tr>
             <th scope="row">
-              <CallTile grid={grid} song={song} call={Call { part: :beginning, letters: beginning }}/>
+              <CallTile
+                grid={grid}
+                song={song}
+                call={Call { part: :beginning, letters: beginning }}
+              />
             </th>
             for ending in song.endings {
-              <Cell grid={grid} turn={Turn { side: side_of(grid), pairing: Pairing { beginning, ending } }}/>
+              <Cell
+                grid={grid}
+                turn={Turn { side: side_of(grid), pairing: Pairing { beginning, ending } }}
+              />
             }
           </tr>
         }
@@ -69,10 +78,7 @@ view CallTile(grid: Grid, song: Repertoire, call: Call) {
     if @is_rehearsing { game.try_out(call) } else { game.hear(side_of(grid), call) }
   }
 
-  <div
-    class="tile {call.part.name}"
-    class.clashing={not song.clashes(call).is_empty()}
-  >
+  <div class="tile {call.part.name}" class.clashing={not song.clashes(call).is_empty()}>
     <button
       class="plain call"
       aria-label="Hear {label(call)}"

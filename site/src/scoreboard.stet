@@ -12,7 +12,9 @@ pub view Scoreboard() {
     <NightClock/>
     if game.is_practice {
       <p class="score best">
-        <span>"Your best"</span><b>"{game.best}"</b><small>"from {game.night.opening.spelling()}"</small>
+        <span>"Your best"</span>
+        <b>"{game.best}"</b>
+        <small>"from {game.night.opening.spelling()}"</small>
       </p>
     } else {
       <Score side={:theirs} name="The {game.rivals.title}"/>

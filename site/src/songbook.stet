@@ -2,7 +2,7 @@
 import json { Json }
 import ./practice { Practice }
 import ./repertoire { Repertoire }
-import ./season { Season }
+import ./season { Duel, Season }
 
 // Tells one night from every other.
 pub type NightId = morning(Int) | practice(Text)
@@ -23,6 +23,10 @@ pub Loss is Json
 // An entry stays after it's been beaten, because an encore shows the book without its own song.
 pub type Songbook { pub readonly entries: List<Entry>, pub readonly losses: List<Loss> }
   claim every entry in @entries { entry.score > 0 and entry.has_its_own_song() }
+  // No best is ever lowered, whatever methods are added.
+  claim every method {
+    every opening: Text { @best_score(opening) >= (old self).best_score(opening) }
+  }
 
 pub Songbook is Json
 
@@ -64,9 +68,31 @@ pub fn Songbook.best(self, opening: Str) -> Entry? {
 }
 
 // This is 0 if the opening has no best.
-pub fn Songbook.best_score(self, opening: Str) -> Size { @best(opening)?.score else 0 }
+pub fn Songbook.best_score(self, opening: Str) -> Size {
+  claim every entry in @entries { entry.opening != opening or entry.score <= result }
+  claim result == 0 or any entry in @entries { entry.opening == opening and entry.score == result }
+
+  @best(opening)?.score else 0
+}
 
 pub fn Songbook.add(edit self, take entry: Entry) {
+  spec sung = old entry
+  spec before = old self
+  claim @losses == before.losses
+  claim every opening: Text {
+    was = before.best_score(opening)
+    @best_score(opening) == if opening == sung.opening { max(was, sung.score) } else { was }
+  }
+
+  // A better song is kept, and a tie keeps the earlier song if there is one.
+  claim if sung.score > before.best_score(sung.opening) and sung.has_its_own_song() {
+    @best(sung.opening) == sung
+  }
+
+  claim if before.best(sung.opening) is some(best) and best.song is :kept(_) {
+    sung.score > best.score or @entries == before.entries
+  }
+
   if not entry.has_its_own_song() { entry.song = :missing }
   is_outdone = @entries.any(other => other.opening == entry.opening and not entry.beats(other))
   if entry.score > 0 and not is_outdone { @entries.push(entry) }
@@ -74,7 +100,29 @@ pub fn Songbook.add(edit self, take entry: Entry) {
 
 // Adds all that's been sung and isn't in the book yet.
 pub fn Songbook.file(edit self, season: Season, practice: Practice? = none) {
-  for duel in season.earlier {
+  spec before = old self
+
+  // Every song counts, and a best rises only to a score that was sung from its opening.
+  claim every duel in season.duels() { @best_score(duel.opening) >= duel.ours }
+  claim if practice is some(sung) and sung.score is some(score) {
+    @best_score(sung.night.opening.spelling()) >= score
+  }
+
+  claim every opening: Text {
+    now = @best_score(opening)
+    now == before.best_score(opening)
+      or was_sung(season.duels(), opening, now)
+      or (practice is some(sung) and sung.night.opening.spelling() == opening and sung.score == now)
+  }
+
+  for done, duel in season.earlier {
+    invariant every other in season.earlier[..done] { @best_score(other.opening) >= other.ours }
+    invariant every opening: Text {
+      now = @best_score(opening)
+      now == before.best_score(opening)
+        or (now > before.best_score(opening) and was_sung(season.duels(), opening, now))
+    }
+
     @add(Entry { opening: duel.opening, score: duel.ours, night: none, song: :missing })
   }
 
@@ -84,14 +132,24 @@ pub fn Songbook.file(edit self, season: Season, practice: Practice? = none) {
     @add(Entry { opening: duel.opening, score: duel.ours, night, song })
   } else {
     // A season that was lost may have had a morning with the same number.
-    for edit entry in @entries {
-      if entry.night == night { entry.night = none }
-    }
+    @forget(night)
   }
 
   if practice is some(sung) and sung.score is some(score) {
     (opening, song) = (sung.night.opening.spelling(), Song.kept(sung.night.repertoire()))
     @add(Entry { opening, score, night: NightId.practice(sung.id), song })
+  }
+}
+
+spec fn was_sung(duels: [Duel], opening: Str, score: Int) -> Bool {
+  any duel in duels { duel.opening == opening and duel.ours == score }
+}
+
+fn Songbook.forget(edit self, night: NightId) {
+  claim every opening: Text { @best_score(opening) == (old self).best_score(opening) }
+
+  for edit entry in @entries {
+    if entry.night == night { entry.night = none }
   }
 }
 

@@ -107,6 +107,7 @@ fn explanation(duel: Duel) -> Text {
   }
 
   if duel.outcome() != :won { return "{totals} {rematch}" }
-  next = duel.rivals.next() else return "{totals} No pair sings better, so now go for the medals in your songbook."
+  next = duel.rivals.next()
+    else return "{totals} No pair sings better, so now go for the medals in your songbook."
   "{totals} The {next.title} heard that, and they know more calls."
 }
