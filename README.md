@@ -12,16 +12,16 @@ It's written in Stet, whose pages are experimental. It has been tried only in Ch
 
 ## Playing
 
-Type a call under either gibbon and press Enter. The grid shows every pairing, and a failed one is red. Give up either side of a clash, and press **Sing at sunrise** once you're ahead. Press any call to hear it. The game is saved in the browser.
+Type a call under either gibbon and press Enter. The grid shows every pairing, and a failed one is red. Give up either side of a clash, and press **Sing at sunrise** once you're ahead. Press any call to hear it. The **Songbook** has your best songs and medals, and is where a practice starts. The game is saved in the browser.
 
 The brief left these open, and the page settles them as follows.
 
-- **The list** has about 3,700 words of one syllable, with no names and no added -S or -ED. It was written for this game without a dictionary, so it will have gaps. Add to it in site/src/words.txt, in order, and then run `stet accept site/src/app.stet site/src/rehearsal.Rehearsal:same`. That vouches that you've removed no word that a saved game may have as its opening.
+- **The list** has about 3,700 words of one syllable, with no names and no added -S or -ED. It was written for this game without a dictionary, so it will have gaps. Add to it in site/src/words.txt, in order, and then run `stet accept site/src/app.stet site/src/rehearsal.Rehearsal:same site/src/practice.Practice:same site/src/songbook.Songbook:same`. That vouches that you've removed no word that a saved game may have as its opening, or in a song that's been sung. Tests that name a perfect score or a hint may then need the new one.
 - **A call** is 1 to 5 letters, and may split a word anywhere.
 - **A hyphen has to face the partner.** Spaces at either end aside, Kiri's field takes letters with at most one hyphen after them, and Mali's with at most one before them. Anything else is refused, takes no lesson and stays in its field. If the other field would have read it, the page says whose call it is.
 - **A clashing call stays** until it's set aside, and the score is 0 meanwhile. Setting a call aside and bringing it back are free.
 - **An ending that fits no beginning** is first sung alone when it's tried out, so that it can be heard.
-- **A wide grid scrolls sideways by itself.** When a call is taught, improvised or brought back, it goes to that call's first red pairing, or else to its column if it's an ending. In a concert, each grid follows the pairing that's being sung. The beginnings stay in view, the corner above them stays empty, and neither the page nor the keyboard's focus moves.
+- **A wide grid scrolls sideways by itself.** When a call is taught, improvised or brought back, it goes to that call's first red pairing, or else to its column if it's an ending. In a concert, or while a kept song plays, each grid follows the pairing that's being sung. The beginnings stay in view, the corner above them stays empty, and neither the page nor the keyboard's focus moves.
 - **The night has 20 lessons.** A new call takes one, even if it clashes. For three, a gibbon improvises a call that fits. The clock shows a time of day, from 5:00 a.m., and only lessons move it.
 - **What's refused costs nothing, and one press spends its lessons once.** A double click, a double tap or a held Enter on Improvise counts once, since that button ignores presses for 0.9 seconds after it has been used. Presses a second or more apart each count.
 - **Each morning has an opening word,** which both pairs start from and must keep. There are 14, which then repeat.
@@ -34,15 +34,15 @@ The brief left these open, and the page settles them as follows.
 
 ### The songbook and practice
 
-- **An opening's perfect score** is the most that any song from it can score in 20 lessons. Each build works it out from the list, and the page is given only the number. The night shows it, with the player's best.
+- **An opening's perfect score** is the most that any song from it can score in 20 lessons. Each build works it out from the list, and the page is given only the number. The night shows it, with the player's best. The search takes a second or two, and Stet notes that it's a slow constant. It fitted Stet's limit for one with 30% more words, but not with twice as many, and the build then stops and says so.
 - **The songbook** lists the 14 openings in order, each with its perfect score, best and medal. Bronze takes half of the perfect score, silver three quarters and gold all of it, with no rounding. A best stands if the list grows, and its medal is worked out afresh.
 - **Any song that's been sung counts,** won, lost or in practice, unless it scored 0. A result from before the songbook counts by its score, and has its song only if that morning is still showing. A tie is no new best, and keeps the earlier song, or supplies one if there was none.
 - **A kept song** can be seen as a grid, and heard except during a concert. It stops when it's put away.
 - **A verdict** gives the perfect score, the song's medal, and whether it was a new best when it was sung. For a song that scored, two hints come below its buttons. One lists the unsung calls that would have fitted, including any that were set aside. The other names the call that alone kept out the most unsung calls. That's never one of the opening's two, and a tie goes to the call that was learned first.
-- **The songbook and the hints wait for the verdict.** During a concert or an encore, the songbook is as it would be without that song.
+- **The songbook and the hints wait for the verdict.** During a concert or an encore, the songbook leaves out that song, and shows the best that it had beaten.
 - **An opening can be practiced** once it's been sung at a sunrise, but not while it's the opening of an unsung morning. A practice is a fresh night under the usual rules, with no neighbors, and counts only for the songbook. It never changes the morning, the journal or the ladder.
 - **There's one practice at a time,** which outlasts a reload and which tabs share. Leaving or replacing it drops it, after a question if it's unsung and has used lessons. A tab drops only the practice that it was showing, as it was showing it.
-- **The season, the songbook and the practice are saved apart,** so damage to one doesn't cost the others, and the page says what was lost. A damaged kept song costs just that song, and its score stands. But if a song is flawless and has some other score than the one beside it, either could be wrong, so both go. A practice is also dropped if damage to the season leaves its opening one that can't be practiced.
+- **The season, the songbook and the practice are saved apart,** so damage to one doesn't cost the others, and the page says what was lost. A damaged kept song costs just that song, and its score stands. Nothing is lost or said if that song has been beaten, or if its verdict is still showing, since the night then has it. But if a song is flawless and has some other score than the one beside it, either could be wrong, so both go. A practice is also dropped if damage to the season leaves its opening one that can't be practiced. If the season starts afresh, the songbook stays.
 
 ## The rules, and what's proved
 
@@ -61,12 +61,19 @@ These are proved for every input.
 - **The concert's program** has every pairing of both repertoires once, and no others. A pair's running score is the number of distinct words that it has sung, or 0 after a silence, and it ends at the pair's score.
 - **Singing records** that morning's opening and neighbors, and the score that each pair's song reaches in the concert. The higher score wins.
 - **After that, no move changes anything,** and no step of the season changes or loses a result. The next morning can't come before the pair has sung. It has a fresh night, and the next neighbors after a win, until the last pair.
-- **Salvaging** leaves alone a save that can be read. If only its results can be read as JSON, it keeps them all, and starts the first morning that has no result. Finding them round a night that isn't even JSON is only tested.
+- **A perfect score is exact.** The search gives a song that has the opening's calls, no call twice and at most 20 more, and no such song scores higher. Nor does any night that can be played or saved. That each of the 14 is then taught in 20 lessons, and that the page looks up the right one, is only tested.
+- **A medal** is bronze from exactly half of the perfect score, silver from three quarters and gold from all of it.
+- **The hints.** The calls that would have fitted are exactly the unsung ones with no clash, and those that a call keeps out are exactly the unsung ones that clash with it alone. Both lists are alphabetical. The call that's named is sung and isn't the opening's, no other keeps out more, and none that was learned earlier keeps out as many. None is named exactly when nothing is kept out.
+- **A best is never lowered** by any change to a songbook. Filing makes it at least the score of each result and of a sung practice, and raises it only to one of those from the same opening. A kept song starts with its opening and has its score, which is checked as it's added. A better song that passes that check is kept, and a tie keeps the earlier song. Whether a verdict is a new best is only tested.
+- **A practice** starts with 20 lessons, takes the same moves as a morning until it's sung, and records its song's score once. An opening is open to practice exactly when it's among the results and isn't the unsung morning's.
+- **Reading a songbook** leaves a whole one alone, and notes a loss for any other. What's kept of that one is only tested.
+- **Salvaging** a season leaves alone a save that can be read. If only its results can be read as JSON, it keeps them all, and starts the first morning that has no result. Finding them round a night that isn't even JSON is only tested.
 
 The proofs stop here.
 
 - They're about the rules' values, for calls that return. None covers what the page draws, plays or saves, or which values it passes to the rules.
 - "In the list" means that the lookup finds it. That the lookup has just the words of words.txt is only tested.
+- A best that has no song is taken on trust when it's read.
 - A result is right when it's recorded, and is taken on trust when a save is read. If the list grows or the save is edited after sunrise, the result stands, though that morning's grids, scoreboard and encore are worked out afresh. The page says so if either score has changed.
 
 A saved game is checked each time that it's read. Its night is damaged if it's missing or garbled, if its opening isn't a word or isn't being sung, if it knows a call twice or more calls than it had time for, or if it has set aside a call that it doesn't know.
@@ -76,8 +83,9 @@ These are only tested.
 - **The sound.** test/listen.mjs has Chromium render the built page's audio, and measures the samples. Each note has to be loud enough, on time and at the pitch in its drawing, and no two of the calls that it tries may sound alike, whichever pair sings them. A failed pairing has to be silent, and a concert has to have both songs without clipping. Another test compares all 26 letters in all four voices. "Alike" means within a semitone throughout, with first overtones within 6 dB, and no person's ear has confirmed that.
 - **All that the page shows.** The night's grid, clash messages, score and lessons are compared with a plain model on generated moves. On every opening, the neighbors' score is compared with the words that they're heard to sing. A song that spells MOUSE twice checks that the scoreboard counts words and not pairings, so keep MOUE and MOUSSE in the list.
 - That nothing on the page gives away a concert's ending.
+- That practice never changes the morning, the journal or the ladder. Its rules are never given the season to change, and a test compares the season's save before and after four practices.
 - What the page does with a call that can't be read, and the concert's order and pace.
-- Where a wide grid scrolls to, which is measured in Chromium at widths from 340 to 1280.
+- Where a wide grid scrolls to, and that its corner stays empty, which are measured in Chromium at widths from 340 to 1280.
 - That one press spends its lessons once, by mouse, finger or keyboard.
 - Which word opens each morning, and which neighbors come first.
 - That the neighbors learn more than the opening and get stronger, and that the best of them can be beaten from every opening.
@@ -90,11 +98,12 @@ The page and its tests are in site/src, and the script that listens to it is in 
 
 | Files | What they have |
 |-|-|
-| word_list, calls, repertoire, rehearsal, season, openings | The rules |
+| word_list, calls, repertoire, rehearsal, moves, season, openings | The rules |
+| perfect, medals, hints, songbook, practice | The rules of the songbook and of practice |
 | improvising, neighbors | The search for calls that fit |
 | whoop, duet | The notes of a call, and the order of a song |
-| game, salvage, stage, speaker | The saved state, what's kept of a damaged one, what's being sung now, and Web Audio |
+| game, salvage, songbook_salvage, stage, speaker | The saved state, what's kept of a damaged one, what's being sung now, and Web Audio |
 | scene, forest, outlines, couple, gibbon | The picture |
 | app and the rest | The controls, grids and dialogs |
 
-The page uses Stet's look, icons and dialogs, and extra/data_table for the journal. The pairing grid is a plain table, because it has calls as headers on both axes, and no records to sort, filter or page. Clashes aren't toasts, because they have to stay until they're mended. There's no extra/undo, because a lesson can't be taken back, and a call that's set aside has its own button.
+The page uses Stet's look, icons and dialogs, and extra/data_table for the journal and the songbook. The pairing grid is a plain table, because it has calls as headers on both axes, and no records to sort, filter or page. Clashes aren't toasts, because they have to stay until they're mended. There's no extra/undo, because a lesson can't be taken back, and a call that's set aside has its own button.

@@ -1,5 +1,5 @@
 import test_tabs { css, open_tab, wait }
-import ./helpers { Ear, StillGrids, open_from, shown, teach }
+import ./helpers { Ear, StillGrids, open_from, shown, sing, start_practice, teach }
 
 with test_tabs, Speaker = Ear {}, Grids = StillGrids {}
 
@@ -121,6 +121,15 @@ test "random clicking and typing breaks nothing" {
   set_time_limit(120s)
   tab = open_tab("/")
   teach(tab, "B- -ING CL-")
+  tab.run_random_steps(80)
+}
+
+test "random clicking and typing in a practice breaks nothing" {
+  set_time_limit(120s)
+  tab = open_tab("/")
+  teach(tab, "B- -ING")
+  sing(tab)
+  start_practice(tab, "STAND")
   tab.run_random_steps(80)
 }
 
