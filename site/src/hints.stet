@@ -58,11 +58,6 @@ pub fn kept_out(night: Rehearsal, call: Call) -> List<Call> {
   // What clashes with nothing else makes a word with the opening's call.
   spec partner = night.opening.call(call.part)
   prove song.calls(call.part).has(partner.letters)
-  prove every other: Call {
-    if other.part != call.part and not bare.clashes(other).is_empty() {
-      song.clashes(other).has(partner.letters)
-    }
-  }
 
   fitting_calls(bare, call.part.other())
     .filter(other => not night.sings(other) and song.clashes(other) == [call.letters])

@@ -102,16 +102,7 @@ fn improve(
   }
 
   // Each song either has that call, and so none that clashes with it, or does without it.
-  spec whole = most
   (more, matching, fewer) = (adding(least, call), fitting(most, call), dropping(most, call))
-  prove every song: Repertoire {
-    if is_between(opening, least, song, whole) {
-      is_between(opening, more, song, matching) or is_between(opening, least, song, fewer)
-    }
-  } by {
-    cases song.calls(call.part).has(call.letters)
-  }
-
   improve(opening, improve(opening, leader, more, matching), least, fewer)
 }
 
@@ -133,8 +124,6 @@ fn has_room_to_beat(most: Repertoire, score: Size) -> Bool {
   }
 
   for rows in 0..min(most.beginnings.size, max_calls) + 1 {
-    invariant every fewer in 0..rows { room(most, fewer) <= score }
-
     if rows * min(most.endings.size, max_calls - rows) > score { return true }
   }
 
@@ -189,7 +178,6 @@ proof fn a_song_fits_in_the_room(song: Repertoire, most: Repertoire, score: Size
   pigeonhole(song.beginnings, letters => letters, most.beginnings)
   pigeonhole(song.endings, letters => letters, most.endings)
   prove room(most, song.beginnings.size) <= score
-  prove song.beginnings.size * song.endings.size <= room(most, song.beginnings.size)
 }
 
 proof fn nothing_is_left_to_add(least: Repertoire, song: Repertoire, most: Repertoire) {

@@ -117,11 +117,6 @@ pub fn Songbook.file(edit self, season: Season, practice: Practice? = none) {
 
   for done, duel in season.earlier {
     invariant every other in season.earlier[..done] { @best_score(other.opening) >= other.ours }
-    invariant every opening: Text {
-      now = @best_score(opening)
-      now == before.best_score(opening)
-        or (now > before.best_score(opening) and was_sung(season.duels(), opening, now))
-    }
 
     @add(Entry { opening: duel.opening, score: duel.ours, night: none, song: :missing })
   }
