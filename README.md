@@ -64,7 +64,7 @@ These are proved for every input.
 - **A perfect score is exact.** The search gives a song that has the opening's calls, no call twice and at most 20 more, and no such song scores higher. Nor does any night that can be played or saved. That each of the 14 is then taught in 20 lessons, and that the page looks up the right one, is only tested.
 - **A medal** is bronze from exactly half of the perfect score, silver from three quarters and gold from all of it.
 - **The hints.** The calls that would have fitted are exactly the unsung ones with no clash, and those that a call keeps out are exactly the unsung ones that clash with it alone. Both lists are alphabetical. The call that's named is sung and isn't the opening's, no other keeps out more, and none that was learned earlier keeps out as many. None is named exactly when nothing is kept out.
-- **A best is never lowered** by any change to a songbook. Filing makes it at least the score of each result and of a sung practice, and raises it only to one of those from the same opening. A kept song starts with its opening and has its score, which is checked as it's added. A better song that passes that check is kept, and a tie keeps the earlier song. Whether a verdict is a new best is only tested.
+- **A best is never lowered** by any change to a songbook. Filing makes it at least the score of each result and of a sung practice, and raises it only to one of those from the same opening. A kept song starts with its opening and has its score, which is checked as it's added. A better song that passes that check is kept, and a tie keeps the earlier song. That filing adds the night's own song, and whether a verdict is a new best, are only tested.
 - **A practice** starts with 20 lessons, takes the same moves as a morning until it's sung, and records its song's score once. An opening is open to practice exactly when it's among the results and isn't the unsung morning's.
 - **Reading a songbook** leaves a whole one alone, and notes a loss for any other. What's kept of that one is only tested.
 - **Salvaging** a season leaves alone a save that can be read. If only its results can be read as JSON, it keeps them all, and starts the first morning that has no result. Finding them round a night that isn't even JSON is only tested.

@@ -20,16 +20,19 @@ pub fn would_fit(night: Rehearsal, part: Part) -> List<Call> {
 // Returns the call that kept out the most, or none if nothing was kept out.
 pub fn most_in_the_way(night: Rehearsal) -> Call? {
   claim if result is some(worst) {
-    night.sings(worst) and not night.is_opening(worst) and blame(night, worst) > 0
+    night.sings(worst) and not night.is_opening(worst) and not kept_out(night, worst).is_empty()
   }
 
   // No other call kept out more, and none that was learned before it kept out as many.
   claim every at, call in night.known {
-    if result is some(worst) {
-      blame(night, call) <= blame(night, worst)
-        and (blame(night, call) < blame(night, worst) or night.known[..at + 1].has(worst))
-    } else {
-      blame(night, call) == 0
+    if night.sings(call) and not night.is_opening(call) {
+      count = kept_out(night, call).size
+      if result is some(worst) {
+        most = kept_out(night, worst).size
+        count < most or (count == most and night.known[..at + 1].has(worst))
+      } else {
+        count == 0
+      }
     }
   }
 
