@@ -38,11 +38,22 @@ The brief left these open, and the page settles them as follows.
 - **The songbook** lists the 14 openings in order, each with its perfect score, best and medal. Bronze takes half of the perfect score, silver three quarters and gold all of it, with no rounding. A best stands if the list grows, and its medal is worked out afresh.
 - **Any song that's been sung counts,** won, lost or in practice, unless it scored 0. A result from before the songbook counts by its score, and has its song only if that morning is still showing. A tie is no new best, and keeps the earlier song, or supplies one if there was none.
 - **A kept song** can be seen as a grid, and heard except during a concert. It stops when it's put away.
+- **The songbook's Close button stays in view,** and its openings scroll above it.
 - **A verdict** gives the perfect score, the song's medal, and whether it was a new best when it was sung. For a song that scored, two hints come below its buttons. One lists the unsung calls that would have fitted, including any that were set aside. The other names the call that alone kept out the most unsung calls. That's never one of the opening's two, and a tie goes to the call that was learned first.
 - **The songbook and the hints wait for the verdict.** During a concert or an encore, the songbook leaves out that song, and shows the best that it had beaten.
 - **An opening can be practiced** once it's been sung at a sunrise, but not while it's the opening of an unsung morning. A practice is a fresh night under the usual rules, with no neighbors, and counts only for the songbook. It never changes the morning, the journal or the ladder.
 - **There's one practice at a time,** which outlasts a reload and which tabs share. Leaving or replacing it drops it, after a question if it's unsung and has used lessons. A tab drops only the practice that it was showing, as it was showing it.
 - **The season, the songbook and the practice are saved apart,** so damage to one doesn't cost the others, and the page says what was lost. A damaged kept song costs just that song, and its score stands. Nothing is lost or said if that song has been beaten, or if its verdict is still showing, since the night then has it. But if a song is flawless and has some other score than the one beside it, either could be wrong, so both go. A practice is also dropped if damage to the season leaves its opening one that can't be practiced. If the season starts afresh, the songbook stays.
+
+### Building on a song
+
+**A question for the owner: should a song that's been built on be allowed to beat the perfect score?** Free calls and 20 more lessons could do it, as when -UNG is added to STAND's gold song for 76 out of 72. But it must hold that no song beats a perfect score, so for now that rule wins, on just the moves that would break it.
+
+- **Build on this song** is on each kept song, and on the verdict of a morning or a practice that scored. It starts a practice of that opening with exactly that song's calls, in the grid's order, and all 20 lessons. Calls that were set aside are left behind. Practice and Try again start from the bare opening.
+- **A carried call is like any other.** For a tie in the hints, carried calls count as learned first: Kiri's in order, and then Mali's.
+- **The button waits for the verdict.** During any concert or encore, and while its opening can't be practiced, a kept song's button is disabled, and the page says why.
+- **No move may take a song past its perfect score.** That goes for teaching, improvising and bringing back, and for setting aside the last clash. Such a press changes nothing and costs nothing, and the page says to set another call aside first. A song may have more than 22 calls, so long as it scores no more than that. A saved practice that scores more counts as damaged, even if it's because the list has grown.
+- **In other ways it's an ordinary practice.** Carried calls take no lessons, so leaving asks nothing until one has been used.
 
 ## The rules, and what's proved
 
