@@ -14,6 +14,14 @@ const scores: List<Size> = openings.all.map(opening => song_from(opening).score(
 // Returns none if the opening isn't one of the game's, which takes a save that's been edited.
 pub fn score(opening: Pairing) -> Size? { scores[try openings.all.find(opening)] }
 
+// Whether a night's song is sure not to beat the perfect score. Only a night with carried calls
+// has time for one that would.
+pub fn allows(night: Rehearsal) -> Bool {
+  song = night.repertoire()
+  song.beginnings.size + song.endings.size <= max_calls
+    or song.score() <= (score(night.opening) else 0)
+}
+
 // Whether a night from this opening has time to learn this song.
 pub spec fn is_within_reach(song: Repertoire, opening: Pairing) -> Bool {
   song.beginnings.has(opening.beginning)

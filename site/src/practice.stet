@@ -2,7 +2,9 @@
 import json { Json }
 import ./moves { Move, has_played, is_allowed }
 import ./openings { Opening }
+import ./perfect
 import ./rehearsal { Rehearsal }
+import ./repertoire { Repertoire }
 import ./season { Duel }
 
 pub type Practice {
@@ -14,6 +16,8 @@ pub type Practice {
 }
   // A song that had a silence may have lost it since, if the list has grown.
   claim if @score is some(sung) { sung == 0 or sung == @night.repertoire().score() }
+  // Carried calls take no lessons, so the clock alone wouldn't keep this.
+  claim perfect.allows(@night)
 
 pub Practice is Json
 
@@ -23,14 +27,36 @@ pub fn Practice.new(id: Text, opening: Opening) -> Practice {
   Practice { id, night: Rehearsal(opening), score: none }
 }
 
+// Returns none if no practice could have sung the song, which takes a save that's been edited.
+pub fn Practice.building_on(id: Text, opening: Opening, song: Repertoire) -> Practice? {
+  claim if result is some(built) {
+    built.night.starts_from(opening, song) and built.score is none
+  }
+
+  night = try Rehearsal.carrying(opening, song)
+  if perfect.allows(night) { Practice { id, night, score: none } } else { none }
+}
+
 // Returns false if the rules refuse the move, which then does nothing.
 pub fn Practice.play(edit self, move: Move) -> ignorable Bool {
   spec before = old @night
-  claim result == (old @score is none and is_allowed(before, move))
+  claim result
+    == (old @score is none and is_allowed(before, move) and not goes_past_perfect(before, [move]))
   claim if result { has_played(before, move, @night) } else { identical(self, old self) }
   claim @id == old @id and @score == old @score and @night.opening == before.opening
 
-  @score is none and moves.play(edit @night, move)
+  var night = @night
+  if @score is not none or not moves.play(edit night, move) or not perfect.allows(night) {
+    return false
+  }
+
+  @night = night
+  true
+}
+
+// Whether these moves would leave a song that beats the perfect score.
+pub fn goes_past_perfect(take night: Rehearsal, wanted: [Move]) -> Bool {
+  wanted.all(move => moves.play(edit night, move)) and not perfect.allows(night)
 }
 
 pub fn Practice.sing(edit self) {

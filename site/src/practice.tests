@@ -1,4 +1,5 @@
-import ./calls { Call }
+import ./calls { Call, Letters }
+import ./improvising
 
 const b = Call { part: :beginning, letters: "B" }
 
@@ -26,4 +27,63 @@ test "an opening can be practiced once it's been sung, unless it's an unsung mor
   expect obstacle("STAND", duels, "LIGHT") is none and obstacle("STAND", duels, none) is none
   expect obstacle("STAND", duels, "STAND") == :still_to_sing
   expect obstacle("SWING", duels, "LIGHT") == :never_sung
+}
+
+const ung = Call { part: :ending, letters: "UNG" }
+
+// STAND's perfect song of 72, which -UNG would fit too.
+const gold = Repertoire {
+  beginnings: ["ST", "L", "R", "S"],
+  endings: "AND ACK AG AID AKE ANK ASH ATE AVE AY ENT ICK ING INK OCK OW UCK UMP".words()
+    .list()
+    .filter_map(word => Letters.of(word)),
+}
+
+fn built_on(song: Repertoire) -> Practice {
+  Practice.building_on("built", openings.after(0), song) else panic("the song was refused")
+}
+
+test "a move is refused if it would beat the perfect score, and only then" {
+  var practice = built_on(gold)
+  expect not practice.play(:teach(ung)) and not practice.play(:improvise(:ending))
+  expect practice == built_on(gold) and not practice.has_unsung_work()
+
+  // With a clash, there's no score to be too high, until the clash is set aside.
+  expect practice.play(:teach(b)) and practice.play(:teach(ung))
+  expect not practice.play(:set_aside(b))
+  expect practice.play(:set_aside(ung)) and practice.play(:set_aside(b))
+  expect not practice.play(:bring_back(ung))
+  expect practice.play(:set_aside(Call { part: :ending, letters: "OW" }))
+  expect practice.play(:bring_back(ung)) and practice.night.repertoire().score() == 72
+}
+
+test "a song can grow past 22 calls, from one practice to the next, up to the perfect score" {
+  var song = Repertoire.of(openings.after(0))
+  for score in [21, 41, 61, 72, 72] {
+    var practice = built_on(song)
+    for call in improvising.fitting_calls(song, :ending) { practice.play(:teach(call)) }
+    practice.sing()
+    expect practice.score == score
+      and read(json.encode(Practicing.under_way(practice))) == :under_way(practice)
+    song = practice.night.repertoire()
+  }
+}
+
+test "a song that beats the perfect score can't be built on, or read from a save" {
+  too_good = Repertoire { ..gold, endings: gold.endings + [ung.letters] }
+  expect Practice.building_on("built", openings.after(0), too_good) is none
+
+  var practice = built_on(gold)
+  expect practice.play(:set_aside(Call { part: :beginning, letters: "L" }))
+  expect practice.play(:teach(ung))
+  (text, resting) = (json.encode(practice), `"resting":[{"part":"beginning","letters":"L"}]`)
+  expect json.try_decode<Practice>(text) == practice
+  expect json.try_decode<Practice>(text.replace(resting, `"resting":[]`)) is none
+}
+
+test "a saved practice can't know more calls than it carried and had time for" {
+  var practice = built_on(gold)
+  practice.play(:teach(b))
+  (from, to) = each((":57", ":60"), (":20", ":19"), (":20", ":70"), ("carried", "curried"))
+  expect json.try_decode<Practice>(json.encode(practice).replace(from, to)) is none
 }

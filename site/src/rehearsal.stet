@@ -24,24 +24,27 @@ pub type Rehearsal {
   pub readonly known: List<Call>,
   resting: List<Call>,
   pub readonly minutes_left: Minutes,
+  // How many calls came from an earlier song, apart from the opening's.
+  pub readonly carried: Size = 0,
 }
-  // allow(slow-guard): A night has time for only 22 calls.
+  // allow(slow-guard): A night adds only 20 calls to the song that it starts with.
   claim every later in 0..@known.size {
     every earlier in 0..later { @known[earlier] != @known[later] }
   }
-  // Beyond the opening's two, no call is learned without spending time on it.
-  claim (@known.size - 2) * Lesson.taught.minutes <= night_minutes - @minutes_left
+  // Beyond those that it starts with, no call is learned without spending time on it.
+  claim (@known.size - 2 - @carried) * Lesson.taught.minutes <= night_minutes - @minutes_left
+  claim @carried == 0 or @carried <= @known.size - 2
   claim @known.has(@opening.call(:beginning)) and not @resting.has(@opening.call(:beginning))
   claim @known.has(@opening.call(:ending)) and not @resting.has(@opening.call(:ending))
   // A saved game is tested against all of these as it's read, and the neighbors rely on this one.
   claim is_word(@opening)
-  // allow(slow-guard): A night has time for only 22 calls.
+  // allow(slow-guard): A night adds only 20 calls to the song that it starts with.
   claim every call in @resting { @known.has(call) }
 
-pub Rehearsal is Json
+pub Rehearsal is Json { omits_defaults = true }
 
 pub fn Rehearsal.new(opening: Opening) -> Rehearsal {
-  claim result.opening == opening and result.known.size == 2
+  claim result.opening == opening and result.known.size == 2 and result.carried == 0
   claim result.minutes_left == 20 * Lesson.taught.minutes
 
   Rehearsal {
@@ -50,6 +53,29 @@ pub fn Rehearsal.new(opening: Opening) -> Rehearsal {
     resting: [],
     minutes_left: night_minutes,
   }
+}
+
+// Starts a night with a song's calls. Returns none if no night from this opening could sing it.
+pub fn Rehearsal.carrying(opening: Opening, song: Repertoire) -> Rehearsal? {
+  claim (result is not none) == (song.has_the_calls_of(opening) and song.has_no_call_twice())
+  claim if result is some(night) { night.starts_from(opening, song) }
+
+  known = song.beginnings.map(letters => Call { part: :beginning, letters })
+    + song.endings.map(letters => Call { part: :ending, letters })
+  if not song.has_the_calls_of(opening) or not song.is_well_formed() { return none }
+  Rehearsal { opening, known, resting: [], minutes_left: night_minutes, carried: known.size - 2 }
+}
+
+// Whether it has all 20 lessons, and sings exactly this song and knows no other call. Kiri's calls
+// count as learned before Mali's.
+pub spec fn Rehearsal.starts_from(self, opening: Pairing, song: Repertoire) -> Bool {
+  @opening == opening
+    and @minutes_left == 20 * Lesson.taught.minutes
+    and @repertoire() == song
+    and @known.size == song.beginnings.size + song.endings.size
+    and every at, call in @known {
+      @sings(call) and (call.part == :beginning) == (at < song.beginnings.size)
+    }
 }
 
 pub fn Rehearsal.sings(self, call: Call) -> Bool { @known.has(call) and not @resting.has(call) }

@@ -31,3 +31,26 @@ test "the night has room for twenty lessons" {
 
   expect night.learn(cl, :taught) fails :too_late
 }
+
+test "a song's calls are carried in its order, for nothing, and leave twenty lessons" {
+  song = Repertoire { beginnings: ["ST", "S", "B"], endings: ["ING", "AND"] }
+  var night = Rehearsal.carrying(sting, song) else panic("the song was refused")
+  expect night.repertoire() == song and night.minutes_left == 60
+  expect night.known.map(call => call.letters) == ["ST", "S", "B", "ING", "AND"]
+  expect night.learn(and_ending, :taught) fails :already_known
+  for letter in "ABCDEFGHIJKLMNOPQRST".chars {
+    night.learn(Call { part: :ending, letters: "{letter}" }, :taught)
+  }
+
+  expect night.learn(cl, :taught) fails :too_late
+}
+
+test "a song can't be carried if it lacks the opening, or has a call twice" {
+  song = each(
+    repertoire.silent,
+    Repertoire { beginnings: ["S"], endings: ["ING"] },
+    Repertoire { beginnings: ["ST"], endings: ["AND"] },
+    Repertoire { beginnings: ["ST", "S", "S"], endings: ["ING"] },
+  )
+  expect Rehearsal.carrying(sting, song) is none
+}

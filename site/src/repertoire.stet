@@ -31,6 +31,10 @@ pub fn Repertoire.is_well_formed(self) -> Bool {
   Set.of(@beginnings).size == @beginnings.size and Set.of(@endings).size == @endings.size
 }
 
+pub fn Repertoire.has_the_calls_of(self, pairing: Pairing) -> Bool {
+  @beginnings.has(pairing.beginning) and @endings.has(pairing.ending)
+}
+
 // A night's song starts with its opening.
 pub fn Repertoire.first_word(self) -> Text? { (try @beginnings.first()) + (try @endings.first()) }
 

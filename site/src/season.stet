@@ -23,6 +23,8 @@ pub type Season {
   // This is settled before the first note, so nobody can hear the neighbors and then copy them.
   pub readonly today: Duel?,
 }
+  // A morning starts from its bare opening.
+  claim @night.carried == 0
   // No result is ever changed or lost, whatever methods are added.
   claim every method { @duels().starts_with((old self).duels()) }
 

@@ -35,3 +35,11 @@ test "the last pair and the openings keep coming round" {
   season.start_next_morning()
   expect season.rivals() == :siamang and season.night.opening.spelling() == "STAND"
 }
+
+test "a saved morning can't have carried calls" {
+  var season = Season()
+  sing_with(edit season, ["B"])
+  text = json.encode(season)
+  expect json.try_decode<Season>(text) == season and not text.contains("carried")
+  expect json.try_decode<Season>(text.replace(":57", `:60,"carried":1`)) is none
+}
