@@ -22,6 +22,7 @@ pub type Remark =
   | wrong_singer(Call)
   | stray_hyphen(Part)
   | unreadable
+  | past_perfect
   | overtaken
 
 const save_key = "season"
@@ -214,8 +215,9 @@ pub fn start_next_morning() {
   })
 }
 
-// Drops any practice, for a new one from this opening, or else to go back to the morning.
-pub fn switch_to(next: Opening?) {
+// Drops any practice, for a new one from this opening, or else to go back to the morning. The new
+// one starts with the calls of `built_on`, if that's given.
+pub fn switch_to(next: Opening?, built_on: Repertoire? = none) {
   // The player has agreed to lose only what they've seen.
   shown = @practicing
   fall_quiet()
@@ -224,7 +226,12 @@ pub fn switch_to(next: Opening?) {
   id = page.uuid()
   is_done = is_current and not is_barred and @saved_practice.change(it => {
     if it.practice() != shown { return false }
-    it = if next is some(word) { :under_way(Practice(id, word)) } else { :idle }
+    it = match (next, built_on) {
+      (none, _) => :idle
+      (some(word), none) => :under_way(Practice(id, word))
+      (some(word), some(song)) => :under_way(Practice.building_on(id, word, song) else return false)
+    }
+
     true
   })
 
@@ -244,11 +251,26 @@ fn salvage_again() {
 }
 
 fn play(wanted: [Move]) -> ignorable Bool {
-  if @is_practice {
-    return change_this_practice(it => wanted.all(move => it.play(move)))
+  if @practicing is some(shown) { return play_in_practice(copy shown, wanted) }
+  change_this_morning(it => wanted.all(move => it.play(move)))
+}
+
+fn play_in_practice(shown: Practice, wanted: [Move]) -> Bool {
+  // A press can set several calls aside, and the last of them may be refused.
+  is_done = change_this_practice(it => {
+    var next = it
+    if not wanted.all(move => next.play(move)) { return false }
+    it = next
+    true
+  })
+
+  if is_done {
+    if @remark == :past_perfect { @remark = :nothing }
+  } else if @practicing == shown and practice.goes_past_perfect(shown.night, wanted) {
+    @remark = :past_perfect
   }
 
-  change_this_morning(it => wanted.all(move => it.play(move)))
+  is_done
 }
 
 fn save_the_songs() {

@@ -3,6 +3,7 @@ import icons { Icon }
 import widgets/dialog
 import ./game
 import ./openings { Opening }
+import ./repertoire { Repertoire }
 import ./stage
 
 pub view PracticeBar() {
@@ -23,6 +24,12 @@ pub view GoBack() {
   </button>
 }
 
+pub view BuildOn(...button) {
+  <button ...>
+    <Icon name={icons.sprout}/>"Build on this song"
+  </button>
+}
+
 // If another tab changes the practice, a late yes would be to a different question.
 task withdraw_the_question {
   restart on game.practicing
@@ -31,7 +38,7 @@ task withdraw_the_question {
 }
 
 // Starts to practice this opening, or else goes back to the morning.
-pub action switch_if_sure(next: Opening?) {
+pub action switch_if_sure(next: Opening?, built_on: Repertoire? = none) {
   skip if running
 
   if game.practicing?.has_unsung_work() == true
@@ -44,5 +51,5 @@ pub action switch_if_sure(next: Opening?) {
     return
   }
 
-  game.switch_to(next)
+  game.switch_to(next, built_on: built_on)
 }

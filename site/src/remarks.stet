@@ -21,6 +21,10 @@ pub view Remarks() {
       :unreadable => <p>"A call is 1 to {max_letters} letters, from A to Z. That took no time."</p>
       :stray_hyphen(part) => <StrayHyphen part={part}/>
       :wrong_singer(call) => <WrongSinger call={call}/>
+      :past_perfect => <p>
+        "That would beat the perfect score, which no song may do. "
+        "Set another call aside first. That took no time."
+      </p>
       :overtaken => <p>"Another tab had changed the game, so nothing was done. Here it is now."</p>
       :already_known(call) => <AlreadyKnown call={call}/>
       :about(call) => <Report call={call}/>

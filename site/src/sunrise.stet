@@ -3,7 +3,7 @@ import icons { Icon }
 import ./appraisal { Hints, Standing }
 import ./game
 import ./pairing_grid { PairingGrid }
-import ./practice_bar { GoBack }
+import ./practice_bar { BuildOn, GoBack }
 import ./season { Duel }
 import ./stage
 
@@ -34,6 +34,7 @@ pub view Sunrise(duel: Duel) {
         <Skip/>
       } else {
         <button on.click={game.give_concert()}><Icon name={icons.repeat}/>"Encore"</button>
+        if duel.ours > 0 { <BuildOn on.click={build_on_the_song()}/> }
         <button class="primary" on.click={game.start_next_morning()}>
           "Next morning"<Icon name={icons.arrow_right}/>
         </button>
@@ -76,6 +77,7 @@ pub view PracticeSunrise(score: Size) {
         <button class="primary" on.click={game.switch_to(game.night.opening)}>
           <Icon name={icons.rotate_ccw}/>"Try again"
         </button>
+        if score > 0 { <BuildOn on.click={build_on_the_song()}/> }
         <GoBack/>
       }
     </div>
@@ -83,6 +85,8 @@ pub view PracticeSunrise(score: Size) {
   if not @is_singing and score > 0 { <Hints/> }
   <PairingGrid grid={:ours} song={game.song} title="Your repertoire"/>
 }
+
+fn build_on_the_song() { game.switch_to(game.night.opening, built_on: game.song) }
 
 view Skip() {
   <button class="end" on.click={stage.hush()}>

@@ -1,0 +1,128 @@
+// Building on a song, from a verdict or from the songbook.
+import test_tabs { BrowserTab, css, open_tab }
+import ./grid_scrolling { Grids }
+import ./helpers { Ear, StillGrids, best_of, journal_of, shown, sing, teach, teach_the_first_song }
+import ./speaker { Speaker }
+
+with test_tabs, Speaker = Ear {}, Grids = StillGrids {}
+
+const build = "Build on this song"
+
+fn build_on_the_first_song() -> BrowserTab {
+  tab = open_tab("/")
+  teach_the_first_song(tab)
+  sing(tab)
+  tab.click(build)
+  tab
+}
+
+fn progress(tab: BrowserTab) -> Text {
+  "{shown(tab, ".score.ours b")} with {shown(tab, ".clock small")}"
+}
+
+test "a verdict's song is carried into a practice for nothing, and the morning is left as it was" {
+  tab = open_tab("/")
+  teach_the_first_song(tab)
+  for button in ["Sing at sunrise", "Encore"] {
+    tab.click(button)
+    expect not tab.is_visible(build)
+    tab.click("Skip to the end")
+  }
+
+  (season, ladder) = (tab.stored(:local, "season"), shown(tab, "ol li"))
+  tab.click(build)
+  expect tab.is_visible("You’re practicing STAND.") and tab.is_visible("5:00 a.m.")
+  expect progress(tab) == "36 with 20 lessons left" and shown(tab, ".aside button") == ""
+  expect shown(tab, ".call") == "-AND -ACK -AG -AKE -ASH -OW ST- H- B- L- R- S-"
+  expect tab.is_visible("Set H- aside") and not tab.is_visible("Set ST- aside")
+
+  teach(tab, "-OW")
+  expect shown(tab, ".remarks p") == "Mali already knows -OW. That took no time."
+  expect progress(tab) == "36 with 20 lessons left"
+  teach(tab, "-ANK")
+  expect progress(tab) == "42 with 19 lessons left"
+  tab.click("Sing at sunrise")
+  expect not tab.is_visible(build)
+  tab.click("Skip to the end")
+  expect shown(tab, ".standing") == "Bronze 42 out of a perfect 72. A new best!"
+
+  tab.click("Back to the morning")
+  expect tab.is_visible("Morning 1") and shown(tab, ".verdict p").starts_with("36 words to 6.")
+  expect journal_of(tab) == "1 STAND Lars 36 6 won" and shown(tab, "ol li") == ladder
+  expect tab.stored(:local, "season") == season
+}
+
+test "a carried call can clash and be left behind, and Try again starts from the bare opening" {
+  tab = build_on_the_first_song()
+  teach(tab, "-ING")
+  expect shown(tab, ".clash b") == "-ING clashes with H-:"
+  expect progress(tab) == "0 with 19 lessons left"
+  for (button, score) in [("Set H- aside", 35), ("Bring back H-", 0), ("Set H- aside", 35)] {
+    tab.click(button)
+    expect progress(tab) == "{score} with 19 lessons left"
+  }
+
+  sing(tab)
+  expect shown(tab, ".standing") == "No medal 35 out of a perfect 72. Not a new best: yours is 36."
+  tab.click(build)
+  expect progress(tab) == "35 with 20 lessons left" and tab.is_visible("5 × 7, all words")
+  expect shown(tab, "tbody .call") == "ST- B- L- R- S-" and shown(tab, ".aside button") == ""
+  expect best_of(tab, "STAND") == "36 Bronze See"
+  sing(tab)
+  tab.click("Try again")
+  expect progress(tab) == "1 with 20 lessons left"
+}
+
+test "for a tie in the hints, Kiri's carried calls come before Mali's" {
+  tab = open_tab("/")
+  teach(tab, "-ASH BR- W- L-")
+  sing(tab)
+  expect shown(tab, ".in-the-way")
+    == "-ASH was most in the way. It kept out BL-, GL-, GR- and STR-."
+  tab.click(build)
+  sing(tab)
+  expect shown(tab, ".standing") == "No medal 8 out of a perfect 72. Not a new best: yours is 8."
+  expect shown(tab, ".in-the-way")
+    == "BR- was most in the way. It kept out -ENT, -ILT, -ORE and -OVE."
+}
+
+test "a song that scored nothing can't be built on, in a morning or in a practice" {
+  tab = if each(true, false) { open_tab("/") } else { build_on_the_first_song() }
+  teach(tab, "CL-")
+  sing(tab)
+  expect shown(tab, ".standing").starts_with("No medal 0 ") and not tab.is_visible(build)
+}
+
+const past_perfect = "That would beat the perfect score, which no song may do. "
+  + "Set another call aside first. That took no time."
+
+// Presses a button, and expects that to be refused, with nothing changed.
+fn expect_refusal(tab: BrowserTab, button: Str) {
+  saved = tab.stored(:local, "practice")
+  tab.click(button)
+  expect tab.is_visible(past_perfect) and tab.stored(:local, "practice") == saved
+}
+
+test "no press takes a song past the perfect score, and the page says why" {
+  set_time_limit(120s)
+  tab = open_tab("/")
+  teach(tab, "R- S- L- -ACK -AG -AID -AKE -ANK -ASH -ATE -AVE -AY -ENT -ICK -ING -INK -OCK -OW")
+  teach(tab, "-UCK -UMP")
+  sing(tab)
+  tab.click(build)
+  tab.type("Mali sings endings", "UNG")
+  for button in ["Teach Mali", "Let Mali improvise, for 3 lessons"] { expect_refusal(tab, button) }
+  expect progress(tab) == "72 with 20 lessons left" and tab.value("Mali sings endings") == "UNG"
+
+  teach(tab, "Z- Q- -UNG")
+  tab.click("Hear -UNG")
+  expect progress(tab) == "0 with 17 lessons left"
+  expect_refusal(tab, "Keep it, and give up Z- and Q-")
+  tab.click("Set Z- aside")
+  expect not tab.is_visible(past_perfect)
+  expect_refusal(tab, "Set Q- aside")
+  for button in ["Set -OW aside", "Set Q- aside"] { tab.click(button) }
+  expect_refusal(tab, "Bring back -OW")
+  sing(tab)
+  expect shown(tab, ".standing") == "Gold 72 out of a perfect 72. Not a new best: yours is 72."
+}
