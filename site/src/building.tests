@@ -1,7 +1,10 @@
 // Building on a song, from a verdict or from the songbook.
-import test_tabs { BrowserTab, css, open_tab }
+import test_tabs { BrowserTab, css, open_tab, wait }
 import ./grid_scrolling { Grids }
-import ./helpers { Ear, StillGrids, best_of, journal_of, shown, sing, teach, teach_the_first_song }
+import ./helpers {
+  Ear, StillGrids, best_of, journal_of, shown, sing, start_practice, teach, teach_the_first_song,
+}
+import ./openings
 import ./speaker { Speaker }
 
 with test_tabs, Speaker = Ear {}, Grids = StillGrids {}
@@ -125,4 +128,119 @@ test "no press takes a song past the perfect score, and the page says why" {
   expect_refusal(tab, "Bring back -OW")
   sing(tab)
   expect shown(tab, ".standing") == "Gold 72 out of a perfect 72. Not a new best: yours is 72."
+}
+
+fn see_the_kept_song(tab: BrowserTab) {
+  for button in ["Songbook", "See your song from STAND"] { tab.click(button) }
+}
+
+fn build_on_the_kept_song(tab: BrowserTab) {
+  see_the_kept_song(tab)
+  tab.click(build)
+}
+
+test "a kept song is built into gold across a reload, while the next morning waits" {
+  set_time_limit(120s)
+  tab = build_on_the_first_song()
+  teach(tab, "-ANK")
+  sing(tab)
+  for button in ["Back to the morning", "Next morning"] { tab.click(button) }
+  teach(tab, "B-")
+  season = tab.stored(:local, "season")
+  build_on_the_kept_song(tab)
+  expect progress(tab) == "42 with 20 lessons left"
+  for button in ["Set H- aside", "Set B- aside"] { tab.click(button) }
+  expect progress(tab) == "28 with 20 lessons left"
+
+  teach(tab, "-AID -ATE -AVE -AY -ENT -ICK -ING -INK -OCK -UCK -UMP")
+  tab.reload()
+  expect progress(tab) == "72 with 9 lessons left" and shown(tab, ".aside button") == "H- B-"
+  expect best_of(tab, "STAND") == "42 Bronze See"
+  sing(tab)
+  expect shown(tab, ".standing") == "Gold 72 out of a perfect 72. A new best!"
+  see_the_kept_song(tab)
+  expect tab.is_visible("72 words, 4 by 18.")
+
+  for button in ["Close", "Back to the morning"] { tab.click(button) }
+  expect tab.is_visible("Morning 2") and shown(tab, "tbody .call") == "L- B-"
+  expect tab.is_visible("19 lessons left") and tab.stored(:local, "season") == season
+}
+
+test "a kept song can't be built on while its opening is an unsung morning's, and says why" {
+  set_time_limit(120s)
+  tab = open_tab("/")
+  teach_the_first_song(tab)
+  for _ in openings.all {
+    sing(tab)
+    tab.click("Next morning")
+  }
+
+  expect tab.is_visible("Morning 15")
+  see_the_kept_song(tab)
+  expect tab.count(css("dialog .word")) == 36 and tab.is_disabled(build)
+  expect shown(tab, ".why-not")
+    == "You can’t build on this song until STAND can be practiced. "
+      + "It’s this morning’s, so sing that first."
+  tab.click("Play")
+  expect shown(tab, "dialog .sounding") == "STAND"
+
+  tab.click("Close")
+  sing(tab)
+  build_on_the_kept_song(tab)
+  expect progress(tab) == "36 with 20 lessons left"
+  for button in ["Back to the morning", build] { tab.click(button) }
+  expect progress(tab) == "1 with 20 lessons left"
+}
+
+test "leaving or replacing a practice that was built on a song asks only if it has used lessons" {
+  tab = build_on_the_first_song()
+  tab.click("Back to the morning")
+  expect tab.is_visible("Morning 1") and not tab.is_visible("Drop it")
+  tab.click(build)
+  teach(tab, "-ANK")
+  for (answer, left) in [
+    ("Keep practicing", "42 with 19 lessons left"),
+    ("Drop it", "36 with 20 lessons left"),
+  ] {
+    build_on_the_kept_song(tab)
+    tab.click(answer)
+    expect progress(tab) == left
+  }
+
+  start_practice(tab, "STAND")
+  expect progress(tab) == "1 with 20 lessons left"
+}
+
+test "a kept song's button waits for the verdict, and is then for the song that's shown" {
+  tab = build_on_the_first_song()
+  teach(tab, "-ANK")
+  tab.click("Sing at sunrise")
+  see_the_kept_song(tab)
+  expect tab.is_disabled(build)
+  expect shown(tab, ".why-not") == "You can build on this song after the verdict."
+  wait(1m)
+  expect tab.count(css(".why-not")) == 0
+  tab.click(build)
+  expect progress(tab) == "42 with 20 lessons left"
+}
+
+test "a kept song that has outlasted its opening's result can't be built on, and says why" {
+  tab = open_tab("/")
+  teach(tab, "B-")
+  sing(tab)
+  tab.click("Next morning")
+  saved = tab.stored(:local, "season") else panic("nothing was saved")
+  tab.store(:local, "season", saved.replace("STAND", "SWING"))
+  see_the_kept_song(tab)
+  expect tab.is_disabled(build) and shown(tab, ".why-not").ends_with("Not yet sung at a sunrise.")
+}
+
+test "a kept song that's been edited out of its opening can't be built on" {
+  tab = open_tab("/")
+  sing(tab)
+  tab.click("Next morning")
+  saved = tab.stored(:local, "songbook") else panic("nothing was saved")
+  tab.store(:local, "songbook", saved.replace(`"ST"`, `"STA"`).replace(`"AND"`, `"ND"`))
+  see_the_kept_song(tab)
+  expect tab.is_disabled(build) and shown(tab, ".why-not").ends_with("could have sung it.")
 }

@@ -10,7 +10,8 @@ import ./medals
 import ./openings
 import ./pairing_grid { PairingGrid }
 import ./perfect
-import ./practice_bar
+import ./practice { Obstacle, Practice }
+import ./practice_bar { BuildOn }
 import ./repertoire { Repertoire }
 import ./stage
 
@@ -32,8 +33,24 @@ fn kept_song(opening: Str) -> Repertoire? {
   if game.told_book.best(opening)?.song is some(:kept(song)) { song } else { none }
 }
 
+table explain(obstacle: Obstacle) -> Str {
+  :still_to_sing => "It’s this morning’s, so sing that first."
+  :never_sung    => "Not yet sung at a sunrise."
+}
+
+// Says why a kept song can't be built on.
+fn reason_not_to_build(opening: Pairing, song: Repertoire) -> Text? {
+  if game.obstacle_to(opening.spelling()) is some(obstacle) {
+    return "You can’t build on this song until {opening.spelling()} can be practiced. {explain(obstacle)}"
+  }
+
+  if stage.concert_so_far is not none { return "You can build on this song after the verdict." }
+  if Practice.building_on("", opening, song) is not none { return none }
+  "You can’t build on this song, since no night from {opening.spelling()} could have sung it."
+}
+
 pub view SongbookSheet(on.close) {
-  var chosen: Text? = none
+  var chosen: Pairing? = none
 
   fn put_away() {
     if stage.is_from_songbook { stage.hush() }
@@ -45,14 +62,19 @@ pub view SongbookSheet(on.close) {
     on.close()
   }
 
-  fn start_practice(opening: Pairing) {
+  fn start_practice(opening: Pairing, built_on: Repertoire? = none) {
     close()
-    practice_bar.switch_if_sure(opening)
+    practice_bar.switch_if_sure(opening, built_on: built_on)
   }
 
   <dialog.Dialog class="sheet" aria-label="Songbook" on.close={close()}>
-    if @chosen is some(opening) and kept_song(opening) is some(song) {
-      <KeptSong opening={opening} song={song} on.back={put_away()}/>
+    if @chosen is some(opening) and kept_song(opening.spelling()) is some(song) {
+      <KeptSong
+        opening={opening}
+        song={song}
+        on.back={put_away()}
+        on.build={start_practice(opening, built_on: copy song)}
+      />
     } else {
       <Contents on.choose={@chosen = value} on.practice={start_practice(value)}/>
     }
@@ -60,7 +82,7 @@ pub view SongbookSheet(on.close) {
   </dialog.Dialog>
 }
 
-view Contents(on.choose: Text, on.practice: Pairing) {
+view Contents(on.choose: Pairing, on.practice: Pairing) {
   live lines = List.filled_by(openings.all.size, line_for)
   live columns = [
     data_table.column("opening", "Opening", sortable: false),
@@ -83,7 +105,7 @@ view Contents(on.choose: Text, on.practice: Pairing) {
           <button
             class="small"
             aria-label="See your song from {line.opening}"
-            on.click={on.choose(line.opening)}
+            on.click={on.choose(openings.all[line.position])}
           >
             "See"
           </button>
@@ -91,10 +113,7 @@ view Contents(on.choose: Text, on.practice: Pairing) {
           <span class="muted">"Not kept"</span>
         }
         "practice" => match game.obstacle_to(line.opening) {
-          some(:still_to_sing) => <span class="muted">
-            "It’s this morning’s, so sing that first."
-          </span>
-          some(:never_sung) => <span class="muted">"Not yet sung at a sunrise."</span>
+          some(obstacle) => <span class="muted">{explain(obstacle)}</span>
           none => <button
             class="small"
             aria-label="Practice {line.opening}"
@@ -109,8 +128,10 @@ view Contents(on.choose: Text, on.practice: Pairing) {
   </data_table.Table>
 }
 
-view KeptSong(opening: Str, song: Repertoire, on.back) {
-  <h2 tabindex="-1" autofocus>"Your best from {opening}"</h2>
+view KeptSong(opening: Pairing, song: Repertoire, on.back, on.build) {
+  live why_not = reason_not_to_build(opening, song)
+
+  <h2 tabindex="-1" autofocus>"Your best from {opening.spelling()}"</h2>
   <p>
     "{song.score().with_noun("word", "words")}, {song.beginnings.size} by {song.endings.size}."
     if stage.is_muted { " The sound is muted." }
@@ -128,6 +149,8 @@ view KeptSong(opening: Str, song: Repertoire, on.back) {
         <Icon name={icons.play}/>"Play"
       }
     </button>
+    <BuildOn disabled={@why_not is not none} on.click={on.build()}/>
   </div>
+  if @why_not is some(reason) { <p class="why-not">{reason}</p> }
   <div class="kept-song"><PairingGrid grid={:kept} song={song} title="Your best song"/></div>
 }
