@@ -113,6 +113,30 @@ test "a practice is dropped if a damaged night brings on the morning with its op
   expect tab.is_visible("Morning 15") and alerts(tab) == ""
 }
 
+test "a damaged practice that built on a song costs neither that song nor the morning" {
+  set_time_limit(120s)
+  (from, to) = each((`"minutes_left":57`, `"minutes_left":60`), (`"carried":20`, `"carried`))
+  tab = open_with_gold()
+  for button in ["Songbook", "See your song from STAND", "Build on this song"] { tab.click(button) }
+  teach(tab, "B-")
+  damage(tab, "practice", from, to)
+  tab.reload()
+  expect alerts(tab) == practice_lost and best_of(tab, "STAND") == "72 Gold See"
+  expect_the_morning(tab)
+}
+
+test "a practice that was saved before songs could be built on still opens" {
+  tab = open_from("L", "IGHT", wins: 1)
+  saved = `{"under_way":{"id":"old","night":{"opening":{"beginning":"ST","ending":"AND"},"known":[`
+    + `{"part":"beginning","letters":"ST"},{"part":"ending","letters":"AND"},`
+    + `{"part":"ending","letters":"OW"},{"part":"beginning","letters":"R"}],`
+    + `"resting":[{"part":"beginning","letters":"R"}],"minutes_left":54}}}`
+  tab.store(:local, "practice", saved)
+  tab.reload()
+  expect alerts(tab) == "" and tab.is_visible("18 lessons left")
+  expect shown(tab, ".word") == "STAND STOW" and shown(tab, ".aside button") == "R-"
+}
+
 test "while nothing can be saved, the songbook and practice still work" {
   tab = open_tab("/")
   tab.set_storage_full(true)

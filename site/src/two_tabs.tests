@@ -84,6 +84,40 @@ test "a tab drops a practice only as it was showing it" {
   expect shown(second, ".word") == "STAND BAND" and saves_in(second) == saves_in(first)
 }
 
+test "tabs share a practice that builds on a song, and one that's behind doesn't replace it" {
+  (first, second) = open_both()
+  for button in ["Songbook", "See your song from STAND", "Build on this song"] {
+    first.click(button)
+  }
+
+  put(second, saves_in(first), true)
+  teach(first, "-ANK")
+  put(second, saves_in(first), false)
+  for button in ["Songbook", "See your song from STAND", "Build on this song"] {
+    second.click(button)
+  }
+
+  expect second.has_text(css(".remarks"), "Another tab had changed the game")
+  expect shown(second, ".score.ours b") == "42" and saves_in(second) == saves_in(first)
+}
+
+test "two tabs can't take a song past the perfect score between them" {
+  set_time_limit(120s)
+  (first, second) = open_both()
+  for button in ["Songbook", "See your song from STAND", "Build on this song"] {
+    first.click(button)
+  }
+
+  for button in ["Set H- aside", "Set B- aside"] { first.click(button) }
+  teach(first, "-AID -ANK -ATE -AVE -AY -ENT -ICK -ING -INK -OCK -UCK")
+  put(second, saves_in(first), true)
+  teach(first, "-UMP")
+  put(second, saves_in(first), false)
+  teach(second, "-UNG")
+  expect second.has_text(css(".remarks"), "Another tab had changed the game")
+  expect shown(second, ".score.ours b") == "72" and saves_in(second) == saves_in(first)
+}
+
 test "a question doesn't outlast the practice that it was about" {
   (tab, other) = (open_tab("/"), open_tab("/"))
   teach(tab, "CL-")
@@ -105,7 +139,11 @@ fn Screen.reach(self, tab: BrowserTab) {
   if self == :night { tab.click("Next morning") }
   if self == :practice or self == :practice_verdict { start_practice(tab, "STAND") }
   if self != :verdict { teach(tab, "-ZZ") }
-  if self == :practice_verdict { sing(tab) }
+  if self == :practice_verdict {
+    // Only a song that scored has hints, and can be built on.
+    tab.click("Give up -ZZ")
+    sing(tab)
+  }
 }
 
 test "no control changes any night once a practice has been started, replaced or left" {
