@@ -47,6 +47,12 @@ pub view Help(on.close) {
       "A practice is a fresh night with no neighbors, and counts only for the songbook. "
       "Leaving it drops it, and you’ll find the morning as you left it."
     </p>
+    <p>
+      <b>"Build on this song, "</b>
+      "on a verdict or a kept song, starts a practice with that song already in the grid. Its calls "
+      "are carried over for nothing, apart from any that were set aside, and you have all of your "
+      "lessons. No song may beat the perfect score, so a move that would is refused, and costs nothing."
+    </p>
     <button class="primary" on.click={on.close()}>"Got it"</button>
   </dialog.Dialog>
 }
