@@ -78,7 +78,13 @@ test "the example in the help scores what it says" {
 test "the help explains the songbook, the hints, practice and building on a song" {
   tab = open_tab("/")
   tab.click("How to play")
-  for topic in ["perfect score", "bronze", "most in the way", "Practice an opening", "Build on this song"] {
+  for topic in [
+    "perfect score",
+    "bronze",
+    "most in the way",
+    "Practice an opening",
+    "Build on this song",
+  ] {
     expect tab.has_text(css("dialog"), topic)
   }
 }

@@ -244,3 +244,19 @@ test "a kept song that's been edited out of its opening can't be built on" {
   see_the_kept_song(tab)
   expect tab.is_disabled(build) and shown(tab, ".why-not").ends_with("could have sung it.")
 }
+
+test "on a phone, a double tap on Skip doesn't land on the button" {
+  set_time_limit(120s)
+  tab = open_tab("/")
+  tab.resize(390, 844)
+  teach(tab, "B- H- -ILL -ACK")
+  for _ in ["morning", "practice"] {
+    tab.click("Sing at sunrise")
+    wait(1s)
+    skip = tab.bounding_box("Skip to the end")
+    tab.click("Skip to the end")
+    expect not tab.bounding_box(build).overlaps(skip)
+      and not tab.overflows_horizontally(css("html"))
+    tab.click(build)
+  }
+}

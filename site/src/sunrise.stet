@@ -34,10 +34,10 @@ pub view Sunrise(duel: Duel) {
         <Skip/>
       } else {
         <button on.click={game.give_concert()}><Icon name={icons.repeat}/>"Encore"</button>
-        if duel.ours > 0 { <BuildOn on.click={build_on_the_song()}/> }
         <button class="primary" on.click={game.start_next_morning()}>
           "Next morning"<Icon name={icons.arrow_right}/>
         </button>
+        if duel.ours > 0 { <BuildOn on.click={build_on_the_song()}/> }
       }
     </div>
   </div>
@@ -77,8 +77,8 @@ pub view PracticeSunrise(score: Size) {
         <button class="primary" on.click={game.switch_to(game.night.opening)}>
           <Icon name={icons.rotate_ccw}/>"Try again"
         </button>
-        if score > 0 { <BuildOn on.click={build_on_the_song()}/> }
         <GoBack/>
+        if score > 0 { <BuildOn on.click={build_on_the_song()}/> }
       }
     </div>
   </div>
