@@ -58,8 +58,12 @@ main {
 }
 
 dialog {
-  --grid-ground: #152b2b;
-  background: #152b2b;
+  /* A data table takes its ground, its lines and its rows' highlight from these. */
+  --popover: #152b2b;
+  --border: #26403f;
+  --muted: #1b3534;
+  --grid-ground: var(--popover);
+  background: var(--popover);
 }
 
 dialog p { color: inherit; }

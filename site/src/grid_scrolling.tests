@@ -129,7 +129,7 @@ test "a kept song's grid follows the song as it's played" {
     expect is_in_view(tab, ".scroller.kept", tab.bounding_box(css(".sounding")))
   }
 
-  expect not tab.overflows_horizontally(css("dialog"))
+  expect not tab.overflows_horizontally(css("dialog, .pages"))
 }
 
 test "the corner above the beginnings stays empty while the endings scroll" {

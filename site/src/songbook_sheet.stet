@@ -67,17 +67,19 @@ pub view SongbookSheet(on.close) {
     practice_bar.switch_if_sure(opening, built_on: built_on)
   }
 
-  <dialog.Dialog class="sheet" aria-label="Songbook" on.close={close()}>
-    if @chosen is some(opening) and kept_song(opening.spelling()) is some(song) {
-      <KeptSong
-        opening={opening}
-        song={song}
-        on.back={put_away()}
-        on.build={start_practice(opening, built_on: copy song)}
-      />
-    } else {
-      <Contents on.choose={@chosen = value} on.practice={start_practice(value)}/>
-    }
+  <dialog.Dialog class="sheet songbook" aria-label="Songbook" on.close={close()}>
+    <div class="pages">
+      if @chosen is some(opening) and kept_song(opening.spelling()) is some(song) {
+        <KeptSong
+          opening={opening}
+          song={song}
+          on.back={put_away()}
+          on.build={start_practice(opening, built_on: copy song)}
+        />
+      } else {
+        <Contents on.choose={@chosen = value} on.practice={start_practice(value)}/>
+      }
+    </div>
     <button on.click={close()}>"Close"</button>
   </dialog.Dialog>
 }

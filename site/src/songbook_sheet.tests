@@ -99,3 +99,21 @@ test "a kept song is sung apart from the night's, and stops when it's put away" 
   wait(5s)
   expect heard() == "B- -AND ST-"
 }
+
+test "Close is in view from the first opening to the last, and doesn't cover that one" {
+  set_time_limit(120s)
+  (width, height) = each((390, 844), (340, 480), (740, 300), (1280, 800))
+  tab = open_tab("/")
+  tab.resize(width, height)
+  tab.click("Songbook")
+  wait(1s)
+  (sheet, close) = (tab.bounding_box(css("dialog")), tab.bounding_box("Close"))
+  expect sheet.y < close.y and close.y + close.height < min(sheet.y + sheet.height, F64(height))
+
+  tab.scroll_by(css(".pages"), 0.0, 9000.0)
+  wait(1s)
+  last = tab.bounding_box(css("dialog tbody tr:last-child"))
+  expect shown(tab, "dialog tbody tr:last-child td:first-child") == "SING"
+  expect tab.bounding_box("Close") == close and sheet.y < last.y and last.y + last.height < close.y
+  expect not tab.overflows_horizontally(css("dialog, .pages"))
+}
