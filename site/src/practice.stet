@@ -37,11 +37,18 @@ pub fn Practice.building_on(id: Text, opening: Opening, song: Repertoire) -> Pra
   if perfect.allows(night) { Practice { id, night, score: none } } else { none }
 }
 
+// Whatever a morning or a practice has sung can be built on.
+pub proof fn any_song_can_be_built_on(id: Text, night: Rehearsal) {
+  require perfect.allows(night)
+  claim Practice.building_on(id, night.opening, night.repertoire()) is not none
+}
+
 // Returns false if the rules refuse the move, which then does nothing.
 pub fn Practice.play(edit self, move: Move) -> ignorable Bool {
   spec before = old @night
   claim result
-    == (old @score is none and is_allowed(before, move) and not goes_past_perfect(before, [move]))
+    == (old @score is none and is_allowed(before, move) and perfect.allows(played(before, move)))
+  claim if before.carried == 0 { result == (old @score is none and is_allowed(before, move)) }
   claim if result { has_played(before, move, @night) } else { identical(self, old self) }
   claim @id == old @id and @score == old @score and @night.opening == before.opening
 
@@ -52,6 +59,13 @@ pub fn Practice.play(edit self, move: Move) -> ignorable Bool {
 
   @night = night
   true
+}
+
+// The night that a move would leave, if there were no perfect score.
+spec fn played(night: Rehearsal, move: Move) -> Rehearsal {
+  var next = night
+  _ = moves.play(edit next, move)
+  next
 }
 
 // Whether these moves would leave a song that beats the perfect score.

@@ -60,10 +60,29 @@ pub fn Rehearsal.carrying(opening: Opening, song: Repertoire) -> Rehearsal? {
   claim (result is not none) == (song.has_the_calls_of(opening) and song.has_no_call_twice())
   claim if result is some(night) { night.starts_from(opening, song) }
 
-  known = song.beginnings.map(letters => Call { part: :beginning, letters })
-    + song.endings.map(letters => Call { part: :ending, letters })
   if not song.has_the_calls_of(opening) or not song.is_well_formed() { return none }
-  Rehearsal { opening, known, resting: [], minutes_left: night_minutes, carried: known.size - 2 }
+  beginnings = song.beginnings.map(letters => Call { part: :beginning, letters })
+  endings = song.endings.map(letters => Call { part: :ending, letters })
+  spec (kiris, malis) = (beginnings, endings)
+  known = beginnings + endings
+  night = Rehearsal {
+    opening,
+    known,
+    resting: [],
+    minutes_left: night_minutes,
+    carried: known.size - 2,
+  }
+
+  prove every call in night.known { night.sings(call) }
+  prove kiris.filter(call => call.part == :beginning and night.sings(call)) == kiris
+  prove malis.filter(call => call.part == :beginning and night.sings(call)).is_empty()
+  prove night.known.filter(call => call.part == :beginning and night.sings(call)) == kiris
+  prove malis.filter(call => call.part == :ending and night.sings(call)) == malis
+  prove kiris.filter(call => call.part == :ending and night.sings(call)).is_empty()
+  prove night.known.filter(call => call.part == :ending and night.sings(call)) == malis
+  prove night.sung(:beginning) == song.beginnings
+  prove night.sung(:ending) == song.endings
+  night
 }
 
 // Whether it has all 20 lessons, and sings exactly this song and knows no other call. Kiri's calls
