@@ -1,10 +1,15 @@
 // Building on a song, from a verdict or from the songbook.
+import json
 import test_tabs { BrowserTab, css, open_tab, wait }
 import ./grid_scrolling { Grids }
 import ./helpers {
-  Ear, StillGrids, best_of, journal_of, shown, sing, start_practice, teach, teach_the_first_song,
+  Ear, StillGrids, best_of, journal_of, open_from, shown, sing, start_practice, teach,
+  teach_the_first_song,
 }
+import ./improvising { fitting_calls }
 import ./openings
+import ./practice { Practice, Practicing }
+import ./repertoire { Repertoire }
 import ./speaker { Speaker }
 
 with test_tabs, Speaker = Ear {}, Grids = StillGrids {}
@@ -259,4 +264,34 @@ test "on a phone, a double tap on Skip doesn't land on the button" {
       and not tab.overflows_horizontally(css("html"))
     tab.click(build)
   }
+}
+
+// Opens a practice of SOUND with 80 endings, which is as many as any song can have.
+fn open_the_widest_song() -> BrowserTab {
+  opening = openings.after(9)
+  var song = Repertoire.of(opening)
+  song.endings += fitting_calls(song, :ending)[..79].map(call => call.letters)
+  widest = Practice.building_on("widest", opening, song) else panic("the song was refused")
+  tab = open_from("S", "OUND")
+  sing(tab)
+  tab.store(:local, "practice", json.encode(Practicing.under_way(widest)))
+  tab
+}
+
+test "the widest song can be sung, kept and built on, with all of its lessons" {
+  set_time_limit(120s)
+  tab = open_the_widest_song()
+  sing(tab)
+  expect shown(tab, ".standing") == "Gold 80 out of a perfect 80. A new best!"
+  for button in ["Songbook", "See your song from SOUND", build] { tab.click(button) }
+  expect progress(tab) == "80 with 20 lessons left"
+  teach(tab, "A B C D E F G H I J K L M N O P Q R T U")
+  tab.reload()
+  expect tab.count(css(".word, .silence")) == 21 * 80 and tab.is_disabled("Teach Kiri")
+}
+
+test "random clicking and typing in a practice that builds on a song breaks nothing" {
+  set_time_limit(120s)
+  tab = build_on_the_first_song()
+  tab.run_random_steps(80)
 }
