@@ -161,6 +161,7 @@ test "a kept song is built into gold across a reload, while the next morning wai
   tab.reload()
   expect progress(tab) == "72 with 9 lessons left" and shown(tab, ".aside button") == "H- B-"
   expect best_of(tab, "STAND") == "42 Bronze See"
+  expect shown(tab, ".finale span") == "This song is perfect, so sing it."
   sing(tab)
   expect shown(tab, ".standing") == "Gold 72 out of a perfect 72. A new best!"
   see_the_kept_song(tab)

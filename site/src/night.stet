@@ -31,8 +31,9 @@ pub view Night() {
 fn advice() -> Text {
   if not game.song.is_flawless() { return "Set calls aside until no pairing is red." }
   if not game.night.has_time_for(:taught) { return "There’s no time for more lessons." }
-  if game.is_practice and perfect.score(game.night.opening) is some(most) and @to_beat >= most {
-    return "Your best is perfect already."
+  if game.is_practice and perfect.score(game.night.opening) is some(most) {
+    if @to_beat >= most { return "Your best is perfect already." }
+    if game.song.score() >= most { return "This song is perfect, so sing it." }
   }
 
   if @is_ahead {
