@@ -12,7 +12,7 @@ It's written in Stet, whose pages are experimental. It has been tried only in Ch
 
 ## Playing
 
-Type a call under either gibbon and press Enter. The grid shows every pairing, and a failed one is red. Give up either side of a clash, and press **Sing at sunrise** once you're ahead. Press any call to hear it. The **Songbook** has your best songs and medals, and is where a practice starts. The game is saved in the browser.
+Type a call under either gibbon and press Enter. The grid shows every pairing, and a failed one is red. Give up either side of a clash, and press **Sing at sunrise** once you're ahead. Press any call to hear it. The **Songbook** has your best songs and medals, and is where a practice starts. **Build on this song** starts one with a song already in the grid. The game is saved in the browser.
 
 The brief left these open, and the page settles them as follows.
 
@@ -34,7 +34,7 @@ The brief left these open, and the page settles them as follows.
 
 ### The songbook and practice
 
-- **An opening's perfect score** is the most that any song from it can score in 20 lessons. Each build works it out from the list, and the page is given only the number. The night shows it, with the player's best. The search takes a second or two, and Stet notes that it's a slow constant. It fitted Stet's limit for one with 30% more words, but not with twice as many, and the build then stops and says so.
+- **An opening's perfect score** is the most that any song from it can score in 20 lessons. Each build works it out from the list, and the page is given only the number. The night shows it, with the player's best. The search takes a second or two, and Stet notes that it's a slow constant. It fitted Stet's limit for one with 30% more words, but not with twice as many, and the build then stops and says so. A saved practice is checked against it, so a change to the search needs `stet accept` too.
 - **The songbook** lists the 14 openings in order, each with its perfect score, best and medal. Bronze takes half of the perfect score, silver three quarters and gold all of it, with no rounding. A best stands if the list grows, and its medal is worked out afresh.
 - **Any song that's been sung counts,** won, lost or in practice, unless it scored 0. A result from before the songbook counts by its score, and has its song only if that morning is still showing. A tie is no new best, and keeps the earlier song, or supplies one if there was none.
 - **A kept song** can be seen as a grid, and heard except during a concert. It stops when it's put away.
@@ -62,9 +62,9 @@ These are proved for every input.
 - **The score** is the number of distinct words if every pairing is in the list, and otherwise 0. The count of silences is the number of pairings that aren't in it.
 - **The clashes** that are found for a call are exactly the partner's calls that it makes no word with. The calls that are found to fit are exactly those that aren't being sung and would have no clash.
 - **The neighbors** keep the opening, and every pairing of theirs is in the list. All of the openings are words.
-- **The repertoire** has just the calls that are known and not set aside, once each, and they always include the opening's two. A night starts with those two and 20 lessons.
+- **The repertoire** has just the calls that are known and not set aside, once each, and they always include the opening's two. A morning starts with just those two and 20 lessons.
 - **What's typed** is read as a call exactly when, spaces at either end and case aside, it's that call's letters, alone or with one hyphen on the partner's side.
-- **Teaching** adds that call for one lesson. Before sunrise, it's refused only if the call is known or the lessons have run out.
+- **Teaching** adds that call for one lesson. Before sunrise, it's refused only if the call is known or the lessons have run out. This and the next two rules have one exception, under **Building on a song** below.
 - **Improvising** gives that gibbon a call that doesn't clash, for three lessons. Before sunrise, it's refused only if fewer are left or no new call fits.
 - **Setting aside and bringing back** are free, and change just that call. A move that's refused changes nothing.
 - **No two calls have the same voice and notes,** in one pair or across the two, and any two singers' first overtones are over 6 dB apart. That one singer's different notes are far enough apart in pitch is only tested.
@@ -72,11 +72,13 @@ These are proved for every input.
 - **The concert's program** has every pairing of both repertoires once, and no others. A pair's running score is the number of distinct words that it has sung, or 0 after a silence, and it ends at the pair's score.
 - **Singing records** that morning's opening and neighbors, and the score that each pair's song reaches in the concert. The higher score wins.
 - **After that, no move changes anything,** and no step of the season changes or loses a result. The next morning can't come before the pair has sung. It has a fresh night, and the next neighbors after a win, until the last pair.
-- **A perfect score is exact.** The search gives a song that has the opening's calls, no call twice and at most 20 more, and no such song scores higher. Nor does any night that can be played or saved. That each of the 14 is then taught in 20 lessons, and that the page looks up the right one, is only tested.
+- **A perfect score is exact.** The search gives a song that has the opening's calls, no call twice and at most 20 more, and no such song scores higher. Nor does any morning or any practice from a bare opening, whether it's played or saved. That each of the 14 is then taught in 20 lessons, and that the page looks up the right one, is only tested.
 - **A medal** is bronze from exactly half of the perfect score, silver from three quarters and gold from all of it.
 - **The hints.** The calls that would have fitted are exactly the unsung ones with no clash, and those that a call keeps out are exactly the unsung ones that clash with it alone. Both lists are alphabetical. The call that's named is sung and isn't the opening's, no other keeps out more, and none that was learned earlier keeps out as many. None is named exactly when nothing is kept out.
 - **A best is never lowered** by any change to a songbook. Filing makes it at least the score of each result and of a sung practice, and raises it only to one of those from the same opening. A kept song starts with its opening and has its score, which is checked as it's added. A better song that passes that check is kept, and a tie keeps the earlier song. That filing adds the night's own song, and whether a verdict is a new best, are only tested.
-- **A practice** starts with 20 lessons, takes the same moves as a morning until it's sung, and records its song's score once. An opening is open to practice exactly when it's among the results and isn't the unsung morning's.
+- **A practice** starts with 20 lessons, takes the same moves as a morning until it's sung, apart from the exception below, and records its song's score once. An opening is open to practice exactly when it's among the results and isn't the unsung morning's.
+- **Building on a song** starts a practice that sings exactly that song, in its order, and knows no other call. It has 20 lessons, and Kiri's calls count as learned before Mali's. Any song that a morning or a practice can have can be built on. That the button passes the song that's shown, and when it can be pressed, are only tested.
+- **Carried calls can't beat the perfect score.** That's checked at every move and as a practice is read, against the number that the build listed. It's proved that no practice gets past that check, and that the check refuses a move only if calls were carried and the song would score more than that number. That the number is the search's own is only tested, for each of the 14 openings.
 - **Reading a songbook** leaves a whole one alone, and notes a loss for any other. What's kept of that one is only tested.
 - **Salvaging** a season leaves alone a save that can be read. If only its results can be read as JSON, it keeps them all, and starts the first morning that has no result. Finding them round a night that isn't even JSON is only tested.
 
@@ -87,14 +89,16 @@ The proofs stop here.
 - A best that has no song is taken on trust when it's read.
 - A result is right when it's recorded, and is taken on trust when a save is read. If the list grows or the save is edited after sunrise, the result stands, though that morning's grids, scoreboard and encore are worked out afresh. The page says so if either score has changed.
 
-A saved game is checked each time that it's read. Its night is damaged if it's missing or garbled, if its opening isn't a word or isn't being sung, if it knows a call twice or more calls than it had time for, or if it has set aside a call that it doesn't know.
+A saved game is checked each time that it's read. Its night is damaged if it's missing or garbled, if its opening isn't a word or isn't being sung, if it knows a call twice or more calls than it carried and had time for, if it's a morning's and has carried any, or if it has set aside a call that it doesn't know.
 
 These are only tested.
 
 - **The sound.** test/listen.mjs has Chromium render the built page's audio, and measures the samples. Each note has to be loud enough, on time and at the pitch in its drawing, and no two of the calls that it tries may sound alike, whichever pair sings them. A failed pairing has to be silent, and a concert has to have both songs without clipping. Another test compares all 26 letters in all four voices. "Alike" means within a semitone throughout, with first overtones within 6 dB, and no person's ear has confirmed that.
 - **All that the page shows.** The night's grid, clash messages, score and lessons are compared with a plain model on generated moves. On every opening, the neighbors' score is compared with the words that they're heard to sing. A song that spells MOUSE twice checks that the scoreboard counts words and not pairings, so keep MOUE and MOUSSE in the list.
 - That nothing on the page gives away a concert's ending.
-- That practice never changes the morning, the journal or the ladder. Its rules are never given the season to change, and a test compares the season's save before and after four practices.
+- That practice never changes the morning, the journal or the ladder, whether or not it builds on a song. Its rules are never given the season to change, and tests compare the season's save before and after both kinds.
+- That a refused press of "Keep it, and give up…" sets none of its calls aside.
+- That the songbook's Close button stays in view, which is measured in Chromium at four sizes. The tables' colors have only been looked at.
 - What the page does with a call that can't be read, and the concert's order and pace.
 - Where a wide grid scrolls to, and that its corner stays empty, which are measured in Chromium at widths from 340 to 1280.
 - That one press spends its lessons once, by mouse, finger or keyboard.
