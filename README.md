@@ -57,37 +57,39 @@ The brief left these open, and the page settles them as follows.
 
 ## The rules, and what's proved
 
-These are proved for every input.
+These are proved for every input, apart from what's marked as only tested. The limits that they share come after the list.
 
 - **The score** is the number of distinct words if every pairing is in the list, and otherwise 0. The count of silences is the number of pairings that aren't in it.
 - **The clashes** that are found for a call are exactly the partner's calls that it makes no word with. The calls that are found to fit are exactly those that aren't being sung and would have no clash.
 - **The neighbors** keep the opening, and every pairing of theirs is in the list. All of the openings are words.
 - **The repertoire** has just the calls that are known and not set aside, once each, and they always include the opening's two. A morning starts with just those two and 20 lessons.
 - **What's typed** is read as a call exactly when, spaces at either end and case aside, it's that call's letters, alone or with one hyphen on the partner's side.
-- **Teaching** adds that call for one lesson. Before sunrise, it's refused only if the call is known or the lessons have run out. This and the next two rules have one exception, under **Building on a song** below.
+- **Teaching** adds that call for one lesson. Before sunrise, it's refused only if the call is known or the lessons have run out.
 - **Improvising** gives that gibbon a call that doesn't clash, for three lessons. Before sunrise, it's refused only if fewer are left or no new call fits.
-- **Setting aside and bringing back** are free, and change just that call. A move that's refused changes nothing.
+- **Setting aside and bringing back** are free, and change just that call. The opening's two can't be set aside.
+- **A move that's refused changes nothing.** In a practice that builds on a song, any of those moves is also refused if it would beat the perfect score.
 - **No two calls have the same voice and notes,** in one pair or across the two, and any two singers' first overtones are over 6 dB apart. That one singer's different notes are far enough apart in pitch is only tested.
 - **A tryout is complete.** A pairing's answer is scheduled if it's a word, and a silence if it isn't. A call that's tried out is paired with each of its partner's, in order, and its own whoop is scheduled even if it fits none.
 - **The concert's program** has every pairing of both repertoires once, and no others. A pair's running score is the number of distinct words that it has sung, or 0 after a silence, and it ends at the pair's score.
 - **Singing records** that morning's opening and neighbors, and the score that each pair's song reaches in the concert. The higher score wins.
-- **After that, no move changes anything,** and no step of the season changes or loses a result. The next morning can't come before the pair has sung. It has a fresh night, and the next neighbors after a win, until the last pair.
-- **A perfect score is exact.** The search gives a song that has the opening's calls, no call twice and at most 20 more, and no such song scores higher. Nor does any morning or any practice from a bare opening, whether it's played or saved. That each of the 14 is then taught in 20 lessons, and that the page looks up the right one, is only tested.
+- **Once the pair has sung, no move changes that morning,** and playing on never changes or loses a result. The next morning can't come before the pair has sung. It has a fresh night, and the next neighbors after a win, until the last pair.
+- **A perfect score is exact.** The search finds a song with the opening's calls and at most 20 more, and no such song scores higher. Nor does the song of any morning, or of any practice from a bare opening. That the page has the search's number for each of the 14 openings, and that 20 lessons can teach each of those songs, is only tested.
 - **A medal** is bronze from exactly half of the perfect score, silver from three quarters and gold from all of it.
-- **The hints.** The calls that would have fitted are exactly the unsung ones with no clash, and those that a call keeps out are exactly the unsung ones that clash with it alone. Both lists are alphabetical. The call that's named is sung and isn't the opening's, no other keeps out more, and none that was learned earlier keeps out as many. None is named exactly when nothing is kept out.
-- **A best is never lowered** by any change to a songbook. Filing makes it at least the score of each result and of a sung practice, and raises it only to one of those from the same opening. A kept song starts with its opening and has its score, which is checked as it's added. A better song that passes that check is kept, and a tie keeps the earlier song. That filing adds the night's own song, and whether a verdict is a new best, are only tested.
-- **A practice** starts with 20 lessons, takes the same moves as a morning until it's sung, apart from the exception below, and records its song's score once. An opening is open to practice exactly when it's among the results and isn't the unsung morning's.
+- **The hints.** The calls that would have fitted are exactly the unsung ones with no clash, and those that a call keeps out are exactly the unsung ones that clash with it alone. Both lists are alphabetical. The call that's most in the way is the sung one, apart from the opening's two, that keeps out the most, and a tie goes to the one that was learned first. None is named exactly when nothing is kept out.
+- **Playing on never lowers a best.** When the songbook is brought up to date, each best is at least the score of every result and of the sung practice from its opening, and it rises only to one of those scores. Whether a verdict is a new best is only tested.
+- **A kept song** starts with its opening and has the score beside it, which is checked as it's added. Adding a better song keeps that one, and adding a tie keeps the earlier one. That the song which is added is the one that was sung, and that it then stays until it's beaten, are only tested.
+- **A practice** starts with 20 lessons, takes the same moves as a morning until it's sung, and records its song's score once. An opening can be practiced exactly when it's among the results and isn't the unsung morning's. Finding the unsung morning's opening is only tested.
 - **Building on a song** starts a practice that sings exactly that song, in its order, and knows no other call. It has 20 lessons, and Kiri's calls count as learned before Mali's. Any song that a morning or a practice can have can be built on. That the button passes the song that's shown, and when it can be pressed, are only tested.
-- **Carried calls can't beat the perfect score.** That's checked at every move and as a practice is read, against the number that the build listed. It's proved that no practice gets past that check, and that the check refuses a move only if calls were carried and the song would score more than that number. That the number is the search's own is only tested, for each of the 14 openings.
-- **Reading a songbook** leaves a whole one alone, and notes a loss for any other. What's kept of that one is only tested.
-- **Salvaging** a season leaves alone a save that can be read. If only its results can be read as JSON, it keeps them all, and starts the first morning that has no result. Finding them round a night that isn't even JSON is only tested.
+- **A song that's been built on can't beat the perfect score.** That's checked at every move, and when a saved practice is read. It's proved that no practice gets past the check, and that the check refuses a move only if calls were carried and the song would score more than the page's perfect score.
+- **A saved songbook** that can be read is left alone, and any other is marked as having lost something. What's kept of it, and what the page says, are only tested.
+- **A saved season** that can be read is left alone. If its night is damaged but the text is still valid JSON, every result is kept, and the game goes to the first morning that has none. Keeping the results when the damage breaks the JSON is only tested.
 
 The proofs stop here.
 
-- They're about the rules' values, for calls that return. None covers what the page draws, plays or saves, or which values it passes to the rules.
+- They're about the answers that the rules give, and don't rule out a crash or a hang. None covers what the page draws, plays or saves, or which values it passes to the rules.
 - "In the list" means that the lookup finds it. That the lookup has just the words of words.txt is only tested.
-- A best that has no song is taken on trust when it's read.
-- A result is right when it's recorded, and is taken on trust when a save is read. If the list grows or the save is edited after sunrise, the result stands, though that morning's grids, scoreboard and encore are worked out afresh. The page says so if either score has changed.
+- Damage that leaves a save readable isn't noticed. A saved result, and a best that has no song, are taken on trust, even above the perfect score. So a damaged save can change or lose a result, or give a best that was never sung.
+- If the list grows after sunrise, the result stands, though that morning's grids, scoreboard and encore are worked out afresh. The page says so if either score has changed.
 
 A saved game is checked each time that it's read. Its night is damaged if it's missing or garbled, if its opening isn't a word or isn't being sung, if it knows a call twice or more calls than it carried and had time for, if it's a morning's and has carried any, or if it has set aside a call that it doesn't know.
 
@@ -104,7 +106,7 @@ These are only tested.
 - That one press spends its lessons once, by mouse, finger or keyboard.
 - Which word opens each morning, and which neighbors come first.
 - That the neighbors learn more than the opening and get stronger, and that the best of them can be beaten from every opening.
-- That "7 more would fit" counts each call once.
+- That "7 more would fit" and the hints count each call once.
 - Saving, damaged saves, and two tabs on one game. Every control is pressed in a tab that hasn't heard of the other's moves.
 
 ## The code
