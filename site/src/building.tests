@@ -101,6 +101,37 @@ test "a song that scored nothing can't be built on, in a morning or in a practic
   expect shown(tab, ".standing").starts_with("No medal 0 ") and not tab.is_visible(build)
 }
 
+const full = "The song is full, at 22 calls. Set a call aside first. That took no time."
+
+// Presses a button, and expects that to be refused, with nothing changed.
+fn expect_no_room(tab: BrowserTab, button: Str) {
+  saved = tab.stored(:local, "practice")
+  tab.click(button)
+  expect tab.is_visible(full) and tab.stored(:local, "practice") == saved
+}
+
+test "one row can't be built past 22 calls, though one call can take another's place" {
+  set_time_limit(120s)
+  tab = open_tab("/")
+  sing(tab)
+  tab.click(build)
+  teach(tab, "-AB -ACK -AFF -AG -AGE -AID -AIN -AIR -AKE -ALE -ALK -ALL -AMP -ANCE -ANCH -ANK")
+  teach(tab, "-APH -AR -ARCH -ARE")
+  sing(tab)
+  expect shown(tab, ".standing").starts_with("No medal 21 ")
+  tab.click(build)
+  tab.type("Mali sings endings", "ARK")
+  expect_no_room(tab, "Teach Mali")
+  expect progress(tab) == "21 with 20 lessons left" and tab.value("Mali sings endings") == "ARK"
+  expect shown(tab, ".ideas small") == "The song is full The song is full"
+
+  tab.click("Set -AB aside")
+  expect progress(tab) == "20 with 20 lessons left" and not tab.screen().contains("full")
+  tab.click("Teach Mali")
+  expect_no_room(tab, "Bring back -AB")
+  expect progress(tab) == "21 with 19 lessons left"
+}
+
 const past_perfect = "That would beat the perfect score, which no song may do. "
   + "Set another call aside first. That took no time."
 
