@@ -228,3 +228,8 @@ pub proof fn no_night_beats_it(season: Season, practice: Practice) {
 
   prove allows(season.night)
 }
+
+// However a song was built up, it's one that a single night could have learned.
+pub proof fn no_song_is_out_of_reach(night: Rehearsal) {
+  claim is_within_reach(night.repertoire(), night.opening)
+}
