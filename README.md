@@ -34,7 +34,7 @@ The brief left these open, and the page settles them as follows.
 
 ### The songbook and practice
 
-- **An opening's perfect score** is the most that any song from it can score in 20 lessons. Each build works it out from the list, and the page is given only the number. The night shows it, with the player's best. The search takes a second or two, and Stet notes that it's a slow constant. It fitted Stet's limit for one with 30% more words, but not with twice as many, and the build then stops and says so. A saved practice is checked against it, so a change to the search needs `stet accept` too.
+- **An opening's perfect score** is the most that any song from it can score in 20 lessons. Each build works it out from the list, and the page is given only the number. The night shows it, with the player's best. The search takes a second or two, and Stet notes that it's a slow constant. It fitted Stet's limit for one with 30% more words, but not with twice as many, and the build then stops and says so.
 - **The songbook** lists the 14 openings in order, each with its perfect score, best and medal. Bronze takes half of the perfect score, silver three quarters and gold all of it, with no rounding. A best stands if the list grows, and its medal is worked out afresh.
 - **Any song that's been sung counts,** won, lost or in practice, unless it scored 0. A result from before the songbook counts by its score, and has its song only if that morning is still showing. A tie is no new best, and keeps the earlier song, or supplies one if there was none.
 - **A kept song** can be seen as a grid, and heard except during a concert. It stops when it's put away.
@@ -47,12 +47,12 @@ The brief left these open, and the page settles them as follows.
 
 ### Building on a song
 
-**A question for the owner: should a song that's been built on be allowed to beat the perfect score?** Free calls and 20 more lessons could do it, as when -UNG is added to STAND's gold song for 76 out of 72. But it must hold that no song beats a perfect score, so for now that rule wins, on just the moves that would break it.
-
 - **Build on this song** is on each kept song, and on the verdict of a morning or a practice that scored. It starts a practice of that opening with exactly that song's calls, in the grid's order, and all 20 lessons. Calls that were set aside are left behind. Practice and Try again start from the bare opening.
 - **A carried call is like any other.** For a tie in the hints, carried calls count as learned first: Kiri's in order, and then Mali's.
 - **The button waits for the verdict.** During any concert or encore, and while its opening can't be practiced, a kept song's button is disabled, and the page says why.
-- **No move may take a song past its perfect score.** That goes for teaching, improvising and bringing back, and for setting aside the last clash. Such a press changes nothing and costs nothing, and the page says to set another call aside first. A song may have more than 22 calls, so long as it scores no more than that. A saved practice that scores more counts as damaged, even if it's because the list has grown.
+- **A song is full at 22 calls,** counting the opening's two and any that clash, but none that are set aside. That's as many as one night can learn, so nothing beats the perfect score. While it's full, teaching and bringing back change nothing and cost nothing, and the page says to set a call aside first. Improvise is disabled, and the page says that the song is full in place of how many more would fit. Setting aside is never refused for this.
+- **A full song's verdict** says that it was full, on a morning too, and its hints still list what would have fitted.
+- **An older kept song with more calls** keeps its best and medal. It can be seen and heard, but not built on, and says why. A saved practice that sings more is dropped, and the page says that it was lost.
 - **In other ways it's an ordinary practice.** Carried calls take no lessons, so leaving asks nothing until one has been used.
 
 ## The rules, and what's proved
@@ -62,25 +62,24 @@ These are proved for every input, apart from what's marked as only tested. The l
 - **The score** is the number of distinct words if every pairing is in the list, and otherwise 0. The count of silences is the number of pairings that aren't in it.
 - **The clashes** that are found for a call are exactly the partner's calls that it makes no word with. The calls that are found to fit are exactly those that aren't being sung and would have no clash.
 - **The neighbors** keep the opening, and every pairing of theirs is in the list. All of the openings are words.
-- **The repertoire** has just the calls that are known and not set aside, once each, and they always include the opening's two. A morning starts with just those two and 20 lessons.
+- **The repertoire** has just the calls that are known and not set aside, once each, and they always include the opening's two. There are never more than 22, whatever move is made or save is read. A morning starts with just those two and 20 lessons.
 - **What's typed** is read as a call exactly when, spaces at either end and case aside, it's that call's letters, alone or with one hyphen on the partner's side.
-- **Teaching** adds that call for one lesson. Before sunrise, it's refused only if the call is known or the lessons have run out.
-- **Improvising** gives that gibbon a call that doesn't clash, for three lessons. Before sunrise, it's refused only if fewer are left or no new call fits.
-- **Setting aside and bringing back** are free, and change just that call. The opening's two can't be set aside.
-- **A move that's refused changes nothing.** In a practice that builds on a song, any of those moves is also refused if it would beat the perfect score.
+- **Teaching** adds that call for one lesson. Before sunrise, it's refused only if the call is known, the lessons have run out or the song is full.
+- **Improvising** gives that gibbon a call that doesn't clash, for three lessons. Before sunrise, it's refused only if fewer are left, no new call fits or the song is full.
+- **Setting aside and bringing back** are free, and change just that call. The opening's two can't be set aside. Before sunrise, setting aside is never refused, and bringing back only if the song is full.
+- **A move that's refused changes nothing.**
 - **No two calls have the same voice and notes,** in one pair or across the two, and any two singers' first overtones are over 6 dB apart. That one singer's different notes are far enough apart in pitch is only tested.
 - **A tryout is complete.** A pairing's answer is scheduled if it's a word, and a silence if it isn't. A call that's tried out is paired with each of its partner's, in order, and its own whoop is scheduled even if it fits none.
 - **The concert's program** has every pairing of both repertoires once, and no others. A pair's running score is the number of distinct words that it has sung, or 0 after a silence, and it ends at the pair's score.
 - **Singing records** that morning's opening and neighbors, and the score that each pair's song reaches in the concert. The higher score wins.
 - **Once the pair has sung, no move changes that morning,** and playing on never changes or loses a result. The next morning can't come before the pair has sung. It has a fresh night, and the next neighbors after a win, until the last pair.
-- **A perfect score is exact.** The search finds a song with the opening's calls and at most 20 more, and no such song scores higher. Nor does the song of any morning, or of any practice from a bare opening. That the page has the search's number for each of the 14 openings, and that 20 lessons can teach each of those songs, is only tested.
+- **A perfect score is exact.** The search finds a song with the opening's calls and at most 20 more, and no such song scores higher. Nor does the song of any morning or practice, whether or not it was built on another. That the page has the search's number for each of the 14 openings, and that 20 lessons can teach each of those songs, is only tested.
 - **A medal** is bronze from exactly half of the perfect score, silver from three quarters and gold from all of it.
 - **The hints.** The calls that would have fitted are exactly the unsung ones with no clash, and those that a call keeps out are exactly the unsung ones that clash with it alone. Both lists are alphabetical. The call that's most in the way is the sung one, apart from the opening's two, that keeps out the most, and a tie goes to the one that was learned first. None is named exactly when nothing is kept out.
 - **Playing on never lowers a best.** When the songbook is brought up to date, each best is at least the score of every result and of the sung practice from its opening, and it rises only to one of those scores. Whether a verdict is a new best is only tested.
 - **A kept song** starts with its opening and has the score beside it, which is checked as it's added. Adding a better song keeps that one, and adding a tie keeps the earlier one. That the song which is added is the one that was sung, and that it then stays until it's beaten, are only tested.
 - **A practice** starts with 20 lessons, takes the same moves as a morning until it's sung, and records its song's score once. An opening can be practiced exactly when it's among the results and isn't the unsung morning's. Finding the unsung morning's opening is only tested.
-- **Building on a song** starts a practice that sings exactly that song, in its order, and knows no other call. It has 20 lessons, and Kiri's calls count as learned before Mali's. Any song that a morning or a practice can have can be built on. That the button passes the song that's shown, and when it can be pressed, are only tested.
-- **A song that's been built on can't beat the perfect score.** That's checked at every move, and when a saved practice is read. It's proved that no practice gets past the check, and that the check refuses a move only if calls were carried and the song would score more than the page's perfect score.
+- **Building on a song** starts a practice that sings exactly that song, in its order, and knows no other call. It has 20 lessons, and Kiri's calls count as learned before Mali's. Any song that a morning or a practice can have can be built on, and none of more than 22 calls can. That the button passes the song that's shown, and when it can be pressed, are only tested.
 - **A saved songbook** that can be read is left alone, and any other is marked as having lost something. What's kept of it, and what the page says, are only tested.
 - **A saved season** that can be read is left alone. If its night is damaged but the text is still valid JSON, every result is kept, and the game goes to the first morning that has none. Keeping the results when the damage breaks the JSON is only tested.
 
@@ -91,7 +90,7 @@ The proofs stop here.
 - Damage that leaves a save readable isn't noticed. A saved result, and a best that has no song, are taken on trust, even above the perfect score. So a damaged save can change or lose a result, or give a best that was never sung.
 - If the list grows after sunrise, the result stands, though that morning's grids, scoreboard and encore are worked out afresh. The page says so if either score has changed.
 
-A saved game is checked each time that it's read. Its night is damaged if it's missing or garbled, if its opening isn't a word or isn't being sung, if it knows a call twice or more calls than it carried and had time for, if it's a morning's and has carried any, or if it has set aside a call that it doesn't know.
+A saved game is checked each time that it's read. Its night is damaged if it's missing or garbled, if its opening isn't a word or isn't being sung, if it knows a call twice or more calls than it carried and had time for, if it sings more than 22, if it's a morning's and has carried any, or if it has set aside a call that it doesn't know.
 
 These are only tested.
 
@@ -99,7 +98,7 @@ These are only tested.
 - **All that the page shows.** The night's grid, clash messages, score and lessons are compared with a plain model on generated moves. On every opening, the neighbors' score is compared with the words that they're heard to sing. A song that spells MOUSE twice checks that the scoreboard counts words and not pairings, so keep MOUE and MOUSSE in the list.
 - That nothing on the page gives away a concert's ending.
 - That practice never changes the morning, the journal or the ladder, whether or not it builds on a song. Its rules are never given the season to change, and tests compare the season's save before and after both kinds.
-- That a refused press of "Keep it, and give up…" sets none of its calls aside.
+- What the page says of a full song, and that an older, longer one keeps its best.
 - That the songbook's Close button stays in view, which is measured in Chromium at four sizes. The tables' colors have only been looked at.
 - What the page does with a call that can't be read, and the concert's order and pace.
 - Where a wide grid scrolls to, and that its corner stays empty, which are measured in Chromium at widths from 340 to 1280.

@@ -84,6 +84,7 @@ test "the help explains the songbook, the hints, practice and building on a song
     "most in the way",
     "Practice an opening",
     "Build on this song",
+    "A song is full at 22 calls",
   ] {
     expect tab.has_text(css("dialog"), topic)
   }

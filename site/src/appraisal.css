@@ -1,6 +1,6 @@
 h3, p { margin: 0; }
 
-.standing { margin-top: 0.5rem; }
+.standing, .full { margin-top: 0.5rem; }
 
 .medal {
   display: inline-flex;

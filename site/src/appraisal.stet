@@ -5,6 +5,7 @@ import ./game
 import ./hints
 import ./medals { Medal }
 import ./perfect
+import ./rehearsal { max_calls }
 import ./singers { label }
 
 pub view Standing(score: Size) {
@@ -20,6 +21,9 @@ pub view Standing(score: Size) {
         "Not a new best."
       }
     </p>
+  }
+  if game.night.is_full() {
+    <p class="full">"The song was full, at {max_calls} calls, so there was no room for another."</p>
   }
 }
 

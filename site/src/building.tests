@@ -7,9 +7,9 @@ import ./helpers {
   teach_the_first_song,
 }
 import ./improvising { fitting_calls }
-import ./openings
-import ./practice { Practice, Practicing }
+import ./openings { Opening }
 import ./repertoire { Repertoire }
+import ./songbook { Entry, Songbook }
 import ./speaker { Speaker }
 
 with test_tabs, Speaker = Ear {}, Grids = StillGrids {}
@@ -132,38 +132,38 @@ test "one row can't be built past 22 calls, though one call can take another's p
   expect progress(tab) == "21 with 19 lessons left"
 }
 
-const past_perfect = "That would beat the perfect score, which no song may do. "
-  + "Set another call aside first. That took no time."
+const improvise = ["Let Kiri improvise, for 3 lessons", "Let Mali improvise, for 3 lessons"]
 
-// Presses a button, and expects that to be refused, with nothing changed.
-fn expect_refusal(tab: BrowserTab, button: Str) {
-  saved = tab.stored(:local, "practice")
-  tab.click(button)
-  expect tab.is_visible(past_perfect) and tab.stored(:local, "practice") == saved
-}
-
-test "no press takes a song past the perfect score, and the page says why" {
+test "a gold song is full, and is offered no call until one is set aside" {
   set_time_limit(120s)
   tab = open_tab("/")
   teach(tab, "R- S- L- -ACK -AG -AID -AKE -ANK -ASH -ATE -AVE -AY -ENT -ICK -ING -INK -OCK -OW")
   teach(tab, "-UCK -UMP")
   sing(tab)
-  tab.click(build)
-  tab.type("Mali sings endings", "UNG")
-  for button in ["Teach Mali", "Let Mali improvise, for 3 lessons"] { expect_refusal(tab, button) }
-  expect progress(tab) == "72 with 20 lessons left" and tab.value("Mali sings endings") == "UNG"
+  expect shown(tab, ".standing") == "Gold 72 out of a perfect 72. A new best!"
+  expect shown(tab, ".missed.ending") == "Mali: 1 ending would have fitted: -UNG."
+  expect shown(tab, ".full") == "The song was full, at 22 calls, so there was no room for another."
 
-  teach(tab, "Z- Q- -UNG")
-  tab.click("Hear -UNG")
-  expect progress(tab) == "0 with 17 lessons left"
-  expect_refusal(tab, "Keep it, and give up Z- and Q-")
-  tab.click("Set Z- aside")
-  expect not tab.is_visible(past_perfect)
-  expect_refusal(tab, "Set Q- aside")
-  for button in ["Set -OW aside", "Set Q- aside"] { tab.click(button) }
-  expect_refusal(tab, "Bring back -OW")
+  tab.click(build)
+  expect improvise.all(button => tab.is_disabled(button))
+  expect shown(tab, ".ideas small") == "The song is full The song is full"
+  tab.click("Set -UMP aside")
+  expect progress(tab) == "68 with 20 lessons left"
+  expect shown(tab, "form.ending small") == "1 more would fit"
+
+  // A call that clashes takes up room too.
+  teach(tab, "CL-")
+  tab.type("Mali sings endings", "UNG")
+  expect_no_room(tab, "Teach Mali")
+  expect progress(tab) == "0 with 19 lessons left"
+  tab.click("Give up CL-")
+  wait(1s)
+  tab.click(improvise[1])
+  expect progress(tab) == "72 with 16 lessons left" and shown(tab, ".fit b") == "-UNG fits:"
+
+  tab.click("Set -OW aside")
   sing(tab)
-  expect shown(tab, ".standing") == "Gold 72 out of a perfect 72. Not a new best: yours is 72."
+  expect shown(tab, ".standing").starts_with("Silver 68 ") and tab.count(css(".full")) == 0
 }
 
 fn see_the_kept_song(tab: BrowserTab) {
@@ -298,28 +298,60 @@ test "on a phone, a double tap on Skip doesn't land on the button" {
   }
 }
 
-// Opens a practice of SOUND with 80 endings, which is as many as any song can have.
-fn open_the_widest_song() -> BrowserTab {
-  opening = openings.after(9)
+// Opens a bare morning's verdict, as it was saved before a song could be full. The opening's kept
+// song has this many endings, and so has an unsung practice, which has set the last few aside.
+fn open_an_older_game(opening: Opening, endings: Size, aside: Size = 0) -> BrowserTab {
   var song = Repertoire.of(opening)
-  song.endings += fitting_calls(song, :ending)[..79].map(call => call.letters)
-  widest = Practice.building_on("widest", opening, song) else panic("the song was refused")
-  tab = open_from("S", "OUND")
+  added = fitting_calls(song, :ending)[..endings - 1]
+  song.endings += added.map(call => call.letters)
+  var book = Songbook()
+  book.add(Entry { opening: opening.spelling(), score: endings, night: none, song: :kept(song) })
+  known = json.encode([opening.call(:beginning), opening.call(:ending)] + added)
+  resting = json.encode(added[added.size - aside..].map(call => call))
+  night = "\"opening\":{json.encode(opening)},\"known\":{known},\"resting\":{resting},"
+    + "\"minutes_left\":60,\"carried\":{added.size}"
+
+  tab = open_from(opening.beginning, opening.ending)
   sing(tab)
-  tab.store(:local, "practice", json.encode(Practicing.under_way(widest)))
+  tab.store(:local, "songbook", json.encode(book))
+  tab.store(:local, "practice", `{"under_way":{"id":"old","night":{` + night + "}}}")
+  tab.reload()
   tab
 }
 
-test "the widest song can be sung, kept and built on, with all of its lessons" {
+test "an older song of too many calls keeps its best and can be heard, but its practice is lost" {
   set_time_limit(120s)
-  tab = open_the_widest_song()
-  sing(tab)
-  expect shown(tab, ".standing") == "Gold 80 out of a perfect 80. A new best!"
-  for button in ["Songbook", "See your song from SOUND", build] { tab.click(button) }
-  expect progress(tab) == "80 with 20 lessons left"
+  (position, endings, medal) = each((0, 22, "No medal"), (0, 41, "Bronze"), (9, 80, "Gold"))
+  opening = openings.after(position)
+  tab = open_an_older_game(opening, endings)
+  expect shown(tab, "[role=alert]")
+    == "Your saved practice was lost, so you’re back at the morning."
+  expect tab.is_visible("Morning 1") and tab.is_visible("The Lars keep their tree")
+
+  tab.click("Next morning")
+  tab.reload()
+  expect best_of(tab, opening.spelling()) == "{endings} {medal} See"
+  for button in ["Songbook", "See your song from {opening.spelling()}", "Play"] {
+    tab.click(button)
+  }
+
+  expect tab.count(css("dialog .word")) == endings and tab.is_disabled(build)
+  expect shown(tab, "dialog .sounding") == opening.spelling()
+  expect shown(tab, ".why-not")
+    == "You can’t build on this song, since it has {endings + 1} calls, and a song is now full at 22."
+}
+
+test "an older practice that sings just 22 calls opens as it was, with all of its lessons" {
+  set_time_limit(120s)
+  aside = each(1, 59)
+  tab = open_an_older_game(openings.after(9), 21 + aside, aside: aside)
+  expect tab.count(css("[role=alert]")) == 0 and tab.count(css(".aside button")) == aside
+  expect progress(tab) == "21 with 20 lessons left"
+
+  for call in tab.texts(css("thead .call"))[1..] { tab.click("Set {call} aside") }
   teach(tab, "A B C D E F G H I J K L M N O P Q R T U")
   tab.reload()
-  expect tab.count(css(".word, .silence")) == 21 * 80 and tab.is_disabled("Teach Kiri")
+  expect tab.count(css(".word, .silence")) == 21 and tab.is_disabled("Teach Kiri")
 }
 
 test "random clicking and typing in a practice that builds on a song breaks nothing" {

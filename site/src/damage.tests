@@ -118,6 +118,7 @@ test "a damaged practice that built on a song costs neither that song nor the mo
   (from, to) = each((`"minutes_left":57`, `"minutes_left":60`), (`"carried":20`, `"carried`))
   tab = open_with_gold()
   for button in ["Songbook", "See your song from STAND", "Build on this song"] { tab.click(button) }
+  tab.click("Set L- aside")
   teach(tab, "B-")
   damage(tab, "practice", from, to)
   tab.reload()

@@ -22,7 +22,7 @@ pub type Remark =
   | wrong_singer(Call)
   | stray_hyphen(Part)
   | unreadable
-  | past_perfect
+  | full
   | overtaken
 
 const save_key = "season"
@@ -255,19 +255,14 @@ fn play(wanted: [Move]) -> ignorable Bool {
   change_this_morning(it => wanted.all(move => it.play(move)))
 }
 
+// A morning's song is full only once its lessons have run out, so it's never refused for that.
 fn play_in_practice(shown: Practice, wanted: [Move]) -> Bool {
-  // A press can set several calls aside, and the last of them may be refused.
-  is_done = change_this_practice(it => {
-    var next = it
-    if not wanted.all(move => next.play(move)) { return false }
-    it = next
-    true
-  })
-
+  is_done = change_this_practice(it => wanted.all(move => it.play(move)))
+  needs_room = wanted.any(move => move is not :set_aside(_))
   if is_done {
-    if @remark == :past_perfect { @remark = :nothing }
-  } else if @practicing == shown and practice.goes_past_perfect(shown.night, wanted) {
-    @remark = :past_perfect
+    if @remark == :full { @remark = :nothing }
+  } else if @practicing == shown and needs_room and shown.night.is_full() {
+    @remark = :full
   }
 
   is_done

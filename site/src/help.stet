@@ -1,7 +1,7 @@
 // The rules, as the player reads them.
 import widgets/dialog
 import ./neighbors { Neighbors }
-import ./rehearsal { Lesson, improvising_lessons, night_minutes }
+import ./rehearsal { Lesson, improvising_lessons, max_calls, night_minutes }
 import ./word_list
 
 pub view Help(on.close) {
@@ -51,7 +51,12 @@ pub view Help(on.close) {
       <b>"Build on this song, "</b>
       "on a verdict or a kept song, starts a practice with that song already in the grid. Its calls "
       "are carried over for nothing, apart from any that were set aside, and you have all of your "
-      "lessons. No song may beat the perfect score, so a move that would is refused, and costs nothing."
+      "lessons."
+    </p>
+    <p>
+      <b>"A song is full at {max_calls} calls, "</b>
+      "counting the opening’s two and any that clash, but none that are set aside. To teach, improvise "
+      "or bring back another, set a call aside first. So no song can beat the perfect score."
     </p>
     <button class="primary" on.click={on.close()}>"Got it"</button>
   </dialog.Dialog>

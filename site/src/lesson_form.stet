@@ -17,6 +17,7 @@ pub view LessonForm(part: Part) {
   var typed = ""
   var improvised_at: MonotonicTime? = none
   live is_too_late = not game.night.has_time_for(:taught)
+  live is_full = game.night.is_full()
   live still_fit = fitting_calls(game.song, part).count(call => not game.night.known.has(call))
 
   fn improvise_once() {
@@ -42,13 +43,19 @@ pub view LessonForm(part: Part) {
     </div>
     <div class="ideas">
       <small>
-        if @still_fit == 0 { "No new {part.name} fits" } else { "{@still_fit} more would fit" }
+        if @is_full {
+          "The song is full"
+        } else if @still_fit == 0 {
+          "No new {part.name} fits"
+        } else {
+          "{@still_fit} more would fit"
+        }
       </small>
       <button
         type="button"
         class="link"
         aria-label="Let {singers.name(part)} improvise, for {improvising_lessons} lessons"
-        disabled={@still_fit == 0 or not game.night.has_time_for(:improvised)}
+        disabled={@is_full or @still_fit == 0 or not game.night.has_time_for(:improvised)}
         on.click={improvise_once()}
         // A browser clicks again and again for as long as Enter is held.
         on.keydown={if event.key == "Enter" and event.repeat { event.prevent_default() }}

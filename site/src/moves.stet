@@ -23,7 +23,7 @@ pub fn play(edit night: Rehearsal, move: Move) -> Bool {
       proof a_fitting_call_spoils_nothing(before, call, night)
     }
     :set_aside(call) => night.set_aside(call)
-    :bring_back(call) => night.bring_back(call)
+    :bring_back(call) => night.bring_back(call) catch _ { return false }
   }
 
   true
@@ -31,10 +31,12 @@ pub fn play(edit night: Rehearsal, move: Move) -> Bool {
 
 pub spec fn is_allowed(night: Rehearsal, move: Move) -> Bool {
   match move {
-    :teach(call) => night.minutes_left >= 3 and not night.known.has(call)
+    :teach(call) => night.minutes_left >= 3 and not night.known.has(call) and not night.is_full()
     :improvise(part) => night.minutes_left >= 9
       and best_call(night.repertoire(), part, except: night.known) is not none
-    :set_aside(_) | :bring_back(_) => true
+      and not night.is_full()
+    :set_aside(_) => true
+    :bring_back(call) => not night.is_full() or night.sings(call) or not night.known.has(call)
   }
 }
 

@@ -2,36 +2,14 @@
 import ./calls { Call, Letters, Pairing, Part }
 import ./improvising { fitting_calls }
 import ./openings { Opening }
-import ./practice { Practice }
-import ./rehearsal { Lesson, Rehearsal, night_minutes }
+import ./rehearsal { Rehearsal, max_calls }
 import ./repertoire { Repertoire, is_word }
-import ./season { Season }
-
-// A song has the opening's two calls, and at most one more for each lesson.
-const max_calls = 2 + night_minutes / Lesson.taught.minutes
 
 // The build runs the search, so the page has the scores and none of the songs.
 const scores: List<Size> = openings.all.map(opening => song_from(opening).score())
 
 // Returns none if the opening isn't one of the game's, which takes a save that's been edited.
 pub fn score(opening: Pairing) -> Size? { scores[try openings.all.find(opening)] }
-
-// Whether a night's song is sure not to beat the perfect score. Only a night with carried calls
-// has time for one that would.
-pub fn allows(night: Rehearsal) -> Bool {
-  spec sung = night.repertoire().score()
-  spec listed = score(night.opening) else 0
-  claim if night.carried == 0 or sung <= listed { result }
-  claim if result {
-    (night.carried > 0 and sung <= listed) or sung <= song_from(night.opening).score()
-  }
-
-  song = night.repertoire()
-  prove song.beginnings.size + song.endings.size <= night.known.size
-  prove song.beginnings.size + song.endings.size > max_calls or is_within_reach(song, night.opening)
-  song.beginnings.size + song.endings.size <= max_calls
-    or song.score() <= (score(night.opening) else 0)
-}
 
 // Whether a night from this opening has time to learn this song.
 pub spec fn is_within_reach(song: Repertoire, opening: Pairing) -> Bool {
@@ -216,17 +194,10 @@ proof fn nothing_is_left_to_add(least: Repertoire, song: Repertoire, most: Reper
 }
 
 // No night that the rules allow, or that a save can hold, beats the perfect song.
-pub proof fn no_night_beats_it(season: Season, practice: Practice) {
-  claim season.night.repertoire().score() <= song_from(season.night.opening).score()
+pub proof fn no_night_beats_it(night: Rehearsal) {
+  claim night.repertoire().score() <= song_from(night.opening).score()
 
-  // Carried calls are held to the score that the build listed. A proof can't see that this came
-  // from the search, so a test compares the two for each opening.
-  spec most = song_from(practice.night.opening).score()
-  claim if practice.night.carried == 0 or (score(practice.night.opening) else 0) <= most {
-    practice.night.repertoire().score() <= most
-  }
-
-  prove allows(season.night)
+  no_song_is_out_of_reach(night)
 }
 
 // However a song was built up, it's one that a single night could have learned.

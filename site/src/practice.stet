@@ -2,7 +2,6 @@
 import json { Json }
 import ./moves { Move, has_played, is_allowed }
 import ./openings { Opening }
-import ./perfect
 import ./rehearsal { Rehearsal }
 import ./repertoire { Repertoire }
 import ./season { Duel }
@@ -16,8 +15,6 @@ pub type Practice {
 }
   // A song that had a silence may have lost it since, if the list has grown.
   claim if @score is some(sung) { sung == 0 or sung == @night.repertoire().score() }
-  // Carried calls take no lessons, so the clock alone wouldn't keep this.
-  claim perfect.allows(@night)
 
 pub Practice is Json
 
@@ -27,50 +24,29 @@ pub fn Practice.new(id: Text, opening: Opening) -> Practice {
   Practice { id, night: Rehearsal(opening), score: none }
 }
 
-// Returns none if no practice could have sung the song, which takes a save that's been edited.
+// Returns none if no night could sing the song, as when it's an older one with too many calls.
 pub fn Practice.building_on(id: Text, opening: Opening, song: Repertoire) -> Practice? {
   claim if result is some(built) {
     built.night.starts_from(opening, song) and built.score is none
   }
 
-  night = try Rehearsal.carrying(opening, song)
-  if perfect.allows(night) { Practice { id, night, score: none } } else { none }
+  Practice { id, night: try Rehearsal.carrying(opening, song), score: none }
 }
 
 // Whatever a morning or a practice has sung can be built on.
 pub proof fn any_song_can_be_built_on(id: Text, night: Rehearsal) {
-  require perfect.allows(night)
   claim Practice.building_on(id, night.opening, night.repertoire()) is not none
 }
 
 // Returns false if the rules refuse the move, which then does nothing.
 pub fn Practice.play(edit self, move: Move) -> ignorable Bool {
   spec before = old @night
-  claim result
-    == (old @score is none and is_allowed(before, move) and perfect.allows(played(before, move)))
-  claim if before.carried == 0 { result == (old @score is none and is_allowed(before, move)) }
+  claim result == (old @score is none and is_allowed(before, move))
   claim if result { has_played(before, move, @night) } else { identical(self, old self) }
   claim @id == old @id and @score == old @score and @night.opening == before.opening
 
-  var night = @night
-  if @score is not none or not moves.play(edit night, move) or not perfect.allows(night) {
-    return false
-  }
-
-  @night = night
-  true
-}
-
-// The night that a move would leave, if there were no perfect score.
-spec fn played(night: Rehearsal, move: Move) -> Rehearsal {
-  var next = night
-  _ = moves.play(edit next, move)
-  next
-}
-
-// Whether these moves would leave a song that beats the perfect score.
-pub fn goes_past_perfect(take night: Rehearsal, wanted: [Move]) -> Bool {
-  wanted.all(move => moves.play(edit night, move)) and not perfect.allows(night)
+  if @score is not none { return false }
+  moves.play(edit @night, move)
 }
 
 pub fn Practice.sing(edit self) {

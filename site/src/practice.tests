@@ -43,35 +43,36 @@ fn built_on(song: Repertoire) -> Practice {
   Practice.building_on("built", openings.after(0), song) else panic("the song was refused")
 }
 
-test "a move is refused if it would beat the perfect score, and only then" {
+const ow = Call { part: :ending, letters: "OW" }
+
+test "a full song takes no other call until one is set aside, and a clash takes up room" {
   var practice = built_on(gold)
   expect not practice.play(:teach(ung)) and not practice.play(:improvise(:ending))
+  expect not practice.play(:teach(b))
   expect practice == built_on(gold) and not practice.has_unsung_work()
 
-  // With a clash, there's no score to be too high, until the clash is set aside.
-  expect practice.play(:teach(b)) and practice.play(:teach(ung))
-  expect not practice.play(:set_aside(b))
-  expect practice.play(:set_aside(ung)) and practice.play(:set_aside(b))
-  expect not practice.play(:bring_back(ung))
-  expect practice.play(:set_aside(Call { part: :ending, letters: "OW" }))
-  expect practice.play(:bring_back(ung)) and practice.night.repertoire().score() == 72
+  expect practice.play(:set_aside(ow)) and practice.play(:teach(b))
+  expect not practice.play(:teach(ung)) and not practice.play(:bring_back(ow))
+  expect practice.play(:set_aside(b)) and practice.play(:teach(ung))
+  expect practice.play(:set_aside(ung)) and practice.play(:bring_back(ow))
+  expect practice.night.repertoire() == gold
 }
 
-test "a song can grow past 22 calls, from one practice to the next, up to the perfect score" {
+test "a song stops growing at 22 calls, however many practices it's carried through" {
   var song = Repertoire.of(openings.after(0))
-  for score in [21, 41, 61, 72, 72] {
+  for _ in 0..3 {
     var practice = built_on(song)
     for call in improvising.fitting_calls(song, :ending) { practice.play(:teach(call)) }
     practice.sing()
-    expect practice.score == score
+    expect practice.score == 21
       and read(json.encode(Practicing.under_way(practice))) == :under_way(practice)
     song = practice.night.repertoire()
   }
 }
 
-test "a song that beats the perfect score can't be built on, or read from a save" {
-  too_good = Repertoire { ..gold, endings: gold.endings + [ung.letters] }
-  expect Practice.building_on("built", openings.after(0), too_good) is none
+test "a song of 23 calls can't be built on, or read from a save" {
+  too_long = Repertoire { ..gold, endings: gold.endings + [ung.letters] }
+  expect Practice.building_on("built", openings.after(0), too_long) is none
 
   var practice = built_on(gold)
   expect practice.play(:set_aside(Call { part: :beginning, letters: "L" }))
@@ -83,7 +84,7 @@ test "a song that beats the perfect score can't be built on, or read from a save
 
 test "a saved practice can't know more calls than it carried and had time for" {
   var practice = built_on(gold)
-  practice.play(:teach(b))
+  expect practice.play(:set_aside(ow)) and practice.play(:teach(b))
   (from, to) = each((":57", ":60"), (":20", ":19"), (":20", ":70"), ("carried", "curried"))
   expect json.try_decode<Practice>(json.encode(practice).replace(from, to)) is none
 }

@@ -16,7 +16,10 @@ pub table Lesson | minutes: Int {
 
 pub const improvising_lessons = Lesson.improvised.minutes / Lesson.taught.minutes
 
-pub type Refusal = already_known | too_late
+// A song has room for what one night can learn: the opening's two calls, and one for each lesson.
+pub const max_calls = 2 + night_minutes / Lesson.taught.minutes
+
+pub type Refusal = already_known | too_late | full
 
 pub type Rehearsal {
   // The word that the morning starts from, whose two calls are always sung.
@@ -40,6 +43,8 @@ pub type Rehearsal {
   claim is_word(@opening)
   // allow(slow-guard): A night adds only 20 calls to the song that it starts with.
   claim every call in @resting { @known.has(call) }
+  // allow(slow-guard): A night adds only 20 calls to the song that it starts with.
+  claim @known.count(call => not @resting.has(call)) <= max_calls
 
 pub Rehearsal is Json { omits_defaults = true }
 
@@ -57,9 +62,11 @@ pub fn Rehearsal.new(opening: Opening) -> Rehearsal {
 
 // Starts a night with a song's calls. Returns none if no night from this opening could sing it.
 pub fn Rehearsal.carrying(opening: Opening, song: Repertoire) -> Rehearsal? {
-  claim (result is not none) == (song.has_the_calls_of(opening) and song.has_no_call_twice())
+  claim (result is not none)
+    == (song.has_the_calls_of(opening) and song.has_no_call_twice() and song.call_count() <= 22)
   claim if result is some(night) { night.starts_from(opening, song) }
 
+  if song.call_count() > max_calls { return none }
   if not song.has_the_calls_of(opening) or not song.is_well_formed() { return none }
   beginnings = song.beginnings.map(letters => Call { part: :beginning, letters })
   endings = song.endings.map(letters => Call { part: :ending, letters })
@@ -103,15 +110,24 @@ pub fn Rehearsal.is_opening(self, call: Call) -> Bool { call == @opening.call(ca
 
 pub fn Rehearsal.has_time_for(self, lesson: Lesson) -> Bool { lesson.minutes <= @minutes_left }
 
+// A call that clashes takes up room, and one that's set aside doesn't.
+pub fn Rehearsal.is_full(self) -> Bool {
+  claim result == (@repertoire().beginnings.size + @repertoire().endings.size == 22)
+
+  @known.count(call => not @resting.has(call)) == max_calls
+}
+
 // A call is learned even if it clashes, so that the player can choose which side to give up.
 pub fn Rehearsal.learn(edit self, call: Call, lesson: Lesson) {
-  claim succeeds == (not old @known.has(call) and lesson.minutes <= old @minutes_left)
+  claim succeeds
+    == (not old @known.has(call) and lesson.minutes <= old @minutes_left and not old @is_full())
   claim if fails { identical(self, old self) }
   claim if succeeds { @known == old @known + [call] }
   claim if succeeds { @minutes_left == old @minutes_left - lesson.minutes }
 
   if @known.has(call) { fail Refusal.already_known }
   if not @has_time_for(lesson) { fail Refusal.too_late }
+  if @is_full() { fail Refusal.full }
   @known.push(call)
   @minutes_left -= lesson.minutes
 }
@@ -125,17 +141,24 @@ pub fn Rehearsal.set_aside(edit self, call: Call) {
 }
 
 pub fn Rehearsal.bring_back(edit self, call: Call) {
+  claim fails == (old @is_full() and @known.has(call) and not (old self).sings(call))
   claim @known == old @known and @minutes_left == old @minutes_left
-  claim @sings(call) == @known.has(call)
+  claim if fails { identical(self, old self) } else { @sings(call) == @known.has(call) }
   claim every other in @known { other == call or @sings(other) == (old self).sings(other) }
 
+  if @resting.has(call) and @is_full() { fail Refusal.full }
   @resting.retain(other => other != call)
 }
 
 pub fn Rehearsal.repertoire(self) -> Repertoire {
   claim every call: Call { result.calls(call.part).has(call.letters) == @sings(call) }
   claim result.has_no_call_twice()
+  claim result.call_count() == @known.count(call => not @resting.has(call))
 
+  prove @known.count(call => not @resting.has(call)) == @known.count(call => @sings(call))
+  prove @known.count(call => @sings(call))
+    == @known.count(call => call.part == :beginning and @sings(call))
+      + @known.count(call => call.part == :ending and @sings(call))
   Repertoire { beginnings: @sung(:beginning), endings: @sung(:ending) }
 }
 

@@ -39,7 +39,9 @@ test "a song's calls are carried in its order, for nothing, and leave twenty les
   expect night.known.map(call => call.letters) == ["ST", "S", "B", "ING", "AND"]
   expect night.learn(and_ending, :taught) fails :already_known
   for letter in "ABCDEFGHIJKLMNOPQRST".chars {
-    night.learn(Call { part: :ending, letters: "{letter}" }, :taught)
+    call = Call { part: :ending, letters: "{letter}" }
+    night.learn(call, :taught)
+    night.set_aside(call)
   }
 
   expect night.learn(cl, :taught) fails :too_late

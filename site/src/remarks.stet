@@ -1,6 +1,7 @@
 // What the page says after each move, and above all which calls a new one clashes with.
 import ./calls { Call, Part, max_letters }
 import ./game
+import ./rehearsal { max_calls }
 import ./singers { label, listed }
 
 // This is the last call that was tried if it clashes, or else the newest one that does.
@@ -21,9 +22,8 @@ pub view Remarks() {
       :unreadable => <p>"A call is 1 to {max_letters} letters, from A to Z. That took no time."</p>
       :stray_hyphen(part) => <StrayHyphen part={part}/>
       :wrong_singer(call) => <WrongSinger call={call}/>
-      :past_perfect => <p>
-        "That would beat the perfect score, which no song may do. "
-        "Set another call aside first. That took no time."
+      :full => <p>
+        "The song is full, at {max_calls} calls. Set a call aside first. That took no time."
       </p>
       :overtaken => <p>"Another tab had changed the game, so nothing was done. Here it is now."</p>
       :already_known(call) => <AlreadyKnown call={call}/>

@@ -22,6 +22,8 @@ pub fn Repertoire.calls(self, part: Part) -> [Letters] {
   }
 }
 
+pub fn Repertoire.call_count(self) -> Int { @beginnings.size + @endings.size }
+
 pub spec fn Repertoire.has_no_call_twice(self) -> Bool {
   @beginnings.all_distinct(letters => letters) and @endings.all_distinct(letters => letters)
 }

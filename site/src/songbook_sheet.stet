@@ -12,6 +12,7 @@ import ./pairing_grid { PairingGrid }
 import ./perfect
 import ./practice { Obstacle, Practice }
 import ./practice_bar { BuildOn }
+import ./rehearsal { max_calls }
 import ./repertoire { Repertoire }
 import ./stage
 
@@ -40,6 +41,11 @@ table explain(obstacle: Obstacle) -> Str {
 
 // Says why a kept song can't be built on.
 fn reason_not_to_build(opening: Pairing, song: Repertoire) -> Text? {
+  if song.call_count() > max_calls {
+    return "You can’t build on this song, since it has {song.call_count()} calls, "
+      + "and a song is now full at {max_calls}."
+  }
+
   if game.obstacle_to(opening.spelling()) is some(obstacle) {
     return "You can’t build on this song until {opening.spelling()} can be practiced. {explain(obstacle)}"
   }

@@ -101,7 +101,7 @@ test "tabs share a practice that builds on a song, and one that's behind doesn't
   expect shown(second, ".score.ours b") == "42" and saves_in(second) == saves_in(first)
 }
 
-test "two tabs can't take a song past the perfect score between them" {
+test "two tabs can't take a song past 22 calls between them" {
   set_time_limit(120s)
   (first, second) = open_both()
   for button in ["Songbook", "See your song from STAND", "Build on this song"] {
