@@ -63,6 +63,59 @@ test "a damaged night doesn't cost the songbook, and a damaged practice costs on
   expect alerts(tab) == "" and tab.stored(:local, "songbook") == book
 }
 
+const result_lost = "The end of your saved game couldn’t be read, so this morning starts again. "
+  + "Its night and any result were lost, and the results before it are kept."
+
+// Opens morning 2 with B- taught, after a win of 36 to 6.
+fn open_after_a_win() -> BrowserTab {
+  tab = open_tab("/")
+  teach_the_first_song(tab)
+  sing(tab)
+  tab.click("Next morning")
+  teach(tab, "B-")
+  tab
+}
+
+// Reloads with `ending` in place of the saved season's text from `start` on.
+fn replace_the_end(tab: BrowserTab, start: Str, ending: Str) {
+  saved = tab.stored(:local, "season") else panic("nothing was saved")
+  expect saved.contains(start)
+  tab.store(:local, "season", saved.cut_text(start).0 + ending)
+  tab.reload()
+}
+
+fn expect_morning_2_afresh(tab: BrowserTab) {
+  expect tab.is_visible("Morning 2") and tab.is_visible("The Agiles")
+  expect shown(tab, ".call") == "-IGHT L-" and tab.is_visible("20 lessons left")
+  expect journal_of(tab) == "1 STAND Lars 36 6 won" and alerts(tab) == result_lost
+
+  teach(tab, "N-")
+  tab.reload()
+  expect journal_of(tab) == "1 STAND Lars 36 6 won" and alerts(tab) == ""
+}
+
+test "damage at the end of an unsung night costs only that morning" {
+  (start, ending) = each((`57}}`, `57x}`), (`"night":`, `"night":garbage}`))
+  tab = open_after_a_win()
+  replace_the_end(tab, start, ending)
+  expect_morning_2_afresh(tab)
+}
+
+test "a season that's cut short in today's result keeps the earlier ones, and today's best" {
+  tab = open_after_a_win()
+  sing(tab)
+  replace_the_end(tab, `,"theirs":12`, "")
+  expect_morning_2_afresh(tab)
+  expect best_of(tab, "LIGHT") == "2 No medal See"
+}
+
+test "a season that's cut short in an earlier result starts afresh" {
+  tab = open_after_a_win()
+  replace_the_end(tab, `,"ours":36`, "")
+  expect tab.is_visible("Morning 1") and journal_of(tab) == ""
+  expect alerts(tab).starts_with("Your saved game couldn’t be read, so this is a new one.")
+}
+
 test "a damaged kept song costs only itself, and the page says so before it's replaced" {
   set_time_limit(120s)
   arrival = each("reload", "heard", "unheard")
