@@ -28,6 +28,40 @@ test "whichever byte of the night is changed or dropped, the results are kept" {
   }
 }
 
+// The ways in which a text can be damaged at one place.
+type Damage = cut | dropped | changed(Text) | added(Text) | ended(Text)
+
+fn Damage.done_to(self, text: Str, at: Size) -> Text {
+  match self {
+    :cut => text[..at]
+    :dropped => text[..at] + text[at + 1..]
+    :changed(stray) => text[..at] + stray + text[at + 1..]
+    :added(stray) => text[..at] + stray + text[at..]
+    :ended(stray) => text[..at] + stray
+  }
+}
+
+const strays: List<Text> = ["x", "7", "]", "}", "\{", ",", "\"", "garbage}"]
+
+const damages = [Damage.cut, Damage.dropped]
+  + strays.flat_map(stray => [Damage.changed(stray), Damage.added(stray), Damage.ended(stray)])
+
+// Where the last of the earlier mornings' results ends.
+fn end_of_the_results(text: Str) -> Size { text.cut(']').0.size }
+
+test "no damage after the earlier mornings' results costs those results" {
+  set_time_limit(120s)
+  game = played(each(2, 4), each(false, true))
+  text = json.encode(game)
+  for damage in damages {
+    for at in end_of_the_results(text)..text.size {
+      damaged = damage.done_to(text, at)
+      kept = json.try_decode<Season>(damaged) else from(damaged) else panic("lost: {damaged}")
+      expect kept.duels().starts_with(game.earlier)
+    }
+  }
+}
+
 test "nothing is kept of a text that's cut short" {
   text = json.encode(played(2, each(false, true)))
   for at in 0..text.size { expect from(text[..at]) is none }
