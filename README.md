@@ -28,7 +28,9 @@ The brief left these open, and the page settles them as follows.
 - **There are six neighboring pairs,** each better than the last. A win brings on the next, and a tie doesn't.
 - **The ladder and the journal wait for the verdict.** Neither shows today's result during a concert or an encore.
 - **There are four voices, and two different calls never sound alike,** whichever gibbons sing them. Kiri is reedy and Mali is fluty. All six neighboring pairs sing a fourth lower, with brassy beginnings and hollow endings. Two singers can have the same tune, as with B- and -F, and then the timbre tells them apart. Loudness and direction don't count as a difference.
-- **A result that can be read is never lost or changed because its save's night is damaged.** The journal and the ladder are kept. If that morning hadn't been sung, it starts again from its own opening with 20 lessons, and otherwise the next one starts. The page says that only the night was lost. If the results can't be read, or the text is cut short, the season starts afresh, and the page says that. Either way, at the first move the old text is kept in the browser's storage, under `season.unread`. A tab that had read the game before the damage goes on with its own night, unless the save has a result that it lacks.
+- **A result that can be read is never lost or changed because its save's night is damaged.** The journal and the ladder are kept. If that morning hadn't been sung, it starts again from its own opening with 20 lessons, and otherwise the next one starts. The page says that only the night was lost.
+- **Damage after the earlier mornings' results never costs those results,** even if the text is cut short. But if it can't be told whether or how the latest morning was sung, that morning starts again, and the page says that its night and any result were lost. So it may be sung twice, though its song stays in the songbook. A text that's cut exactly between two earlier results is taken to end there.
+- **If an earlier result can't be read,** the season starts afresh, and the page says that. Whatever the damage, at the first move the old text is kept in the browser's storage, under `season.unread`. A tab that had read the game before the damage goes on with its own night, unless the save has a result that it lacks.
 - **A result stands if the list grows after sunrise,** and the save is kept.
 - **Tabs share one game.** A move is made on the newest save. But a tab changes only the morning or the practice that it was showing, and sings only the song that it was showing. Otherwise the press just brings it up to date.
 
@@ -81,7 +83,7 @@ These are proved for every input, apart from what's marked as only tested. The l
 - **A practice** starts with 20 lessons, takes the same moves as a morning until it's sung, and records its song's score once. An opening can be practiced exactly when it's among the results and isn't the unsung morning's. Finding the unsung morning's opening is only tested.
 - **Building on a song** starts a practice that sings exactly that song, in its order, and knows no other call. It has 20 lessons, and Kiri's calls count as learned before Mali's. Any song that a morning or a practice can have can be built on, and none of more than 22 calls can. That the button passes the song that's shown, and when it can be pressed, are only tested.
 - **A saved songbook** that can be read is left alone, and any other is marked as having lost something. What's kept of it, and what the page says, are only tested.
-- **A saved season** that can be read is left alone. If its night is damaged but the text is still valid JSON, every result is kept, and the game goes to the first morning that has none. Keeping the results when the damage breaks the JSON is only tested.
+- **A saved season** that can be read is left alone. If its night is damaged but the text is still valid JSON, every result is kept, and the game goes to the first morning that has none. Keeping the results when the damage breaks the JSON or today's result, and saying what was lost, are only tested, with each kind of damage at every place.
 
 The proofs stop here.
 

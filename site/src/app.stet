@@ -26,7 +26,12 @@ view Page() {
           "Your saved game couldn’t be read, so this is a new one. Your first move will replace it."
         </p>
       }
-      if game.is_night_lost {
+      if game.is_result_in_doubt {
+        <p class="alert warning" role="alert">
+          "The end of your saved game couldn’t be read, so this morning starts again. "
+          "Its night and any result were lost, and the results before it are kept."
+        </p>
+      } else if game.is_night_lost {
         <p class="alert warning" role="alert">
           "Your saved night couldn’t be read. Only the night was lost, and your results are kept."
         </p>

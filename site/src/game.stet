@@ -8,7 +8,7 @@ import ./moves { Move }
 import ./openings { Opening }
 import ./practice { Obstacle, Practice, Practicing }
 import ./repertoire { Repertoire }
-import ./salvage
+import ./salvage { Salvage }
 import ./season { Season }
 import ./songbook { Loss, NightId, Songbook }
 import ./songbook_salvage
@@ -36,11 +36,13 @@ live other_tabs = storage.watch(save_key, on.outside_change: salvage_again())
 // A tab that had read the game before its text was damaged still has it, and so has lost nothing,
 // unless the text has a result that's news to it.
 pub live is_night_lost =
-  @salvaged is some(kept) and not (@saved.found?.has_the_results_of(kept) else false)
+  @salvaged is some(kept) and not (@saved.found?.has_the_results_of(kept.season) else false)
+
+pub live is_result_in_doubt = @is_night_lost and @salvaged?.may_lack_a_result == true
 
 pub live is_save_lost = @saved.is_unreadable and @saved.value == Season() and not @is_night_lost
 
-live current = if @is_night_lost and @salvaged is some(kept) { kept } else { @saved.value }
+live current = if @is_night_lost and @salvaged is some(kept) { kept.season } else { @saved.value }
 
 // These are saved apart from the season, so that damage to one doesn't cost the others.
 live saved_book = storage.slot("songbook", Songbook(), from_text: songbook_salvage.read)
@@ -243,7 +245,7 @@ fn fall_quiet() {
   stage.hush()
 }
 
-fn read_salvage() -> Season? { salvage.from(try Storage.get(:local, save_key)) }
+fn read_salvage() -> Salvage? { salvage.from(try Storage.get(:local, save_key)) }
 
 fn salvage_again() {
   @salvaged = read_salvage()
@@ -303,7 +305,7 @@ fn change_this_morning(attempt: pure fn(edit Season) -> Bool) -> ignorable Bool 
 
   // A refusal is saved too, which would take away the news of a lost night before it was shown.
   is_current = catch_up()
-  rescued = @salvaged
+  rescued = @salvaged?.season
   is_done = is_current and @saved.change(it => {
     if rescued is some(kept) and not it.has_the_results_of(kept) { it = copy kept }
     it.morning() == shown and attempt(edit it)

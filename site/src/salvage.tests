@@ -13,18 +13,19 @@ fn played(mornings: Int, is_sung: Bool) -> Season {
   played
 }
 
+// Returns the season that the page would go on with.
+fn opened(text: Str) -> Season {
+  json.try_decode<Season>(text) else from(text)?.season else panic("lost: {text}")
+}
+
 test "whichever byte of the night is changed or dropped, the results are kept" {
   game = played(each(0, 1, 3), each(false, true))
   (text, night) = (json.encode(game), json.encode(game.night))
   start = text.cut_text(night).0.size
-
-  // Without its last brace, an unsung night can't be told from a sung one that was cut short.
-  end = start + night.size - if game.today is none { 1 } else { 0 }
   stray = each("", "7", "]", "}", "\{", ",", "\"")
-  for at in start..end {
+  for at in start..start + night.size {
     damaged = "{text[..at]}{stray}{text[at + 1..]}"
-    kept = json.try_decode<Season>(damaged) else from(damaged) else panic("lost: {damaged}")
-    expect kept.duels() == game.duels()
+    expect opened(damaged).duels() == game.duels()
   }
 }
 
@@ -55,29 +56,57 @@ test "no damage after the earlier mornings' results costs those results" {
   text = json.encode(game)
   for damage in damages {
     for at in end_of_the_results(text)..text.size {
-      damaged = damage.done_to(text, at)
-      kept = json.try_decode<Season>(damaged) else from(damaged) else panic("lost: {damaged}")
-      expect kept.duels().starts_with(game.earlier)
+      expect opened(damage.done_to(text, at)).duels().starts_with(game.earlier)
     }
   }
 }
 
-test "nothing is kept of a text that's cut short" {
-  text = json.encode(played(2, each(false, true)))
-  for at in 0..text.size { expect from(text[..at]) is none }
+test "nothing is kept of a text that's cut short in an earlier result" {
+  text = json.encode(played(3, each(false, true)))
+  for at in 0..end_of_the_results(text) {
+    is_between_results = text[..at].ends_with("}") or text[..at].ends_with("},")
+    expect (from(text[..at]) is some(kept) and kept.may_lack_a_result) == is_between_results
+    expect from(text[..at]) is none or is_between_results
+  }
+}
+
+test "an earlier result that's damaged is never skipped" {
+  set_time_limit(120s)
+  game = played(4, each(false, true))
+  text = json.encode(game)
+  for damage in damages.filter(damage => damage is not (:cut | :ended(_))) {
+    for at in 0..end_of_the_results(text) {
+      kept = from(damage.done_to(text, at)) else continue
+      expect kept.season.earlier == game.duels()
+    }
+  }
 }
 
 test "a result that's damaged is never mistaken for a morning that wasn't sung" {
+  set_time_limit(120s)
   game = played(2, true)
-  (text, stray) = (json.encode(game), each("", "7", "}"))
-  for at in text.cut_text(`,"today"`).0.size..text.size {
-    kept = from("{text[..at]}{stray}{text[at + 1..]}") else continue
-    expect kept.earlier == game.duels()
+  text = json.encode(game)
+  for damage in damages {
+    for at in end_of_the_results(text)..text.size {
+      damaged = damage.done_to(text, at)
+
+      // A brace straight after the results makes a well-formed save of an unsung morning.
+      if damaged == json.encode(Results { earlier: game.earlier, today: none }) { continue }
+      kept = from(damaged) else continue
+      expect kept.season.earlier == if kept.may_lack_a_result { game.earlier } else { game.duels() }
+    }
   }
+}
+
+test "today's result is kept if it's whole, though the text ends with it" {
+  game = played(2, true)
+  text = json.encode(game)
+  expect from(text[..text.size - 1] + each("", "x", "}}"))
+    == Salvage { season: Season.after(game.duels()), may_lack_a_result: false }
 }
 
 test "results are kept whatever the order and spacing of the fields, or if there's no night" {
   win = `{"opening": "STAND", "rivals": "lar", "ours": 8, "theirs": 6}`
   text = each(`{ "today": $, "night": [], "earlier": [$] }`, `{"earlier": [$, $]}`)
-  expect from(text.replace("$", win))?.morning() == 3
+  expect from(text.replace("$", win))?.season.morning() == 3
 }
