@@ -109,6 +109,14 @@ test "a season that's cut short in today's result keeps the earlier ones, and to
   expect best_of(tab, "LIGHT") == "2 No medal See"
 }
 
+test "a result whose name is misspelled isn't taken for an unsung morning" {
+  tab = open_after_a_win()
+  sing(tab)
+  damage(tab, "season", `"today"`, `"todax"`)
+  tab.reload()
+  expect_morning_2_afresh(tab)
+}
+
 test "a season that's cut short in an earlier result starts afresh" {
   tab = open_after_a_win()
   replace_the_end(tab, `,"ours":36`, "")
