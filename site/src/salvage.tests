@@ -98,6 +98,18 @@ test "a result that's damaged is never mistaken for a morning that wasn't sung" 
   }
 }
 
+test "a sung morning never opens as an unsung one without a warning" {
+  set_time_limit(120s)
+  game = played(2, true)
+  text = json.encode(game)
+  for damage in damages.filter(damage => damage is not :ended(_)) {
+    for at in end_of_the_results(text)..text.size {
+      damaged = damage.done_to(text, at)
+      expect (opened(damaged).duels().size < 2) == (from(damaged)?.may_lack_a_result == true)
+    }
+  }
+}
+
 test "today's result is kept if it's whole, though the text ends with it" {
   game = played(2, true)
   text = json.encode(game)
