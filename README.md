@@ -83,13 +83,13 @@ These are proved for every input, apart from what's marked as only tested. The l
 - **A practice** starts with 20 lessons, takes the same moves as a morning until it's sung, and records its song's score once. An opening can be practiced exactly when it's among the results and isn't the unsung morning's. Finding the unsung morning's opening is only tested.
 - **Building on a song** starts a practice that sings exactly that song, in its order, and knows no other call. It has 20 lessons, and Kiri's calls count as learned before Mali's. Any song that a morning or a practice can have can be built on, and none of more than 22 calls can. That the button passes the song that's shown, and when it can be pressed, are only tested.
 - **A saved songbook** that can be read is left alone, and any other is marked as having lost something. What's kept of it, and what the page says, are only tested.
-- **A saved season** that can be read is left alone. If its night is damaged but the text is still valid JSON, every result is kept, and the game goes to the first morning that has none. Keeping the results when the damage breaks the JSON or today's result, and saying what was lost, are only tested, with each kind of damage at every place.
+- **A saved season** that can be read is left alone, unless its text has more results than were read, as when one's name is misspelled. Counting those is only tested. If its night is damaged but the text is still valid JSON, every result that can be read is kept, and the game goes to the first morning that has none. Keeping the results when the damage breaks the JSON or today's result, and saying what was lost, are only tested, with each kind of damage at every place.
 
 The proofs stop here.
 
 - They're about the answers that the rules give, and don't rule out a crash or a hang. None covers what the page draws, plays or saves, or which values it passes to the rules.
 - "In the list" means that the lookup finds it. That the lookup has just the words of words.txt is only tested.
-- Damage that leaves a save readable isn't noticed. A saved result, and a best that has no song, are taken on trust, even above the perfect score. So a damaged save can change or lose a result, or give a best that was never sung.
+- Apart from that misspelled name, damage that leaves a save readable isn't noticed. A saved result, and a best that has no song, are taken on trust, even above the perfect score. So a damaged save can change or lose a result, or give a best that was never sung.
 - If the list grows after sunrise, the result stands, though that morning's grids, scoreboard and encore are worked out afresh. The page says so if either score has changed.
 
 A saved game is checked each time that it's read. Its night is damaged if it's missing or garbled, if its opening isn't a word or isn't being sung, if it knows a call twice or more calls than it carried and had time for, if it sings more than 22, if it's a morning's and has carried any, or if it has set aside a call that it doesn't know.

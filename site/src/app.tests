@@ -162,7 +162,11 @@ test "a clash that's heard from the opening's side offers only the other side to
 test "a player is told when their season can't be read" {
   tab = open_from("ST", "AND", wins: 3)
   saved = tab.stored(:local, "season") else panic("nothing was saved")
-  tab.store(:local, "season", each(saved.replace("lar", "liar"), Text(saved.cut(']').0.cut_last(',').0)))
+  tab.store(
+    :local,
+    "season",
+    each(saved.replace("lar", "liar"), Text(saved.cut(']').0.cut_last(',').0)),
+  )
   tab.reload()
   expect tab.is_visible("Morning 1")
   expect shown(tab, "[role=alert]")
@@ -189,7 +193,8 @@ test "a damaged save keeps its season, or else the player is told and a copy is 
     is_night_lost = reloads and at >= night_at
     if not reloads or is_night_lost { expect not is_lost } else if is_cut_short { expect is_lost }
     expect tab.has_text(css(".desk"), "couldn’t be read") == (is_lost or is_night_lost)
-    expect tab.has_text(css(".desk"), "Only the night was lost") == (is_night_lost and not is_cut_short)
+    expect tab.has_text(css(".desk"), "Only the night was lost")
+      == (is_night_lost and not is_cut_short)
     expect tab.has_text(css(".desk"), "any result were lost") == (is_night_lost and is_cut_short)
 
     teach(tab, "B-")

@@ -27,7 +27,8 @@ pub type Remark =
 
 const save_key = "season"
 
-live saved = storage.slot(save_key, Season(), on.outside_change: fall_quiet())
+live saved =
+  storage.slot(save_key, Season(), from_text: salvage.whole, on.outside_change: fall_quiet())
 
 // The slot can't read a text whose night is damaged, so that's read here, whenever it may be new.
 var salvaged = read_salvage()

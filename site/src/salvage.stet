@@ -7,26 +7,38 @@ import ./season { Duel, Season }
 data Results { earlier: List<Duel>, today: Duel? }
 Results is Json
 
+// Reads a saved game, unless that would pass over a result, as it would if "today" were misspelled.
+pub fn whole(text: Str) -> Season? {
+  spec read = json.try_decode<Season>(text)
+  claim result == read
+    or (result is none and read is some(it) and count_results(text) > it.duels().size)
+
+  season = try json.try_decode<Season>(text)
+  if count_results(text) > season.duels().size { none } else { season }
+}
+
+fn count_results(text: Str) -> Int { text.split_text(`"rivals"`).list().size - 1 }
+
 // The season to go on with, and whether the morning that it starts again may have had a result.
 pub data Salvage { season: Season, may_lack_a_result: Bool }
 
 // Returns none unless the text's earlier results can be read and the rest of it can't.
 pub fn from(text: Str) -> Salvage? {
   // A game that can be read is left alone.
-  claim if json.try_decode<Season>(text) is not none { result is none }
+  claim if whole(text) is not none { result is none }
 
   // Otherwise no result that can be read is lost or changed, and no morning is sung twice.
-  claim if json.try_decode<Season>(text) is none and json.try_decode<Results>(text) is some(read) {
+  claim if whole(text) is none and json.try_decode<Results>(text) is some(read) {
     result is some(kept)
       and kept.season.today is none
       and kept.season.earlier
         == if read.today is some(sung) { read.earlier + [sung] } else { read.earlier }
   }
 
-  if json.try_decode<Season>(text) is not none { return none }
+  if whole(text) is not none { return none }
   results = json.try_decode<Results>(text) else return read_in_pieces(text)
   duels = if results.today is some(sung) { results.earlier + [sung] } else { results.earlier }
-  Salvage { season: Season.after(duels), may_lack_a_result: false }
+  Salvage { season: Season.after(duels), may_lack_a_result: count_results(text) > duels.size }
 }
 
 // A save is written as {"earlier":[…],"night":{…},"today":{…}}, so its results can be whole even

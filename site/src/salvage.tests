@@ -15,7 +15,7 @@ fn played(mornings: Int, is_sung: Bool) -> Season {
 
 // Returns the season that the page would go on with.
 fn opened(text: Str) -> Season {
-  json.try_decode<Season>(text) else from(text)?.season else panic("lost: {text}")
+  whole(text) else from(text)?.season else panic("lost: {text}")
 }
 
 test "whichever byte of the night is changed or dropped, the results are kept" {
