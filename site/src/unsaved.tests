@@ -1,7 +1,9 @@
 // Moves that are made while the browser's storage is full, and saved once there's room.
 import test_tabs { BrowserTab, css, open_tab }
 import ./grid_scrolling { Grids }
-import ./helpers { Ear, StillGrids, journal_of, shown, sing, teach, teach_the_first_song }
+import ./helpers {
+  Ear, StillGrids, best_of, journal_of, shown, sing, start_practice, teach, teach_the_first_song,
+}
 import ./speaker { Speaker }
 
 with test_tabs, Speaker = Ear {}, Grids = StillGrids {}
@@ -29,4 +31,46 @@ test "a win that couldn't be saved is saved by a move in practice" {
   for button in ["Back to the morning", "Drop it"] { tab.click(button) }
   expect tab.is_visible("Morning 1") and shown(tab, ".verdict p").starts_with("36 words to 6.")
   expect journal_of(tab) == "1 STAND Lars 36 6 won"
+}
+
+// This has every kind of move, and goes into a practice and out of it.
+const tour: List<Text> = [
+  "B-", "sing", build, "H-", "Mute", "sing", "Back to the morning", "Next morning",
+  "Let Kiri improvise, for 3 lessons", "practice", "R-", "Set R- aside", "Bring back R-",
+]
+
+fn make(tab: BrowserTab, move: Str) {
+  match move {
+    "sing" => sing(tab)
+    "practice" => start_practice(tab, "STAND")
+    "B-" | "H-" | "R-" => teach(tab, move)
+    else => tab.click(move)
+  }
+}
+
+// Returns all that a reload should keep. It leaves any practice, to see the morning behind it.
+fn all_that_lasts(tab: BrowserTab) -> List<Text> {
+  night = ".desk > header h2, .call, .aside button, .clock small, .standing, .alert"
+  var seen: List<Text> = [shown(tab, night), journal_of(tab), best_of(tab, "STAND")]
+  seen.push(tab.attribute("Mute", "aria-pressed") else "")
+  for button in ["Back to the morning", "Drop it"] {
+    if tab.is_visible(button) { tab.click(button) }
+  }
+
+  seen + [shown(tab, night)]
+}
+
+test "once there's room, a reload after the next move has all that it would if there always was" {
+  set_time_limit(120s)
+  (next, moves_while_full) = (each(1..tour.size), each(1, 4))
+  if tour[next] == "Mute" { return }
+  (tab, roomy) = (open_tab("/"), open_tab("/", browser: "other"))
+  for at, move in tour[..next + 1] {
+    tab.set_storage_full(next - moves_while_full <= at < next)
+    make(tab, move)
+    make(roomy, move)
+  }
+
+  tab.reload()
+  expect all_that_lasts(tab) == all_that_lasts(roomy)
 }
