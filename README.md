@@ -33,6 +33,7 @@ The brief left these open, and the page settles them as follows.
 - **If an earlier result can't be read,** the season starts afresh, and the page says that. Whatever the damage, at the first move the old text is kept in the browser's storage, under `season.unread`. A tab that had read the game before the damage goes on with its own night, unless the save has a result that it lacks.
 - **A result stands if the list grows after sunrise,** and the save is kept.
 - **Tabs share one game.** A move is made on the newest save. But a tab changes only the morning or the practice that it was showing, and sings only the song that it was showing. Otherwise the press just brings it up to date.
+- **If the storage is full,** the game goes on, with a warning. Once there's room, the next move saves all that's unsaved: the season, the songbook, the practice and Mute. If another tab has saved meanwhile, the songbooks are merged, and its results always stand. Its unsung night gives way only to a result. Where its morning or its practice replaces this tab's unsaved one, the page says so.
 
 ### The songbook and practice
 
@@ -82,6 +83,7 @@ These are proved for every input, apart from what's marked as only tested. The l
 - **A kept song** starts with its opening and has the score beside it, which is checked as it's added. Adding a better song keeps that one, and adding a tie keeps the earlier one. That the song which is added is the one that was sung, and that it then stays until it's beaten, are only tested.
 - **A practice** starts with 20 lessons, takes the same moves as a morning until it's sung, and records its song's score once. An opening can be practiced exactly when it's among the results and isn't the unsung morning's. Finding the unsung morning's opening is only tested.
 - **Building on a song** starts a practice that sings exactly that song, in its order, and knows no other call. It has 20 lessons, and Kiri's calls count as learned before Mali's. Any song that a morning or a practice can have can be built on, and none of more than 22 calls can. That the button passes the song that's shown, and when it can be pressed, are only tested.
+- **An unsaved season** is judged fit to replace a stored one only if it has all of that one's results, and always if it has more besides. Merging two songbooks gives each opening the higher of its two bests. That a move then saves them is only tested.
 - **A saved songbook** that can be read is left alone, and any other is marked as having lost something. What's kept of it, and what the page says, are only tested.
 - **A saved season** that can be read is left alone, unless its text has more results than were read, as when one's name is misspelled. Counting those is only tested. If its night is damaged but the text is still valid JSON, every result that can be read is kept, and the game goes to the first morning that has none. Keeping the results when the damage breaks the JSON or today's result, and saying what was lost, are only tested, with each kind of damage at every place.
 
@@ -108,7 +110,7 @@ These are only tested.
 - Which word opens each morning, and which neighbors come first.
 - That the neighbors learn more than the opening and get stronger, and that the best of them can be beaten from every opening.
 - That "7 more would fit" and the hints count each call once.
-- Saving, damaged saves, and two tabs on one game. Every control is pressed in a tab that hasn't heard of the other's moves.
+- Saving, full storage, damaged saves, and two tabs on one game. Every control is pressed in a tab that hasn't heard of the other's moves.
 
 ## The code
 

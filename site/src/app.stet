@@ -41,6 +41,11 @@ view Page() {
           "Your saved practice was lost, so you’re back at the morning."
         </p>
       }
+      if game.is_unsaved_lost {
+        <p class="alert warning" role="alert">
+          "Another tab’s game has replaced moves that this one couldn’t save. Your best songs are kept."
+        </p>
+      }
       for loss in game.losses key news_of(loss) {
         <p class="alert warning" role="alert">{news_of(loss)}</p>
       }

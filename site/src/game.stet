@@ -26,6 +26,8 @@ pub type Remark =
   | overtaken
 
 const save_key = "season"
+const book_key = "songbook"
+const practice_key = "practice"
 
 live saved =
   storage.slot(save_key, Season(), from_text: salvage.whole, on.outside_change: fall_quiet())
@@ -46,14 +48,20 @@ pub live is_save_lost = @saved.is_unreadable and @saved.value == Season() and no
 live current = if @is_night_lost and @salvaged is some(kept) { kept.season } else { @saved.value }
 
 // These are saved apart from the season, so that damage to one doesn't cost the others.
-live saved_book = storage.slot("songbook", Songbook(), from_text: songbook_salvage.read)
+live saved_book = storage.slot(book_key, Songbook(), from_text: songbook_salvage.read)
 
 live saved_practice = storage.slot(
-  "practice",
+  practice_key,
   Practicing.idle,
   from_text: practice.read,
   on.outside_change: fall_quiet(),
 )
+
+// What was stored as the last move began, which tells whether another tab has saved since.
+var practice_text: Text? = none
+
+// Whether the last press found another tab's game in the way of moves that weren't saved.
+pub var is_unsaved_lost = false
 
 // While there's a practice, the page shows that in place of the morning.
 pub live practicing: Practice? = if @saved_practice.value is :under_way(it) and is_allowed(it) {
@@ -279,11 +287,51 @@ fn save_the_songs() {
   })
 }
 
-// Reads what other tabs have saved. Returns false if this tab was showing some other night, or has
+// Once a save has failed, its slot hears no other tab, and `change` won't save over what one has
+// written. So this reads the stored texts, and settles between theirs and ours.
+fn save_the_unsaved() {
+  their_season = if @saved.has_failed { newer_season() } else { none }
+  if @saved.has_failed { @saved.set(their_season else @saved.value) }
+
+  if @saved_book.has_failed {
+    var ours = copy @saved_book.value
+    if their_season is some(theirs) { ours.forget(:morning(theirs.morning())) }
+    if Storage.get(:local, book_key) is some(text) and songbook_salvage.read(text) is some(theirs) {
+      ours.merge(theirs)
+    }
+
+    @saved_book.set(ours)
+  }
+
+  their_practice = if @saved_practice.has_failed { newer_practice() } else { none }
+  if @saved_practice.has_failed { @saved_practice.set(their_practice else @saved_practice.value) }
+  @practice_text = Storage.get(:local, practice_key)
+
+  stage.save_if_unsaved()
+  @is_unsaved_lost = their_season is not none or their_practice is not none
+  if @is_unsaved_lost { fall_quiet() }
+}
+
+// Returns the stored season, if it has something that this tab's lacks.
+fn newer_season() -> Season? {
+  text = try Storage.get(:local, save_key)
+  stored = salvage.whole(text) else try salvage.from(text)?.season
+  if @saved.value.can_replace(stored) { none } else { stored }
+}
+
+// Returns the stored practice, if another tab has started or changed it since this one's last move.
+fn newer_practice() -> Practicing? {
+  text = try Storage.get(:local, practice_key)
+  if text == @practice_text { return none }
+  :under_way(try practice.read(text)?.practice())
+}
+
+// Reads what other tabs have saved, and saves what this one couldn't. Returns false if this tab was showing some other night, or has
 // yet to show that something was lost. Otherwise that's been seen, and the damaged text is
 // replaced.
 fn catch_up() -> Bool {
   (shown, seen_losses, knew_of_practice) = (@night_id, @losses, @is_practice_lost)
+  save_the_unsaved()
   @saved.read_again()
   @saved_book.read_again()
   @saved_practice.read_again()

@@ -57,6 +57,18 @@ pub fn Season.has_the_results_of(self, other: Season) -> Bool {
   @duels().starts_with(other.duels())
 }
 
+// Whether this season has all of the other's results, and has got as far with any calls since.
+pub fn Season.can_replace(self, other: Season) -> Bool {
+  // No result is ever undone, and a result always counts for more than an unsung night.
+  claim if result { @duels().starts_with(other.duels()) }
+  claim if @duels().starts_with(other.duels()) and @duels().size > other.duels().size { result }
+
+  if not @has_the_results_of(other) or @morning() < other.morning() { return false }
+  @duels().size > other.duels().size
+    or @morning() > other.morning()
+    or @night.known.starts_with(other.night.known)
+}
+
 // Each win brings on the next pair, and the last pair keeps coming back.
 pub fn Season.rivals(self) -> Neighbors {
   wins = @earlier.count(duel => duel.outcome() == :won)

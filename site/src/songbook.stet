@@ -98,6 +98,16 @@ pub fn Songbook.add(edit self, take entry: Entry) {
   if entry.score > 0 and not is_outdone { @entries.push(entry) }
 }
 
+// Adds the songs of another tab's book.
+pub fn Songbook.merge(edit self, other: Songbook) {
+  spec before = old self
+  claim every opening: Text {
+    @best_score(opening) == max(before.best_score(opening), other.best_score(opening))
+  }
+
+  for entry in other.entries { @add(copy entry) }
+}
+
 // Adds all that's been sung and isn't in the book yet.
 pub fn Songbook.file(edit self, season: Season, practice: Practice? = none) {
   spec before = old self
@@ -140,7 +150,8 @@ spec fn was_sung(duels: [Duel], opening: Str, score: Int) -> Bool {
   any duel in duels { duel.opening == opening and duel.ours == score }
 }
 
-fn Songbook.forget(edit self, night: NightId) {
+// Keeps the night's song, but no longer as that night's.
+pub fn Songbook.forget(edit self, night: NightId) {
   claim every opening: Text { @best_score(opening) == (old self).best_score(opening) }
 
   for edit entry in @entries {

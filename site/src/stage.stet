@@ -21,6 +21,10 @@ pub fn toggle_sound() {
   if not @is_muted { Speaker.wake() }
 }
 
+pub fn save_if_unsaved() {
+  if @muted.has_failed { @muted.set(@is_muted) }
+}
+
 pub action sing(phrases: List<Phrase>, is_concert: Bool = false, is_kept: Bool = false) {
   restart if running
 

@@ -74,3 +74,73 @@ test "once there's room, a reload after the next move has all that it would if t
   tab.reload()
   expect all_that_lasts(tab) == all_that_lasts(roomy)
 }
+
+const replaced = "Another tab’s game has replaced moves that this one couldn’t save. "
+  + "Your best songs are kept."
+
+test "an unsaved win gives way to another tab's result, and its song is kept" {
+  (calls, result) = each(("Set H- aside", "30 6 won"), ("CL-", "0 6 lost"))
+  tab = open_with_an_unsaved_win()
+  other = open_tab("/")
+  if calls == "CL-" { teach(other, calls) } else { other.click(calls) }
+  sing(other)
+  tab.click(build)
+  expect shown(tab, "[role=alert]") == replaced
+  teach(tab, "-ANK")
+  expect tab.count(css("[role=alert]")) == 0
+
+  tab.reload()
+  expect shown(tab, ".score.ours b") == "42" and journal_of(tab) == "1 STAND Lars {result}"
+  for button in ["Back to the morning", "Drop it"] { tab.click(button) }
+  expect best_of(tab, "STAND") == "36 Bronze See" and shown(tab, ".standing").contains("Not a new")
+}
+
+test "an unsaved win outlasts another tab's lessons on the same morning" {
+  tab = open_with_an_unsaved_win()
+  other = open_tab("/")
+  teach(other, "-AY")
+  tab.click("Next morning")
+  tab.reload()
+  for page in [tab, other] {
+    expect page.is_visible("Morning 2") and journal_of(page) == "1 STAND Lars 36 6 won"
+  }
+}
+
+test "unsaved lessons give way to another tab's, and later ones are saved" {
+  is_practice = each(false, true)
+  tab = open_tab("/")
+  if is_practice {
+    sing(tab)
+    tab.click(build)
+  }
+
+  tab.set_storage_full(true)
+  teach(tab, "B-")
+  tab.set_storage_full(false)
+  teach(open_tab("/"), "H-")
+  teach(tab, "L-")
+  expect tab.texts(css(".alert")) == [replaced]
+  tab.reload()
+  expect shown(tab, ".word") == "STAND HAND LAND"
+}
+
+test "an unsaved best is merged with those that another tab has saved since" {
+  tab = open_tab("/")
+  sing(tab)
+  tab.click("Next morning")
+  tab.set_storage_full(true)
+  start_practice(tab, "STAND")
+  teach(tab, "B- H-")
+  sing(tab)
+  tab.click("Back to the morning")
+  tab.set_storage_full(false)
+
+  other = open_tab("/")
+  teach(other, "N-")
+  sing(other)
+  other.click("Next morning")
+  teach(tab, "B-")
+  tab.reload()
+  expect best_of(tab, "STAND") == "3 No medal See" and best_of(tab, "LIGHT") == "2 No medal See"
+  expect journal_of(tab) == "1 STAND Lars 1 6 lost 2 LIGHT Lars 2 6 lost"
+}
