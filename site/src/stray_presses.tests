@@ -10,8 +10,9 @@ const improvise = "Let Mali improvise, for 3 lessons"
 
 // Taps a point of the window.
 fn tap_at(tab: BrowserTab, x: F64, y: F64) {
-  whole = tab.bounding_box(css("html"))
-  tab.finger_down(css("html"), x - whole.x, y - whole.y)
+  front = css(if tab.count(css("dialog")) > 0 { "dialog" } else { "html" })
+  box = tab.bounding_box(front)
+  tab.finger_down(front, x - box.x, y - box.y)
   tab.finger_up()
 }
 
@@ -59,4 +60,69 @@ test "a slow double tap neither sings nor improvises, and a tap a second later d
   wait(1s)
   tap_at(tab, x, y)
   expect tab.is_visible("17 lessons left")
+}
+
+const keys = ["season", "songbook", "practice"]
+
+fn saves_in(tab: BrowserTab) -> List<Text?> { keys.map(key => tab.stored(:local, key)) }
+
+// Returns the buttons that sing or improvise, and that nothing covers.
+fn costly_buttons(tab: BrowserTab) -> List<BoundingBox> {
+  if tab.is_visible("Sing anyway") { return [tab.bounding_box("Sing anyway")] }
+  if tab.count(css("dialog")) > 0 or not tab.is_visible("Sing at sunrise") { return [] }
+  tab.bounding_boxes(css(".finale button, .ideas button"))
+}
+
+// `path` leads there from a morning with a clash. The sizes are chosen so that at least `traps` of
+// its buttons leave a costly one in their place.
+data Screen { width: Int, height: Int, path: List<Text>, traps: Int }
+
+const screens = [
+  Screen { width: 1280, height: 1480, path: [], traps: 4 },
+  Screen { width: 390, height: 1400, path: ["Give up CL-"], traps: 2 },
+  Screen { width: 390, height: 1310, path: ["Sing at sunrise"], traps: 1 },
+  Screen { width: 390, height: 1054, path: ["Journal"], traps: 1 },
+  Screen {
+    width: 390,
+    height: 1400,
+    path: ["Give up CL-", "Sing at sunrise", "Skip to the end"],
+    traps: 1,
+  },
+]
+
+test "whichever button is pressed, a press in its place within 0.9 seconds costs nothing" {
+  set_time_limit(5m)
+  screen = screens[each(0..screens.size)]
+  tab = open_tab("/")
+  tab.resize(screen.width, screen.height)
+  teach(tab, "B- H- L- -ACK -OW CL-")
+  tab.click("Set -OW aside")
+  start = saves_in(tab)
+  var pressed = 0, traps = 0
+  loop {
+    for i, key in keys { tab.store(:local, key, start[i], is_heard: false) }
+    tab.reload()
+    for button in screen.path {
+      tab.click(button)
+      wait(1s)
+    }
+
+    // The calls' own buttons are many, and move nothing.
+    is_dialog = tab.count(css("dialog")) > 0
+    buttons = if is_dialog { "dialog button" } else { ".desk button:not(.call)" }
+    box = tab.bounding_boxes(css(buttons)).get(pressed) else break
+    pressed += 1
+    tap_at(tab, box.x + box.width / 2.0, box.y + box.height / 2.0)
+    wait(850ms)
+
+    saved = saves_in(tab)
+    other = costly_buttons(tab).first_where(costly => costly.overlaps(box)) else continue
+    (left, right) = (max(box.x, other.x), min(box.x + box.width, other.x + other.width))
+    (top, bottom) = (max(box.y, other.y), min(box.y + box.height, other.y + other.height))
+    tap_at(tab, (left + right) / 2.0, (top + bottom) / 2.0)
+    expect saves_in(tab) == saved
+    traps += 1
+  }
+
+  expect traps >= screen.traps
 }
