@@ -24,6 +24,7 @@ The brief left these open, and the page settles them as follows.
 - **A wide grid scrolls sideways by itself.** When a call is taught, improvised or brought back, it goes to that call's first red pairing, or else to its column if it's an ending. In a concert, or while a kept song plays, each grid follows the pairing that's being sung. The beginnings stay in view, the corner above them stays empty, and neither the page nor the keyboard's focus moves.
 - **The night has 20 lessons.** A new call takes one, even if it clashes. For three, a gibbon improvises a call that fits. The clock shows a time of day, from 5:00 a.m., and only lessons move it.
 - **What's refused costs nothing, and one press spends its lessons once.** A double click, a double tap or a held Enter on Improvise counts once, since that button ignores presses for 0.9 seconds after it has been used. Presses a second or more apart each count.
+- **A slow double tap neither sings nor improvises.** For 0.9 seconds after any button is clicked or tapped, a click or tap where that button was doesn't count on Sing at sunrise, Sing anyway or Improvise. That holds even if the first was itself ignored. It may still bring up the question before singing, which then stays. A click elsewhere, or a key, counts as usual.
 - **Each morning has an opening word,** which both pairs start from and must keep. There are 14, which then repeat.
 - **There are six neighboring pairs,** each better than the last. A win brings on the next, and a tie doesn't.
 - **The ladder and the journal wait for the verdict.** Neither shows today's result during a concert or an encore.
@@ -106,7 +107,7 @@ These are only tested.
 - That the songbook's Close button stays in view, which is measured in Chromium at four sizes. The tables' colors have only been looked at.
 - What the page does with a call that can't be read, and the concert's order and pace.
 - Where a wide grid scrolls to, and that its corner stays empty, which are measured in Chromium at widths from 340 to 1280.
-- That one press spends its lessons once, by mouse, finger or keyboard.
+- That one press spends its lessons once, by mouse, finger or keyboard, and that a tap in another button's place neither sings nor improvises, which is tried in Chromium.
 - Which word opens each morning, and which neighbors come first.
 - That the neighbors learn more than the opening and get stronger, and that the best of them can be beaten from every opening.
 - That "7 more would fit" and the hints count each call once.

@@ -12,12 +12,13 @@ import ./songbook { Loss }
 import ./songbook_sheet { SongbookSheet }
 import ./speaker { Speaker, Synthesizer }
 import ./stage
+import ./stray_presses { Clicks, PageClicks }
 import ./sunrise { PracticeSunrise, Sunrise }
 
-with Speaker = Synthesizer {}, Grids = DrawnGrids {}
+with Speaker = Synthesizer {}, Grids = DrawnGrids {}, Clicks = PageClicks {}
 
 view Page() {
-  <main id="top" class="dark">
+  <main id="top" class="dark" on.mount={Clicks.listen()}>
     <Scene/>
     <section class="desk" tabindex="-1">
       <Toolbar/>

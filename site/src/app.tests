@@ -1,7 +1,7 @@
 import test_tabs { css, open_tab, wait }
-import ./helpers { Ear, StillGrids, open_from, shown, sing, start_practice, teach }
+import ./helpers { Ear, NoStrays, StillGrids, open_from, shown, sing, start_practice, teach }
 
-with test_tabs, Speaker = Ear {}, Grids = StillGrids {}
+with test_tabs, Speaker = Ear {}, Grids = StillGrids {}, Clicks = NoStrays {}
 
 test "calls that fit fill the grid with words, and each is a point" {
   tab = open_tab("/")

@@ -1,9 +1,10 @@
 import test_tabs { css, open_tab }
 import ./grid_scrolling { Grids }
-import ./helpers { Ear, StillGrids, open_from, shown, sing, teach, teach_the_first_song }
+import ./helpers { Ear, NoStrays, StillGrids, open_from, shown, sing, teach, teach_the_first_song }
 import ./speaker { Speaker }
+import ./stray_presses { Clicks }
 
-with test_tabs, Speaker = Ear {}, Grids = StillGrids {}
+with test_tabs, Speaker = Ear {}, Grids = StillGrids {}, Clicks = NoStrays {}
 
 test "the verdict gives the medal and both hints, and the concert doesn't" {
   tab = open_tab("/")

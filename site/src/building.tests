@@ -3,7 +3,7 @@ import json
 import test_tabs { BrowserTab, css, open_tab, wait }
 import ./grid_scrolling { Grids }
 import ./helpers {
-  Ear, StillGrids, best_of, journal_of, open_from, shown, sing, start_practice, teach,
+  Ear, NoStrays, StillGrids, best_of, journal_of, open_from, shown, sing, start_practice, teach,
   teach_the_first_song,
 }
 import ./improvising { fitting_calls }
@@ -11,8 +11,9 @@ import ./openings { Opening }
 import ./repertoire { Repertoire }
 import ./songbook { Entry, Songbook }
 import ./speaker { Speaker }
+import ./stray_presses { Clicks }
 
-with test_tabs, Speaker = Ear {}, Grids = StillGrids {}
+with test_tabs, Speaker = Ear {}, Grids = StillGrids {}, Clicks = NoStrays {}
 
 const build = "Build on this song"
 

@@ -2,12 +2,13 @@
 import test_tabs { BrowserTab, css, open_tab }
 import ./grid_scrolling { Grids }
 import ./helpers {
-  Ear, StillGrids, best_of, journal_of, open_from, shown, sing, start_practice, teach,
+  Ear, NoStrays, StillGrids, best_of, journal_of, open_from, shown, sing, start_practice, teach,
   teach_the_first_song,
 }
 import ./speaker { Speaker }
+import ./stray_presses { Clicks }
 
-with test_tabs, Speaker = Ear {}, Grids = StillGrids {}
+with test_tabs, Speaker = Ear {}, Grids = StillGrids {}, Clicks = NoStrays {}
 
 fn damage(tab: BrowserTab, key: Str, from: Str, to: Str, is_heard: Bool = true) {
   saved = tab.stored(:local, key) else panic("nothing was saved")

@@ -304,7 +304,10 @@ fn save_the_unsaved() {
   }
 
   their_practice = if @saved_practice.has_failed { newer_practice() } else { none }
-  if @saved_practice.has_failed { @saved_practice.set(their_practice else @saved_practice.value) }
+  if @saved_practice.has_failed {
+    @saved_practice.set(their_practice else @saved_practice.value)
+  }
+
   @practice_text = Storage.get(:local, practice_key)
 
   stage.save_if_unsaved()
@@ -326,9 +329,9 @@ fn newer_practice() -> Practicing? {
   :under_way(try practice.read(text)?.practice())
 }
 
-// Reads what other tabs have saved, and saves what this one couldn't. Returns false if this tab was showing some other night, or has
-// yet to show that something was lost. Otherwise that's been seen, and the damaged text is
-// replaced.
+// Reads what other tabs have saved, and saves what this one couldn't. Returns false if this tab was
+// showing some other night, or has yet to show that something was lost. Otherwise that's been seen,
+// and the damaged text is replaced.
 fn catch_up() -> Bool {
   (shown, seen_losses, knew_of_practice) = (@night_id, @losses, @is_practice_lost)
   save_the_unsaved()

@@ -4,6 +4,7 @@ import ./duet { Side }
 import ./grid_scrolling { Grid, Grids }
 import ./singers
 import ./speaker { Speaker }
+import ./stray_presses { Clicks }
 
 // Opens a saved game whose night has just begun, from an opening that needn't be the game's own.
 pub fn open_from(beginning: Str, ending: Str, wins: Size = 0) -> BrowserTab {
@@ -85,4 +86,11 @@ pub data StillGrids {}
 
 pub StillGrids is Grids {
   fn show_column(self, _grid: Grid, _ending: Letters) {}
+}
+
+// So does measuring the button that a click was on.
+pub data NoStrays {}
+
+pub NoStrays is Clicks {
+  fn listen(self) {}
 }

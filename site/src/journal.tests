@@ -1,11 +1,12 @@
 import test_tabs { BrowserTab, css, open_tab, wait }
 import ./grid_scrolling { Grids }
-import ./helpers { Ear, StillGrids, heard, journal_of, open_from, shown, teach }
+import ./helpers { Ear, NoStrays, StillGrids, heard, journal_of, open_from, shown, teach }
 import ./openings
 import ./speaker { Speaker }
+import ./stray_presses { Clicks }
 import ./word_list
 
-with test_tabs, Speaker = Ear {}, Grids = StillGrids {}
+with test_tabs, Speaker = Ear {}, Grids = StillGrids {}, Clicks = NoStrays {}
 
 test "the journal has each morning's scores" {
   tab = open_tab("/")

@@ -4,14 +4,12 @@ import ./game
 import ./improvising { fitting_calls }
 import ./rehearsal { improvising_lessons }
 import ./singers
+import ./stray_presses { double_press }
 
 table example(part: Part) -> Str {
   :beginning => "B, GR…"
   :ending    => "ING…"
 }
-
-// This is short of a second, so that presses a second apart count even if the first is heard late.
-const double_press = 900ms
 
 pub view LessonForm(part: Part) {
   var typed = ""
@@ -21,6 +19,7 @@ pub view LessonForm(part: Part) {
   live still_fit = fitting_calls(game.song, part).count(call => not game.night.known.has(call))
 
   fn improvise_once() {
+    if stray_presses.is_stray { return }
     now = Clock.monotonic()
     if @improvised_at is some(before) and now - before < double_press { return }
     @improvised_at = now

@@ -7,6 +7,7 @@ import ./lesson_form { LessonForm }
 import ./pairing_grid { PairingGrid, SetAside }
 import ./perfect
 import ./remarks { Remarks }
+import ./stray_presses
 import ./target { Target }
 
 live to_beat = if game.is_practice { game.best } else { game.their_song.score() }
@@ -55,18 +56,20 @@ task withdraw_the_question {
 action sing_if_sure() {
   skip if running
 
-  if reason_to_wait() is some(detail) {
-    if not await dialog.confirm(
-      "Sing now?",
-      detail: detail,
-      accept: "Sing anyway",
-      decline: "Keep rehearsing",
-    ) {
-      return
-    }
+  detail = reason_to_wait() else {
+    if not stray_presses.is_stray { game.sing() }
+    return
   }
 
-  game.sing()
+  // A stray tap on Sing anyway is no answer, so the question is asked again.
+  while await dialog.confirm(
+    "Sing now?",
+    detail: detail,
+    accept: "Sing anyway",
+    decline: "Keep rehearsing",
+  ) {
+    if not stray_presses.is_stray { return game.sing() }
+  }
 }
 
 fn reason_to_wait() -> Text? {

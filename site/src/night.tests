@@ -1,9 +1,10 @@
 import test_tabs { BrowserTab, css, open_tab }
 import ./grid_scrolling { Grids }
-import ./helpers { Ear, StillGrids, shown, teach }
+import ./helpers { Ear, NoStrays, StillGrids, shown, teach }
 import ./speaker { Speaker }
+import ./stray_presses { Clicks }
 
-with test_tabs, Speaker = Ear {}, Grids = StillGrids {}
+with test_tabs, Speaker = Ear {}, Grids = StillGrids {}, Clicks = NoStrays {}
 
 // Saves another tab's game without telling this one, as when the browser has frozen it.
 fn fall_behind(tab: BrowserTab, other: BrowserTab) {

@@ -1,10 +1,11 @@
 // The whole night's page, against a plain model that shares only the word list with it.
 import test_tabs { BrowserTab, css, open_tab }
-import ./helpers { Ear, StillGrids, shown, teach }
+import ./helpers { Ear, NoStrays, StillGrids, shown, teach }
 import ./speaker { Speaker }
+import ./stray_presses { Clicks }
 import ./word_list
 
-with test_tabs, Speaker = Ear {}, Grids = StillGrids {}
+with test_tabs, Speaker = Ear {}, Grids = StillGrids {}, Clicks = NoStrays {}
 
 // Most of these fit each other, and some clash with one partner or with several.
 const choices: List<Text> = ["ST-", "B-", "S-", "H-", "CL-", "-AND", "-ING", "-ILL", "-ILT", "-ST"]

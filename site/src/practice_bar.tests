@@ -1,12 +1,13 @@
 import test_tabs { BrowserTab, css, open_tab, wait }
 import ./grid_scrolling { Grids }
 import ./helpers {
-  Ear, StillGrids, best_of, heard, journal_of, shown, sing, start_practice, teach,
+  Ear, NoStrays, StillGrids, best_of, heard, journal_of, shown, sing, start_practice, teach,
   teach_the_first_song,
 }
 import ./speaker { Speaker }
+import ./stray_presses { Clicks }
 
-with test_tabs, Speaker = Ear {}, Grids = StillGrids {}
+with test_tabs, Speaker = Ear {}, Grids = StillGrids {}, Clicks = NoStrays {}
 
 fn open_at_the_first_verdict() -> BrowserTab {
   tab = open_tab("/")

@@ -1,9 +1,10 @@
 import test_tabs { becomes_true, css }
 import ./grid_scrolling { Grids }
-import ./helpers { Ear, StillGrids, open_from, shown, teach }
+import ./helpers { Ear, NoStrays, StillGrids, open_from, shown, teach }
 import ./speaker { Speaker }
+import ./stray_presses { Clicks }
 
-with test_tabs, Speaker = Ear {}, Grids = StillGrids {}
+with test_tabs, Speaker = Ear {}, Grids = StillGrids {}, Clicks = NoStrays {}
 
 test "a word that's spelled twice is one point, before, during and after the concert" {
   tab = open_from("MOU", "SE")

@@ -1,9 +1,12 @@
 import test_tabs { css, open_blank_tab, open_tab, wait }
 import ./grid_scrolling { Grids }
-import ./helpers { Ear, StillGrids, best_of, heard, shown, sing, teach, teach_the_first_song }
+import ./helpers {
+  Ear, NoStrays, StillGrids, best_of, heard, shown, sing, teach, teach_the_first_song,
+}
 import ./speaker { Speaker }
+import ./stray_presses { Clicks }
 
-with test_tabs, Speaker = Ear {}, Grids = StillGrids {}
+with test_tabs, Speaker = Ear {}, Grids = StillGrids {}, Clicks = NoStrays {}
 
 test "a new songbook has each opening in order, with its perfect score and no best or medal" {
   tab = open_tab("/")

@@ -1,9 +1,10 @@
 import test_tabs { css, open_tab, wait }
 import ./grid_scrolling { Grids }
-import ./helpers { Ear, StillGrids, heard, shown, teach }
+import ./helpers { Ear, NoStrays, StillGrids, heard, shown, teach }
+import ./stray_presses { Clicks }
 
 test "a new call is sung with each answer, and a failed pairing is a silence"
-    with test_tabs, Speaker = Ear {}, Grids = StillGrids {} {
+    with test_tabs, Speaker = Ear {}, Grids = StillGrids {}, Clicks = NoStrays {} {
   tab = open_tab("/")
   teach(tab, "-ING")
   wait(5s)
@@ -20,7 +21,7 @@ test "a new call is sung with each answer, and a failed pairing is a silence"
 }
 
 test "a call that's given up isn't sung any further"
-    with test_tabs, Speaker = Ear {}, Grids = StillGrids {} {
+    with test_tabs, Speaker = Ear {}, Grids = StillGrids {}, Clicks = NoStrays {} {
   tab = open_tab("/")
   teach(tab, "B-")
   tab.click("Set B- aside")
@@ -29,7 +30,7 @@ test "a call that's given up isn't sung any further"
 }
 
 test "muting lasts through a reload, until it's undone"
-    with test_tabs, Speaker = Ear {}, Grids = StillGrids {} {
+    with test_tabs, Speaker = Ear {}, Grids = StillGrids {}, Clicks = NoStrays {} {
   tab = open_tab("/")
   tab.click("Mute")
   tab.reload()
@@ -50,7 +51,7 @@ test "a real browser's synthesizer takes the whoops" with test_tabs {
 }
 
 test "an ending can be heard even if it fits no beginning"
-    with test_tabs, Speaker = Ear {}, Grids = StillGrids {} {
+    with test_tabs, Speaker = Ear {}, Grids = StillGrids {}, Clicks = NoStrays {} {
   tab = open_tab("/")
   tab.click("Mute")
   teach(tab, "-OUND")

@@ -62,6 +62,50 @@ test "a slow double tap neither sings nor improvises, and a tap a second later d
   expect tab.is_visible("17 lessons left")
 }
 
+test "a tap elsewhere, or a key, counts straight after a button is tapped" {
+  set_time_limit(120s)
+  tab = open_on_a_phone()
+  back = tab.bounding_box("Bring back -ANK")
+  tab.tap("Bring back -ANK")
+  wait(600ms)
+  if each(true, false) {
+    tap_at(tab, back.x - 4.0, back.y + back.height - 4.0)
+  } else {
+    tab.press_in("Sing at sunrise", "enter")
+  }
+
+  expect tab.is_visible("The sun is up")
+}
+
+test "a button's place is remembered though another is pressed, and a stray tap renews it" {
+  set_time_limit(120s)
+  tab = open_on_a_phone()
+  (x, y) = tap_twice(tab, "Bring back -ANK", "Sing at sunrise")
+  tab.tap("Hear H-")
+  wait(600ms)
+  tap_at(tab, x, y)
+  expect shown(tab, ".score.ours b, .clock small") == "42 9 lessons left"
+}
+
+test "a stray tap on Sing anyway leaves the question open" {
+  set_time_limit(120s)
+  tab = open_tab("/")
+  tab.resize(1280, 1480)
+  teach(tab, "B- H- L- -ACK -OW CL-")
+  tab.click("Set -OW aside")
+  (x, y) = (740.0, 775.0)
+  for button in ["Sing at sunrise", "Sing anyway"] {
+    expect has(tab.bounding_box(button), x, y)
+    tap_at(tab, x, y)
+    wait(600ms)
+  }
+
+  wait(400ms)
+  expect tab.is_visible("Sing now?") and tab.is_visible("14 lessons left")
+  tap_at(tab, x, y)
+  expect tab.is_visible("The sun is up")
+}
+
 const keys = ["season", "songbook", "practice"]
 
 fn saves_in(tab: BrowserTab) -> List<Text?> { keys.map(key => tab.stored(:local, key)) }

@@ -1,9 +1,10 @@
 import test_tabs { BrowserTab, becomes_true, css, open_tab, wait }
 import ./grid_scrolling { Grids }
-import ./helpers { Ear, StillGrids, heard, open_from, shown, teach }
+import ./helpers { Ear, NoStrays, StillGrids, heard, open_from, shown, teach }
 import ./speaker { Speaker }
+import ./stray_presses { Clicks }
 
-with test_tabs, Speaker = Ear {}, Grids = StillGrids {}
+with test_tabs, Speaker = Ear {}, Grids = StillGrids {}, Clicks = NoStrays {}
 
 test "both whole repertoires are sung, and a win brings on the next pair" {
   tab = open_tab("/")

@@ -1,9 +1,10 @@
 import test_tabs { css, open_tab }
 import ./grid_scrolling { Grids }
-import ./helpers { Ear, StillGrids, open_from, shown }
+import ./helpers { Ear, NoStrays, StillGrids, open_from, shown }
 import ./speaker { Speaker }
+import ./stray_presses { Clicks }
 
-with test_tabs, Speaker = Ear {}, Grids = StillGrids {}
+with test_tabs, Speaker = Ear {}, Grids = StillGrids {}, Clicks = NoStrays {}
 
 test "the night shows its own opening's perfect score" {
   expect shown(open_tab("/"), ".target")

@@ -2,11 +2,13 @@
 import test_tabs { BrowserTab, css, open_tab }
 import ./grid_scrolling { Grids }
 import ./helpers {
-  Ear, StillGrids, best_of, journal_of, shown, sing, start_practice, teach, teach_the_first_song,
+  Ear, NoStrays, StillGrids, best_of, journal_of, shown, sing, start_practice, teach,
+  teach_the_first_song,
 }
 import ./speaker { Speaker }
+import ./stray_presses { Clicks }
 
-with test_tabs, Speaker = Ear {}, Grids = StillGrids {}
+with test_tabs, Speaker = Ear {}, Grids = StillGrids {}, Clicks = NoStrays {}
 
 const build = "Build on this song"
 
