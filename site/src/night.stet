@@ -1,11 +1,11 @@
 // All that the player can do before sunrise.
 import icons { Icon }
 import widgets/dialog
+import ./advice
 import ./calls { Part }
 import ./game
 import ./lesson_form { LessonForm }
 import ./pairing_grid { PairingGrid, SetAside }
-import ./perfect
 import ./remarks { Remarks }
 import ./stray_presses
 import ./target { Target }
@@ -25,25 +25,20 @@ pub view Night() {
     <button class.primary={@is_ahead} on.click={sing_if_sure()}>
       <Icon name={icons.sunrise}/>"Sing at sunrise"
     </button>
-    <span class="muted">{advice()}</span>
+    <span class="muted">{advice_in_words()}</span>
   </div>
 }
 
-fn advice() -> Text {
-  if not game.song.is_flawless() { return "Set calls aside until no pairing is red." }
-  if not game.night.has_time_for(:taught) { return "There’s no time for more lessons." }
-  if game.is_practice and perfect.score(game.night.opening) is some(most) {
-    if @to_beat >= most { return "Your best is perfect already." }
-    if game.song.score() >= most { return "This song is perfect, so sing it." }
-  }
-
-  if @is_ahead {
-    return "You’re ahead. Sing now, or go on for a higher score."
-  }
-
-  needed = @to_beat + 1 - game.song.score()
+fn advice_in_words() -> Text {
   goal = if game.is_practice { "for a new best" } else { "to win" }
-  "{needed.with_noun("more word", "more words")} {goal}."
+  match advice.given(game.night, @to_beat, game.is_practice) {
+    :mend_the_clashes => "Set calls aside until no pairing is red."
+    :out_of_time => "There’s no time for more lessons."
+    :best_is_perfect => "Your best is perfect already."
+    :song_is_perfect => "This song is perfect, so sing it."
+    :ahead => "You’re ahead. Sing now, or go on for a higher score."
+    :behind(needed) => "{needed.with_noun("more word", "more words")} {goal}."
+  }
 }
 
 // If another tab sings or changes the song, a late yes would be to a different question.
