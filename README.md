@@ -78,6 +78,7 @@ These are proved for every input, apart from what's marked as only tested. The l
 - **Singing records** that morning's opening and neighbors, and the score that each pair's song reaches in the concert. The higher score wins.
 - **Once the pair has sung, no move changes that morning,** and playing on never changes or loses a result. The next morning can't come before the pair has sung. It has a fresh night, and the next neighbors after a win, until the last pair.
 - **A perfect score is exact.** The search finds a song with the opening's calls and at most 20 more, and no such song scores higher. Nor does the song of any morning or practice, whether or not it was built on another. That the page has the search's number for each of the 14 openings, and that 20 lessons can teach each of those songs, is only tested.
+- **The advice** beside Sing at sunrise never urges on a song that has the perfect score, on a morning or in a practice, and calls no lesser song perfect. Its wording is only tested.
 - **A medal** is bronze from exactly half of the perfect score, silver from three quarters and gold from all of it.
 - **The hints.** The calls that would have fitted are exactly the unsung ones with no clash, and those that a call keeps out are exactly the unsung ones that clash with it alone. Both lists are alphabetical. The call that's most in the way is the sung one, apart from the opening's two, that keeps out the most, and a tie goes to the one that was learned first. None is named exactly when nothing is kept out.
 - **Playing on never lowers a best.** When the songbook is brought up to date, each best is at least the score of every result and of the sung practice from its opening, and it rises only to one of those scores. Whether a verdict is a new best is only tested.
@@ -120,7 +121,7 @@ The page and its tests are in site/src, and the script that listens to it is in 
 | Files | What they have |
 |-|-|
 | word_list, calls, repertoire, rehearsal, moves, season, openings | The rules |
-| perfect, medals, hints, songbook, practice | The rules of the songbook and of practice |
+| perfect, medals, hints, advice, songbook, practice | The rules of the songbook and of practice |
 | improvising, neighbors | The search for calls that fit |
 | whoop, duet | The notes of a call, and the order of a song |
 | game, salvage, songbook_salvage, stage, speaker | The saved state, what's kept of a damaged one, what's being sung now, and Web Audio |

@@ -21,8 +21,8 @@ pub fn given(night: Rehearsal, to_beat: Size, is_practice: Bool) -> Advice {
   song = night.repertoire()
   if not song.is_flawless() { return :mend_the_clashes }
   if not night.has_time_for(:taught) { return :out_of_time }
-  if is_practice and perfect.score(night.opening) is some(most) {
-    if to_beat >= most { return :best_is_perfect }
+  if perfect.score(night.opening) is some(most) {
+    if is_practice and to_beat >= most { return :best_is_perfect }
     if song.score() >= most { return :song_is_perfect }
   }
 
