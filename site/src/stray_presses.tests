@@ -87,6 +87,23 @@ test "a button's place is remembered though another is pressed, and a stray tap 
   expect shown(tab, ".score.ours b, .clock small") == "42 9 lessons left"
 }
 
+test "a finger in a button's place is stray, though the browser moves its click to a nearby one" {
+  set_time_limit(120s)
+  tab = open_on_a_phone()
+  back = tab.bounding_box("Bring back -ANK")
+  (x, bottom) = (back.x + back.width / 2.0, back.y + back.height)
+  tab.tap("Bring back -ANK")
+  wait(600ms)
+  tab.scroll_by(css(".remarks"), 0.0, tab.bounding_box("Sing at sunrise").y - bottom - 2.0)
+  tap_at(tab, x, bottom - 1.0)
+  expect shown(tab, ".score.ours b, .clock small") == "42 9 lessons left"
+
+  // This shows that the tap was near enough.
+  wait(1s)
+  tap_at(tab, x, bottom - 1.0)
+  expect tab.is_visible("The sun is up")
+}
+
 test "a stray tap on Sing anyway leaves the question open" {
   set_time_limit(120s)
   tab = open_tab("/")
