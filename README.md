@@ -34,7 +34,7 @@ The brief left these open, and the page settles them as follows.
 - **If an earlier result can't be read,** the season starts afresh, and the page says that. Whatever the damage, at the first move the old text is kept in the browser's storage, under `season.unread`. A tab that had read the game before the damage goes on with its own night, unless the save has a result that it lacks.
 - **A result stands if the list grows after sunrise,** and the save is kept.
 - **Tabs share one game.** A move is made on the newest save. But a tab changes only the morning or the practice that it was showing, and sings only the song that it was showing. Otherwise the press just brings it up to date.
-- **If the storage is full,** the game goes on, with a warning. Once there's room, the next move saves all that's unsaved: the season, the songbook, the practice and Mute. If another tab has saved meanwhile, the songbooks are merged, and its results always stand. Its unsung night gives way only to a result. Where its morning or its practice replaces this tab's unsaved one, the page says so.
+- **If the storage is full,** the game goes on, with a warning. Once there's room, the next move saves all that's unsaved: the season, the songbook, the practice and Mute. If another tab has saved meanwhile, the two songbooks are merged, and that tab's results always stand. So do the calls that it has taught, unless this tab has sung that morning. Where its season or its practice replaces this tab's unsaved one, the page says so, and only this tab's best songs are kept.
 
 ### The songbook and practice
 

@@ -147,7 +147,13 @@ pub fn Rehearsal.bring_back(edit self, call: Call) {
   claim every other in @known { other == call or @sings(other) == (old self).sings(other) }
 
   if @resting.has(call) and @is_full() { fail Refusal.full }
+  spec before = old self
   @resting.retain(other => other != call)
+
+  // A call is known only once, so the song grows by at most one.
+  prove @known.count(other => other == call) <= 1
+  prove @known.count(other => not @resting.has(other))
+    <= @known.count(other => not before.resting.has(other)) + @known.count(other => other == call)
 }
 
 pub fn Rehearsal.repertoire(self) -> Repertoire {
@@ -155,10 +161,6 @@ pub fn Rehearsal.repertoire(self) -> Repertoire {
   claim result.has_no_call_twice()
   claim result.call_count() == @known.count(call => not @resting.has(call))
 
-  prove @known.count(call => not @resting.has(call)) == @known.count(call => @sings(call))
-  prove @known.count(call => @sings(call))
-    == @known.count(call => call.part == :beginning and @sings(call))
-      + @known.count(call => call.part == :ending and @sings(call))
   Repertoire { beginnings: @sung(:beginning), endings: @sung(:ending) }
 }
 
