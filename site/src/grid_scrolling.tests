@@ -50,6 +50,9 @@ test "on a phone, the concert scrolls to the far end of the grid and back" {
   tab.resize(390, 800)
   teach(tab, "{wide_song} S-")
   tab.click("Give up S-")
+
+  // Scrolling brings the next button to the same place, where a quick press would be a stray one.
+  wait(1s)
   tab.click("Sing at sunrise")
   for word in ["STALL", "BAND"] {
     expect becomes_true(20s, () => shown(tab, ".ours .sounding") == word)
