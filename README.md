@@ -114,6 +114,15 @@ These are only tested.
 - That "7 more would fit" and the hints count each call once.
 - Saving, full storage, damaged saves, and two tabs on one game. Every control is pressed in a tab that hasn't heard of the other's moves.
 
+## Known limits
+
+- "Another tab had changed the game, so nothing was done" stays on the page if the next move sets a call aside, though that move is made.
+- On a phone, a clash message can break its line between an ending and its hyphen.
+- The list lacks some real words, such as WIGHT, SKANK, DUEL, FUEL and CRUEL, so they clash and cost a lesson.
+- If the name `"score"` is damaged in a sung practice's save, the practice opens unsung, with no message.
+- A saved score is trusted even above the perfect score. It then becomes a best that can't be beaten, and hides the real song.
+- An older sung practice of over 22 calls keeps its best only through the songbook. If the older build failed to save the songbook, that best is lost with the practice.
+
 ## The code
 
 The page and its tests are in site/src, and the script that listens to it is in test.
