@@ -1,5 +1,6 @@
 import test_tabs { css, open_tab, wait }
-import ./helpers { Ear, NoStrays, StillGrids, open_from, shown, sing, start_practice, teach }
+import ./helpers { Ear, NoStrays, StillGrids, alerts, shown, sing, start_practice, teach }
+import ./save_helpers { damage, open_from, saved }
 
 with test_tabs, Speaker = Ear {}, Grids = StillGrids {}, Clicks = NoStrays {}
 
@@ -101,8 +102,7 @@ test "a clash that was left is brought up again, after the next is mended or a r
 test "a saved night that breaks the rules is started afresh" {
   tab = open_tab("/")
   teach(tab, "B-")
-  saved = tab.stored(:local, "season") else panic("nothing was saved")
-  tab.store(:local, "season", saved.replace("57", "60"))
+  damage(tab, "season", "57", "60")
   tab.reload()
   expect shown(tab, ".word") == "STAND"
 }
@@ -116,9 +116,7 @@ test "a saved night whose opening isn't a word is started afresh" {
 test "a saved game can't have set aside a call that was never learned" {
   tab = open_tab("/")
   teach(tab, "H-")
-  saved = tab.stored(:local, "season") else panic("nothing was saved")
-  resting = `"resting":[{"part":"beginning","letters":"B"}]`
-  tab.store(:local, "season", saved.replace(`"resting":[]`, resting))
+  damage(tab, "season", `"resting":[]`, `"resting":[{"part":"beginning","letters":"B"}]`)
   tab.reload()
   teach(tab, "B-")
   expect shown(tab, ".word") == "STAND BAND"
@@ -161,30 +159,30 @@ test "a clash that's heard from the opening's side offers only the other side to
 
 test "a player is told when their season can't be read" {
   tab = open_from("ST", "AND", wins: 3)
-  saved = tab.stored(:local, "season") else panic("nothing was saved")
+  text = saved(tab, "season")
   tab.store(
     :local,
     "season",
-    each(saved.replace("lar", "liar"), Text(saved.cut(']').0.cut_last(',').0)),
+    each(text.replace("lar", "liar"), Text(text.cut(']').0.cut_last(',').0)),
   )
   tab.reload()
   expect tab.is_visible("Morning 1")
-  expect shown(tab, "[role=alert]")
+  expect alerts(tab)
     == "Your saved game couldn’t be read, so this is a new one. Your first move will replace it."
 }
 
 test "a damaged save keeps its season, or else the player is told and a copy is kept" {
   set_time_limit(120s)
   tab = open_from("ST", "AND", wins: 1)
-  saved = tab.stored(:local, "season") else panic("nothing was saved")
-  night_at = saved.cut_text(`,"night"`).0.size
+  text = saved(tab, "season")
+  night_at = text.cut_text(`,"night"`).0.size
   (is_cut_short, reloads) = (each(true, false), each(true, false))
-  for at in 0..saved.size by 12 {
-    tab.store(:local, "season", saved)
+  for at in 0..text.size by 12 {
+    tab.store(:local, "season", text)
     tab.store(:local, "season.unread", none)
     expect tab.is_visible("Morning 2") and tab.count(css("[role=alert]")) == 0
 
-    damaged: Text = if is_cut_short { "{saved[..at]}" } else { "{saved[..at]}7{saved[at + 1..]}" }
+    damaged: Text = if is_cut_short { "{text[..at]}" } else { "{text[..at]}7{text[at + 1..]}" }
     tab.store(:local, "season", damaged)
     if reloads { tab.reload() }
 

@@ -3,30 +3,24 @@ import json
 import test_tabs { BrowserTab, css, open_tab, wait }
 import ./grid_scrolling { Grids }
 import ./helpers {
-  Ear, NoStrays, StillGrids, best_of, journal_of, open_from, shown, sing, start_practice, teach,
+  Ear, NoStrays, StillGrids, alerts, best_of, build, build_on_the_kept_song, gold_song, journal_of,
+  open_at_the_first_verdict, progress, see_the_kept_song, shown, sing, start_practice, teach,
   teach_the_first_song,
 }
 import ./improvising { fitting_calls }
 import ./openings { Opening }
 import ./repertoire { Repertoire }
+import ./save_helpers { damage, open_from, saved, written_night, written_practice }
 import ./songbook { Entry, Songbook }
 import ./speaker { Speaker }
 import ./stray_presses { Clicks }
 
 with test_tabs, Speaker = Ear {}, Grids = StillGrids {}, Clicks = NoStrays {}
 
-const build = "Build on this song"
-
 fn build_on_the_first_song() -> BrowserTab {
-  tab = open_tab("/")
-  teach_the_first_song(tab)
-  sing(tab)
+  tab = open_at_the_first_verdict()
   tab.click(build)
   tab
-}
-
-fn progress(tab: BrowserTab) -> Text {
-  "{shown(tab, ".score.ours b")} with {shown(tab, ".clock small")}"
 }
 
 test "a verdict's song is carried into a practice for nothing, and the morning is left as it was" {
@@ -106,9 +100,9 @@ const full = "The song is full, at 22 calls. Set a call aside first. That took n
 
 // Presses a button, and expects that to be refused, with nothing changed.
 fn expect_no_room(tab: BrowserTab, button: Str) {
-  saved = tab.stored(:local, "practice")
+  before = saved(tab, "practice")
   tab.click(button)
-  expect tab.is_visible(full) and tab.stored(:local, "practice") == saved
+  expect tab.is_visible(full) and saved(tab, "practice") == before
 }
 
 test "one row can't be built past 22 calls, though one call can take another's place" {
@@ -138,8 +132,7 @@ const improvise = ["Let Kiri improvise, for 3 lessons", "Let Mali improvise, for
 test "a gold song is full, and is offered no call until one is set aside" {
   set_time_limit(120s)
   tab = open_tab("/")
-  teach(tab, "R- S- L- -ACK -AG -AID -AKE -ANK -ASH -ATE -AVE -AY -ENT -ICK -ING -INK -OCK -OW")
-  teach(tab, "-UCK -UMP")
+  teach(tab, gold_song)
   sing(tab)
   expect shown(tab, ".standing") == "Gold 72 out of a perfect 72. A new best!"
   expect shown(tab, ".missed.ending") == "Mali: 1 ending would have fitted: -UNG."
@@ -165,15 +158,6 @@ test "a gold song is full, and is offered no call until one is set aside" {
   tab.click("Set -OW aside")
   sing(tab)
   expect shown(tab, ".standing").starts_with("Silver 68 ") and tab.count(css(".full")) == 0
-}
-
-fn see_the_kept_song(tab: BrowserTab) {
-  for button in ["Songbook", "See your song from STAND"] { tab.click(button) }
-}
-
-fn build_on_the_kept_song(tab: BrowserTab) {
-  see_the_kept_song(tab)
-  tab.click(build)
 }
 
 test "a kept song is built into gold across a reload, while the next morning waits" {
@@ -267,8 +251,7 @@ test "a kept song that has outlasted its opening's result can't be built on, and
   teach(tab, "B-")
   sing(tab)
   tab.click("Next morning")
-  saved = tab.stored(:local, "season") else panic("nothing was saved")
-  tab.store(:local, "season", saved.replace("STAND", "SWING"))
+  damage(tab, "season", "STAND", "SWING")
   see_the_kept_song(tab)
   expect tab.is_disabled(build) and shown(tab, ".why-not").ends_with("Not yet sung at a sunrise.")
 }
@@ -277,8 +260,7 @@ test "a kept song that's been edited out of its opening can't be built on" {
   tab = open_tab("/")
   sing(tab)
   tab.click("Next morning")
-  saved = tab.stored(:local, "songbook") else panic("nothing was saved")
-  tab.store(:local, "songbook", saved.replace(`"ST"`, `"STA"`).replace(`"AND"`, `"ND"`))
+  damage(tab, "songbook", `["ST"],"endings":["AND"]`, `["STA"],"endings":["ND"]`)
   see_the_kept_song(tab)
   expect tab.is_disabled(build) and shown(tab, ".why-not").ends_with("could have sung it.")
 }
@@ -307,15 +289,13 @@ fn open_an_older_game(opening: Opening, endings: Size, aside: Size = 0) -> Brows
   song.endings += added.map(call => call.letters)
   var book = Songbook()
   book.add(Entry { opening: opening.spelling(), score: endings, night: none, song: :kept(song) })
-  known = json.encode([opening.call(:beginning), opening.call(:ending)] + added)
-  resting = json.encode(added[added.size - aside..].map(call => call))
-  night = "\"opening\":{json.encode(opening)},\"known\":{known},\"resting\":{resting},"
-    + "\"minutes_left\":60,\"carried\":{added.size}"
+  resting = added[added.size - aside..]
+  night = written_night(opening, added: added, resting: resting, carried: added.size)
 
   tab = open_from(opening.beginning, opening.ending)
   sing(tab)
   tab.store(:local, "songbook", json.encode(book))
-  tab.store(:local, "practice", `{"under_way":{"id":"old","night":{` + night + "}}}")
+  tab.store(:local, "practice", written_practice(night))
   tab.reload()
   tab
 }
@@ -325,8 +305,7 @@ test "an older song of too many calls keeps its best and can be heard, but its p
   (position, endings, medal) = each((0, 22, "No medal"), (0, 41, "Bronze"), (9, 80, "Gold"))
   opening = openings.after(position)
   tab = open_an_older_game(opening, endings)
-  expect shown(tab, "[role=alert]")
-    == "Your saved practice was lost, so you’re back at the morning."
+  expect alerts(tab) == "Your saved practice was lost, so you’re back at the morning."
   expect tab.is_visible("Morning 1") and tab.is_visible("The Lars keep their tree")
 
   tab.click("Next morning")

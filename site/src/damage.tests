@@ -2,30 +2,21 @@
 import test_tabs { BrowserTab, css, open_tab }
 import ./grid_scrolling { Grids }
 import ./helpers {
-  Ear, NoStrays, StillGrids, best_of, journal_of, open_from, shown, sing, start_practice, teach,
-  teach_the_first_song,
+  Ear, NoStrays, StillGrids, alerts, best_of, build_on_the_kept_song, calls_in, gold_song,
+  journal_of, open_at_the_first_verdict, see_the_kept_song, shown, sing, start_practice, teach,
 }
+import ./openings
+import ./save_helpers { damage, open_from, saved, written_night, written_practice }
 import ./speaker { Speaker }
 import ./stray_presses { Clicks }
 
 with test_tabs, Speaker = Ear {}, Grids = StillGrids {}, Clicks = NoStrays {}
 
-fn damage(tab: BrowserTab, key: Str, from: Str, to: Str, is_heard: Bool = true) {
-  saved = tab.stored(:local, key) else panic("nothing was saved")
-  expect saved.contains(from)
-  tab.store(:local, key, saved.replace(from, to), is_heard: is_heard)
-}
-
-fn alerts(tab: BrowserTab) -> Text { shown(tab, "[role=alert]") }
-
 // Opens morning 2 with B- taught, after STAND has been sung for 36 and practiced for 72.
 fn open_with_gold() -> BrowserTab {
-  tab = open_tab("/")
-  teach_the_first_song(tab)
-  sing(tab)
+  tab = open_at_the_first_verdict()
   start_practice(tab, "STAND")
-  teach(tab, "R- S- L- -ACK -AG -AID -AKE -ANK -ASH -ATE -AVE -AY -ENT -ICK -ING -INK -OCK -OW")
-  teach(tab, "-UCK -UMP")
+  teach(tab, gold_song)
   sing(tab)
   for button in ["Back to the morning", "Next morning"] { tab.click(button) }
   teach(tab, "B-")
@@ -46,7 +37,7 @@ test "a damaged night doesn't cost the songbook, and a damaged practice costs on
   damage(tab, "season", `"minutes_left":57`, spoiled)
   tab.reload()
   expect tab.is_visible("Morning 2") and tab.is_visible("20 lessons left")
-  for button in ["Songbook", "See your song from STAND"] { tab.click(button) }
+  see_the_kept_song(tab)
   expect tab.count(css("dialog .word")) == 72
   tab.click("Close")
 
@@ -69,9 +60,7 @@ const result_lost = "The end of your saved game couldn’t be read, so this morn
 
 // Opens morning 2 with B- taught, after a win of 36 to 6.
 fn open_after_a_win() -> BrowserTab {
-  tab = open_tab("/")
-  teach_the_first_song(tab)
-  sing(tab)
+  tab = open_at_the_first_verdict()
   tab.click("Next morning")
   teach(tab, "B-")
   tab
@@ -79,9 +68,9 @@ fn open_after_a_win() -> BrowserTab {
 
 // Reloads with `ending` in place of the saved season's text from `start` on.
 fn replace_the_end(tab: BrowserTab, start: Str, ending: Str) {
-  saved = tab.stored(:local, "season") else panic("nothing was saved")
-  expect saved.contains(start)
-  tab.store(:local, "season", saved.cut_text(start).0 + ending)
+  text = saved(tab, "season")
+  expect text.contains(start)
+  tab.store(:local, "season", text.cut_text(start).0 + ending)
   tab.reload()
 }
 
@@ -179,7 +168,7 @@ test "a damaged practice that built on a song costs neither that song nor the mo
   set_time_limit(120s)
   (from, to) = each((`"minutes_left":57`, `"minutes_left":60`), (`"carried":20`, `"carried`))
   tab = open_with_gold()
-  for button in ["Songbook", "See your song from STAND", "Build on this song"] { tab.click(button) }
+  build_on_the_kept_song(tab)
   tab.click("Set L- aside")
   teach(tab, "B-")
   damage(tab, "practice", from, to)
@@ -190,11 +179,9 @@ test "a damaged practice that built on a song costs neither that song nor the mo
 
 test "a practice that was saved before songs could be built on still opens" {
   tab = open_from("L", "IGHT", wins: 1)
-  saved = `{"under_way":{"id":"old","night":{"opening":{"beginning":"ST","ending":"AND"},"known":[`
-    + `{"part":"beginning","letters":"ST"},{"part":"ending","letters":"AND"},`
-    + `{"part":"ending","letters":"OW"},{"part":"beginning","letters":"R"}],`
-    + `"resting":[{"part":"beginning","letters":"R"}],"minutes_left":54}}}`
-  tab.store(:local, "practice", saved)
+  (added, resting) = (calls_in("-OW R-"), calls_in("R-"))
+  night = written_night(openings.after(0), added: added, resting: resting, minutes_left: 54)
+  tab.store(:local, "practice", written_practice(night))
   tab.reload()
   expect alerts(tab) == "" and tab.is_visible("18 lessons left")
   expect shown(tab, ".word") == "STAND STOW" and shown(tab, ".aside button") == "R-"

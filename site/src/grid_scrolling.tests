@@ -1,5 +1,6 @@
 import test_tabs { BoundingBox, BrowserTab, becomes_true, css, open_tab, wait }
-import ./helpers { Ear, open_from, shown, sing, teach }
+import ./helpers { Ear, shown, sing, teach }
+import ./save_helpers { open_from }
 import ./speaker { Speaker }
 
 with test_tabs, Speaker = Ear {}

@@ -1,4 +1,6 @@
-import test_tabs { BrowserTab, css, open_blank_tab }
+// The steps, songs and fakes that the page's tests share. Those for saves are in
+// save_helpers.tests.
+import test_tabs { BrowserTab, css, open_tab }
 import ./calls { Call, Letters }
 import ./duet { Side }
 import ./grid_scrolling { Grid, Grids }
@@ -6,18 +8,17 @@ import ./singers
 import ./speaker { Speaker }
 import ./stray_presses { Clicks }
 
-// Opens a saved game whose night has just begun, from an opening that needn't be the game's own.
-pub fn open_from(beginning: Str, ending: Str, wins: Size = 0) -> BrowserTab {
-  win: Text = `{"opening":"STAND","rivals":"lar","ours":9,"theirs":6}`
-  saved = `{"earlier":[`
-    + List.filled(wins, win).join(",")
-    + `],"night":{"opening":{"beginning":"$1","ending":"$2"},"known":[`
-    + `{"part":"beginning","letters":"$1"},{"part":"ending","letters":"$2"}],`
-    + `"resting":[],"minutes_left":60}}`
-  tab = open_blank_tab()
-  tab.store(:local, "season", saved.replace("$1", beginning).replace("$2", ending))
-  tab.visit("/")
-  tab
+pub const build = "Build on this song"
+
+// With STAND's own two calls, these make its perfect song of 72, which -UNG would fit too.
+pub const gold_song =
+  "R- S- L- -ACK -AG -AID -AKE -ANK -ASH -ATE -AVE -AY -ENT -ICK -ING -INK " + "-OCK -OW -UCK -UMP"
+
+// Reads calls that are written as they are for `teach`.
+pub fn calls_in(written: Str) -> List<Call> {
+  written.words().list().map(typed => {
+    Call.parse(:beginning, typed) else Call.parse(:ending, typed) else panic("not a call")
+  })
 }
 
 // Teaches calls that are written as in "B- -ING", where the hyphen says whose each one is.
@@ -42,8 +43,23 @@ pub fn sing(tab: BrowserTab) {
   tab.click("Skip to the end")
 }
 
+// Opens the verdict of morning 1, which the first song has won by 36 to 6.
+pub fn open_at_the_first_verdict() -> BrowserTab {
+  tab = open_tab("/")
+  teach_the_first_song(tab)
+  sing(tab)
+  tab
+}
+
 // Returns the text of everything that matches a selector, with spaces between.
 pub fn shown(tab: BrowserTab, selector: Str) -> Text { tab.texts(css(selector)).join(" ") }
+
+pub fn alerts(tab: BrowserTab) -> Text { shown(tab, "[role=alert]") }
+
+// Returns the score and the lessons, as in "36 with 20 lessons left".
+pub fn progress(tab: BrowserTab) -> Text {
+  "{shown(tab, ".score.ours b")} with {shown(tab, ".clock small")}"
+}
 
 // Returns an opening's best, medal and song, as the songbook lists them.
 pub fn best_of(tab: BrowserTab, opening: Str) -> Text {
@@ -57,6 +73,15 @@ pub fn best_of(tab: BrowserTab, opening: Str) -> Text {
 pub fn start_practice(tab: BrowserTab, opening: Str) {
   tab.click("Songbook")
   tab.click("Practice {opening}")
+}
+
+pub fn see_the_kept_song(tab: BrowserTab) {
+  for button in ["Songbook", "See your song from STAND"] { tab.click(button) }
+}
+
+pub fn build_on_the_kept_song(tab: BrowserTab) {
+  see_the_kept_song(tab)
+  tab.click(build)
 }
 
 pub fn journal_of(tab: BrowserTab) -> Text {

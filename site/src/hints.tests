@@ -1,13 +1,10 @@
+import ./helpers { calls_in }
 import ./openings
 import ./singers { label }
 
 fn night_with(written: Str) -> Rehearsal {
   var night = Rehearsal(openings.after(0))
-  for typed in written.words() {
-    call = Call.parse(:beginning, typed) else Call.parse(:ending, typed) else panic("not a call")
-    night.learn(call, :taught)
-  }
-
+  for call in calls_in(written) { night.learn(call, :taught) }
   night
 }
 

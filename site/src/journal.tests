@@ -1,7 +1,8 @@
 import test_tabs { BrowserTab, css, open_tab, wait }
 import ./grid_scrolling { Grids }
-import ./helpers { Ear, NoStrays, StillGrids, heard, journal_of, open_from, shown, teach }
+import ./helpers { Ear, NoStrays, StillGrids, heard, journal_of, shown, teach }
 import ./openings
+import ./save_helpers { damage, open_from, saved }
 import ./speaker { Speaker }
 import ./stray_presses { Clicks }
 import ./word_list
@@ -80,13 +81,9 @@ test "the journal's page size can be changed back after every morning has fitted
 
 const night_lost = "Only the night was lost"
 
-fn saved_in(tab: BrowserTab) -> Text {
-  tab.stored(:local, "season") else panic("nothing was saved")
-}
-
 test "an unsung night that can't be read starts again, and the journal and ladder are kept" {
   tab = open_from("CL", "AND", wins: 3)
-  damaged = saved_in(tab)
+  damaged = saved(tab, "season")
   expect tab.is_visible("Morning 4") and shown(tab, ".call") == "-ILL H-"
   expect tab.is_visible("20 lessons left")
   expect shown(tab, ".score.theirs") == "The Hoolocks 25 words to beat"
@@ -104,7 +101,7 @@ test "a sung night that can't be read keeps its result, and the next morning sta
   tab = open_tab("/")
   teach(tab, "B- -ILL -ACK -UNK")
   tab.click("Sing at sunrise")
-  tab.store(:local, "season", saved_in(tab).replace(`"minutes_left":48`, `"minutes_left":60`))
+  damage(tab, "season", `"minutes_left":48`, `"minutes_left":60`)
   tab.reload()
   expect tab.is_visible("Morning 2") and shown(tab, ".call") == "-IGHT L-"
   expect shown(tab, ".score.theirs") == "The Agiles 12 words to beat"
@@ -126,16 +123,16 @@ test "however the night is damaged, every result is kept, and no morning is sung
   (is_sung, arrival) = (each(false, true), Arrival.all[each(0..Arrival.all.size)])
   tab = open_tab("/")
   teach(tab, "B- -ILL -ACK -UNK")
-  older = saved_in(tab)
+  older = saved(tab, "season")
   for button in ["Sing at sunrise", "Skip to the end", "Next morning"] { tab.click(button) }
   teach(tab, "N-")
-  unsung = saved_in(tab)
+  unsung = saved(tab, "season")
   night = unsung[..unsung.size - 1].cut_text(`"night":`).1 else panic("no night was saved")
   if is_sung {
     for button in ["Sing at sunrise", "Sing anyway", "Skip to the end"] { tab.click(button) }
   }
 
-  (whole, results) = (saved_in(tab), journal_of(tab))
+  (whole, results) = (saved(tab, "season"), journal_of(tab))
   (morning, calls) = if is_sung { ("Morning 3", "-ING SW-") } else { ("Morning 2", "-IGHT L-") }
   for other_night in spoiled(night) {
     damaged = whole.replace(night, other_night)
@@ -158,7 +155,7 @@ test "however the night is damaged, every result is kept, and no morning is sung
 test "a tab that had read the night before it was damaged goes on with it" {
   tab = open_from("L", "IGHT", wins: 1)
   teach(tab, "N-")
-  tab.store(:local, "season", saved_in(tab).replace("57", "60"), is_heard: each(true, false))
+  damage(tab, "season", "57", "60", is_heard: each(true, false))
   teach(tab, "R-")
   tab.reload()
   expect shown(tab, ".word") == "LIGHT NIGHT RIGHT" and journal_of(tab) == "1 STAND Lars 9 6 won"
@@ -167,9 +164,9 @@ test "a tab that had read the night before it was damaged goes on with it" {
 test "two tabs that have lost the same night share the one that takes its place" {
   tab = open_from("CL", "AND", wins: 3)
   other = open_tab("/", browser: "other")
-  other.store(:local, "season", saved_in(tab))
+  other.store(:local, "season", saved(tab, "season"))
   teach(other, "B-")
-  tab.store(:local, "season", saved_in(other), is_heard: each(true, false))
+  tab.store(:local, "season", saved(other, "season"), is_heard: each(true, false))
   teach(tab, "S-")
   expect shown(tab, ".word") == "HILL BILL SILL" and tab.is_visible("Morning 4")
   expect tab.is_visible("18 lessons left") and tab.count(css("[role=alert]")) == 0

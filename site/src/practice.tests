@@ -1,4 +1,5 @@
-import ./calls { Call, Letters }
+import ./calls { Call, Letters, Part }
+import ./helpers { calls_in, gold_song }
 import ./improvising
 
 const b = Call { part: :beginning, letters: "B" }
@@ -31,12 +32,10 @@ test "an opening can be practiced once it's been sung, unless it's an unsung mor
 
 const ung = Call { part: :ending, letters: "UNG" }
 
-// STAND's perfect song of 72, which -UNG would fit too.
-const gold = Repertoire {
-  beginnings: ["ST", "L", "R", "S"],
-  endings: "AND ACK AG AID AKE ANK ASH ATE AVE AY ENT ICK ING INK OCK OW UCK UMP".words()
-    .list()
-    .filter_map(word => Letters.of(word)),
+const gold = Repertoire { beginnings: gold_letters(:beginning), endings: gold_letters(:ending) }
+
+fn gold_letters(part: Part) -> List<Letters> {
+  calls_in("ST- -AND {gold_song}").filter(call => call.part == part).map(call => call.letters)
 }
 
 fn built_on(song: Repertoire) -> Practice {

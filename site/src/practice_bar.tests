@@ -1,24 +1,15 @@
 import test_tabs { BrowserTab, css, open_tab, wait }
 import ./grid_scrolling { Grids }
 import ./helpers {
-  Ear, NoStrays, StillGrids, best_of, heard, journal_of, shown, sing, start_practice, teach,
-  teach_the_first_song,
+  Ear, NoStrays, StillGrids, best_of, gold_song, heard, journal_of, open_at_the_first_verdict,
+  see_the_kept_song, shown, sing, start_practice, teach,
 }
 import ./speaker { Speaker }
 import ./stray_presses { Clicks }
 
 with test_tabs, Speaker = Ear {}, Grids = StillGrids {}, Clicks = NoStrays {}
 
-fn open_at_the_first_verdict() -> BrowserTab {
-  tab = open_tab("/")
-  teach_the_first_song(tab)
-  sing(tab)
-  tab
-}
-
 fn hints_in(tab: BrowserTab) -> List<Text> { tab.texts(css(".hints p")) }
-
-const endings = "-ACK -AG -AID -AKE -ANK -ASH -ATE -AVE -AY -ENT -ICK -ING -INK -OCK -OW -UCK -UMP"
 
 test "four practices earn a tie, silver, gold and nothing, and leave the morning as it was" {
   set_time_limit(120s)
@@ -37,18 +28,19 @@ test "four practices earn a tie, silver, gold and nothing, and leave the morning
   expect heard(side: :theirs) == ""
   expect shown(tab, ".standing") == "Bronze 36 out of a perfect 72. Not a new best: yours is 36."
   expect hints_in(tab)[0] == "B- was most in the way. It kept out -AVE, -ICK and -OCK."
-  for button in ["Songbook", "See your song from STAND"] { tab.click(button) }
+  see_the_kept_song(tab)
   expect shown(tab, "dialog thead .call") == "-AND -ACK -AG -AKE -ASH -OW"
   tab.click("Close")
 
   tab.click("Try again")
-  teach(tab, "R- S- {endings}")
+  silver_song = gold_song.replace("L- ", "")
+  teach(tab, silver_song)
   sing(tab)
   expect shown(tab, ".standing") == "Silver 54 out of a perfect 72. A new best!"
   expect hints_in(tab)[1] == "Kiri: 1 beginning would have fitted: L-."
 
   tab.click("Try again")
-  teach(tab, "R- S- {endings} L-")
+  teach(tab, "{silver_song} L-")
   sing(tab)
   expect shown(tab, ".standing") == "Gold 72 out of a perfect 72. A new best!"
   expect hints_in(tab)[1..]

@@ -1,6 +1,7 @@
 import test_tabs { becomes_true, css }
 import ./grid_scrolling { Grids }
-import ./helpers { Ear, NoStrays, StillGrids, open_from, shown, teach }
+import ./helpers { Ear, NoStrays, StillGrids, shown, teach }
+import ./save_helpers { open_from }
 import ./speaker { Speaker }
 import ./stray_presses { Clicks }
 

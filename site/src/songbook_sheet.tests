@@ -1,8 +1,9 @@
-import test_tabs { css, open_blank_tab, open_tab, wait }
+import test_tabs { css, open_tab, wait }
 import ./grid_scrolling { Grids }
 import ./helpers {
   Ear, NoStrays, StillGrids, best_of, heard, shown, sing, teach, teach_the_first_song,
 }
+import ./save_helpers { open_season, written_result }
 import ./speaker { Speaker }
 import ./stray_presses { Clicks }
 
@@ -23,18 +24,8 @@ test "a new songbook has each opening in order, with its perfect score and no be
 
 test "a save from before the songbook counts by its scores, and its openings can be practiced" {
   scores = [9, 9, 25, 60, 53, 0, 9, 9, 9, 9, 9, 9, 9, 9]
-  results = List.filled_by(14, i => {
-    `{"opening":"$","rivals":"lar","ours":#,"theirs":6}`
-      .replace("$", openings.all[i].spelling())
-      .replace("#", "{scores[i]}")
-  })
-
-  night = `{"opening":{"beginning":"ST","ending":"AND"},"known":[`
-    + `{"part":"beginning","letters":"ST"},{"part":"ending","letters":"AND"}],`
-    + `"resting":[],"minutes_left":60}`
-  tab = open_blank_tab()
-  tab.store(:local, "season", `{"earlier":[` + results.join(",") + `],"night":` + night + "}")
-  tab.visit("/")
+  results = List.filled_by(14, i => written_result(openings.all[i].spelling(), scores[i]))
+  tab = open_season(results, openings.all[0])
   expect ["SWING", "HILL", "RAIN", "WAKE"].map(opening => best_of(tab, opening))
     == ["25 No medal Not kept", "60 Silver Not kept", "53 Bronze Not kept", "None No medal"]
 

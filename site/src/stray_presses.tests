@@ -1,7 +1,8 @@
 // The second half of a slow double tap, which lands on whatever has taken the button's place.
 import test_tabs { BoundingBox, BrowserTab, css, open_tab, wait }
 import ./grid_scrolling { Grids }
-import ./helpers { Ear, StillGrids, shown, sing, teach, teach_the_first_song }
+import ./helpers { Ear, StillGrids, shown, teach, teach_the_first_song }
+import ./save_helpers { put, saves_in }
 import ./speaker { Speaker }
 
 with test_tabs, Speaker = Ear {}, Grids = StillGrids {}
@@ -123,10 +124,6 @@ test "a stray tap on Sing anyway leaves the question open" {
   expect tab.is_visible("The sun is up")
 }
 
-const keys = ["season", "songbook", "practice"]
-
-fn saves_in(tab: BrowserTab) -> List<Text?> { keys.map(key => tab.stored(:local, key)) }
-
 // Returns the buttons that sing or improvise, and that nothing covers.
 fn costly_buttons(tab: BrowserTab) -> List<BoundingBox> {
   if tab.is_visible("Sing anyway") { return [tab.bounding_box("Sing anyway")] }
@@ -161,7 +158,7 @@ test "whichever button is pressed, a press in its place within 0.9 seconds costs
   start = saves_in(tab)
   var pressed = 0, traps = 0
   loop {
-    for i, key in keys { tab.store(:local, key, start[i], is_heard: false) }
+    put(tab, start, is_heard: false)
     tab.reload()
     for button in screen.path {
       tab.click(button)

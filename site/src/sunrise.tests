@@ -1,6 +1,7 @@
 import test_tabs { BrowserTab, becomes_true, css, open_tab, wait }
 import ./grid_scrolling { Grids }
-import ./helpers { Ear, NoStrays, StillGrids, heard, open_from, shown, teach }
+import ./helpers { Ear, NoStrays, StillGrids, heard, shown, teach }
+import ./save_helpers { damage, open_from }
 import ./speaker { Speaker }
 import ./stray_presses { Clicks }
 
@@ -95,9 +96,7 @@ fn open_with_result(ours: Int, theirs: Int) -> BrowserTab {
   tab = open_tab("/")
   teach(tab, "B- S- R- -ING")
   tab.click("Sing at sunrise")
-  saved = tab.stored(:local, "season") else panic("nothing was saved")
-  recorded = "\"ours\":{ours},\"theirs\":{theirs}"
-  tab.store(:local, "season", saved.replace(`"ours":8,"theirs":6`, recorded))
+  damage(tab, "season", `"ours":8,"theirs":6`, "\"ours\":{ours},\"theirs\":{theirs}")
   tab.reload()
   tab
 }

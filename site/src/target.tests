@@ -1,6 +1,7 @@
 import test_tabs { css, open_tab }
 import ./grid_scrolling { Grids }
-import ./helpers { Ear, NoStrays, StillGrids, open_from, shown }
+import ./helpers { Ear, NoStrays, StillGrids, shown }
+import ./save_helpers { open_from }
 import ./speaker { Speaker }
 import ./stray_presses { Clicks }
 

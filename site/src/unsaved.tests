@@ -2,15 +2,13 @@
 import test_tabs { BrowserTab, css, open_tab }
 import ./grid_scrolling { Grids }
 import ./helpers {
-  Ear, NoStrays, StillGrids, best_of, journal_of, shown, sing, start_practice, teach,
+  Ear, NoStrays, StillGrids, alerts, best_of, build, journal_of, shown, sing, start_practice, teach,
   teach_the_first_song,
 }
 import ./speaker { Speaker }
 import ./stray_presses { Clicks }
 
 with test_tabs, Speaker = Ear {}, Grids = StillGrids {}, Clicks = NoStrays {}
-
-const build = "Build on this song"
 
 // Opens the verdict of a win of 36 to 6 that couldn't be saved, though there's room now.
 fn open_with_an_unsaved_win() -> BrowserTab {
@@ -87,7 +85,7 @@ test "an unsaved win gives way to another tab's result, and its song is kept" {
   if calls == "CL-" { teach(other, calls) } else { other.click(calls) }
   sing(other)
   tab.click(build)
-  expect shown(tab, "[role=alert]") == replaced
+  expect alerts(tab) == replaced
   teach(tab, "-ANK")
   expect tab.count(css("[role=alert]")) == 0
 
