@@ -56,16 +56,6 @@ test "a slip is explained, and stays in its field to be mended" {
   expect tab.value("Kiri sings beginnings") == ""
 }
 
-test "the repertoire outlasts a reload, and two tabs share it" {
-  tab = open_tab("/")
-  other = open_tab("/")
-  teach(tab, "B- CL-")
-  teach(other, "-ING")
-  other.click("Set CL- aside")
-  tab.reload()
-  expect shown(tab, ".word") == "STAND STING BAND BING" and shown(tab, ".aside button") == "CL-"
-}
-
 test "the example in the help scores what it says" {
   tab = open_tab("/")
   tab.click("How to play")

@@ -2,11 +2,7 @@
 import json
 import test_tabs { BrowserTab, css, open_tab, wait }
 import ./grid_scrolling { Grids }
-import ./helpers {
-  Ear, NoStrays, StillGrids, alerts, best_of, build, build_on_the_kept_song, gold_song, journal_of,
-  open_at_the_first_verdict, progress, see_the_kept_song, shown, sing, start_practice, teach,
-  teach_the_first_song,
-}
+import ./helpers { Ear, NoStrays, StillGrids, alerts, best_of, build, build_on_the_kept_song, gold_song, journal_of, open_at_the_first_verdict, progress, see_the_kept_song, shown, sing, start_practice, teach, teach_the_first_song }
 import ./improvising { fitting_calls }
 import ./openings { Opening }
 import ./repertoire { Repertoire }

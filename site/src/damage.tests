@@ -1,10 +1,7 @@
 // Damage to one of the three saves, and what the page keeps and says.
 import test_tabs { BrowserTab, css, open_tab }
 import ./grid_scrolling { Grids }
-import ./helpers {
-  Ear, NoStrays, StillGrids, alerts, best_of, build_on_the_kept_song, calls_in, gold_song,
-  journal_of, open_at_the_first_verdict, see_the_kept_song, shown, sing, start_practice, teach,
-}
+import ./helpers { Ear, NoStrays, StillGrids, alerts, best_of, build_on_the_kept_song, calls_in, gold_song, journal_of, open_at_the_first_verdict, see_the_kept_song, shown, sing, start_practice, teach }
 import ./openings
 import ./save_helpers { damage, open_from, saved, written_night, written_practice }
 import ./speaker { Speaker }

@@ -43,6 +43,13 @@ pub fn sing(tab: BrowserTab) {
   tab.click("Skip to the end")
 }
 
+// Sings a song that isn't ahead, and goes on to the next morning.
+pub fn lose_a_morning(tab: BrowserTab) {
+  for button in ["Sing at sunrise", "Sing anyway", "Skip to the end", "Next morning"] {
+    tab.click(button)
+  }
+}
+
 // Opens the verdict of morning 1, which the first song has won by 36 to 6.
 pub fn open_at_the_first_verdict() -> BrowserTab {
   tab = open_tab("/")

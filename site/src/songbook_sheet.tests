@@ -1,8 +1,6 @@
 import test_tabs { css, open_tab, wait }
 import ./grid_scrolling { Grids }
-import ./helpers {
-  Ear, NoStrays, StillGrids, best_of, heard, shown, sing, teach, teach_the_first_song,
-}
+import ./helpers { Ear, NoStrays, StillGrids, best_of, heard, shown, sing, teach, teach_the_first_song }
 import ./save_helpers { open_season, written_result }
 import ./speaker { Speaker }
 import ./stray_presses { Clicks }

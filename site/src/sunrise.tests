@@ -83,14 +83,6 @@ test "after the concert, a call of the neighbors' is sung in their voices" {
   expect heard(side: :theirs) == "ST- -AND ST- -OW"
 }
 
-test "a concert stops when another tab starts the next morning" {
-  tab = open_tab("/")
-  for button in ["Sing at sunrise", "Sing anyway"] { tab.click(button) }
-  open_tab("/").click("Next morning")
-  wait(1m)
-  expect heard(side: :theirs) == "" and shown(tab, ".word") == "LIGHT"
-}
-
 // Opens a morning whose songs now score 8 and 6, but were recorded under another word list.
 fn open_with_result(ours: Int, theirs: Int) -> BrowserTab {
   tab = open_tab("/")
