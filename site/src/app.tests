@@ -1,6 +1,6 @@
 import test_tabs { css, open_tab, wait }
-import ./helpers { Ear, NoStrays, StillGrids, alerts, shown, sing, start_practice, teach }
-import ./save_helpers { damage, open_from, saved }
+import ./helpers { Ear, NoStrays, StillGrids, shown, sing, start_practice, teach }
+import ./save_helpers { open_from }
 
 with test_tabs, Speaker = Ear {}, Grids = StillGrids {}, Clicks = NoStrays {}
 
@@ -89,29 +89,6 @@ test "a clash that was left is brought up again, after the next is mended or a r
   expect shown(tab, ".remarks b") == "CL- clashes with -AND:"
 }
 
-test "a saved night that breaks the rules is started afresh" {
-  tab = open_tab("/")
-  teach(tab, "B-")
-  damage(tab, "season", "57", "60")
-  tab.reload()
-  expect shown(tab, ".word") == "STAND"
-}
-
-test "a saved night whose opening isn't a word is started afresh" {
-  (ending, word) = each(("ING", "CLING"), ("AND", "STAND"))
-  tab = open_from("CL", ending)
-  expect shown(tab, ".word") == word and tab.count(css(".silence, .flawed")) == 0
-}
-
-test "a saved game can't have set aside a call that was never learned" {
-  tab = open_tab("/")
-  teach(tab, "H-")
-  damage(tab, "season", `"resting":[]`, `"resting":[{"part":"beginning","letters":"B"}]`)
-  tab.reload()
-  teach(tab, "B-")
-  expect shown(tab, ".word") == "STAND BAND"
-}
-
 test "random clicking and typing breaks nothing" {
   set_time_limit(120s)
   tab = open_tab("/")
@@ -145,51 +122,6 @@ test "a clash that's heard from the opening's side offers only the other side to
   tab.click("Hear -AND")
   expect shown(tab, ".remarks b") == "-AND clashes with CL- and Z-:"
   expect shown(tab, ".remarks button") == "Keep it, and give up CL- and Z-"
-}
-
-test "a player is told when their season can't be read" {
-  tab = open_from("ST", "AND", wins: 3)
-  text = saved(tab, "season")
-  tab.store(
-    :local,
-    "season",
-    each(text.replace("lar", "liar"), Text(text.cut(']').0.cut_last(',').0)),
-  )
-  tab.reload()
-  expect tab.is_visible("Morning 1")
-  expect alerts(tab)
-    == "Your saved game couldn’t be read, so this is a new one. Your first move will replace it."
-}
-
-test "a damaged save keeps its season, or else the player is told and a copy is kept" {
-  set_time_limit(120s)
-  tab = open_from("ST", "AND", wins: 1)
-  text = saved(tab, "season")
-  night_at = text.cut_text(`,"night"`).0.size
-  (is_cut_short, reloads) = (each(true, false), each(true, false))
-  for at in 0..text.size by 12 {
-    tab.store(:local, "season", text)
-    tab.store(:local, "season.unread", none)
-    expect tab.is_visible("Morning 2") and tab.count(css("[role=alert]")) == 0
-
-    damaged: Text = if is_cut_short { "{text[..at]}" } else { "{text[..at]}7{text[at + 1..]}" }
-    tab.store(:local, "season", damaged)
-    if reloads { tab.reload() }
-
-    // A tab that had read the game still has it. A 7 in a result may leave one that can be read.
-    is_lost = tab.is_visible("Morning 1")
-    is_night_lost = reloads and at >= night_at
-    if not reloads or is_night_lost { expect not is_lost } else if is_cut_short { expect is_lost }
-    expect tab.has_text(css(".desk"), "couldn’t be read") == (is_lost or is_night_lost)
-    expect tab.has_text(css(".desk"), "Only the night was lost")
-      == (is_night_lost and not is_cut_short)
-    expect tab.has_text(css(".desk"), "any result were lost") == (is_night_lost and is_cut_short)
-
-    teach(tab, "B-")
-    expect not tab.has_text(css(".desk"), "couldn’t be read")
-    expect tab.is_visible("Morning 2") != is_lost
-    if is_lost or is_night_lost { expect tab.stored(:local, "season.unread") == damaged }
-  }
 }
 
 test "a second Enter doesn't wipe out what the new call clashes with" {

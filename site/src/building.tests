@@ -2,7 +2,11 @@
 import json
 import test_tabs { BrowserTab, css, open_tab, wait }
 import ./grid_scrolling { Grids }
-import ./helpers { Ear, NoStrays, StillGrids, alerts, best_of, build, build_on_the_kept_song, gold_song, journal_of, open_at_the_first_verdict, progress, see_the_kept_song, shown, sing, start_practice, teach, teach_the_first_song }
+import ./helpers {
+  Ear, NoStrays, StillGrids, alerts, best_of, build, build_on_the_kept_song, calls_in, gold_song,
+  journal_of, open_at_the_first_verdict, progress, see_the_kept_song, shown, sing, start_practice,
+  teach, teach_the_first_song,
+}
 import ./improvising { fitting_calls }
 import ./openings { Opening }
 import ./repertoire { Repertoire }
@@ -275,6 +279,16 @@ test "on a phone, a double tap on Skip doesn't land on the button" {
       and not tab.overflows_horizontally(css("html"))
     tab.click(build)
   }
+}
+
+test "a practice that was saved before songs could be built on still opens" {
+  tab = open_from("L", "IGHT", wins: 1)
+  (added, resting) = (calls_in("-OW R-"), calls_in("R-"))
+  night = written_night(openings.after(0), added: added, resting: resting, minutes_left: 54)
+  tab.store(:local, "practice", written_practice(night))
+  tab.reload()
+  expect alerts(tab) == "" and tab.is_visible("18 lessons left")
+  expect shown(tab, ".word") == "STAND STOW" and shown(tab, ".aside button") == "R-"
 }
 
 // Opens a bare morning's verdict, as it was saved before a song could be full. The opening's kept

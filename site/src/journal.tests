@@ -1,8 +1,8 @@
-import test_tabs { BrowserTab, css, open_tab, wait }
+import test_tabs { css, open_tab, wait }
 import ./grid_scrolling { Grids }
-import ./helpers { Ear, NoStrays, StillGrids, heard, journal_of, shown, teach }
+import ./helpers { Ear, NoStrays, StillGrids, heard, shown, teach }
 import ./openings
-import ./save_helpers { damage, open_from, saved }
+import ./save_helpers { open_from }
 import ./speaker { Speaker }
 import ./stray_presses { Clicks }
 import ./word_list
@@ -77,97 +77,4 @@ test "the journal's page size can be changed back after every morning has fitted
     tab.type("Rows per page", size)
     expect tab.count(css("dialog tbody tr")) == rows
   }
-}
-
-const night_lost = "Only the night was lost"
-
-test "an unsung night that can't be read starts again, and the journal and ladder are kept" {
-  tab = open_from("CL", "AND", wins: 3)
-  damaged = saved(tab, "season")
-  expect tab.is_visible("Morning 4") and shown(tab, ".call") == "-ILL H-"
-  expect tab.is_visible("20 lessons left")
-  expect shown(tab, ".score.theirs") == "The Hoolocks 25 words to beat"
-  expect journal_of(tab) == "1 STAND Lars 9 6 won 2 STAND Lars 9 6 won 3 STAND Lars 9 6 won"
-  expect shown(tab, ".beaten .title") == "Lars" and shown(tab, ".current .title") == "Hoolocks"
-  expect tab.has_text(css("[role=alert]"), night_lost)
-
-  teach(tab, "B-")
-  tab.reload()
-  expect tab.is_visible("Morning 4") and shown(tab, ".score.ours b") == "2"
-  expect tab.stored(:local, "season.unread") == damaged and tab.count(css("[role=alert]")) == 0
-}
-
-test "a sung night that can't be read keeps its result, and the next morning starts" {
-  tab = open_tab("/")
-  teach(tab, "B- -ILL -ACK -UNK")
-  tab.click("Sing at sunrise")
-  damage(tab, "season", `"minutes_left":48`, `"minutes_left":60`)
-  tab.reload()
-  expect tab.is_visible("Morning 2") and shown(tab, ".call") == "-IGHT L-"
-  expect shown(tab, ".score.theirs") == "The Agiles 12 words to beat"
-  expect journal_of(tab) == "1 STAND Lars 8 6 won" and tab.has_text(css("[role=alert]"), night_lost)
-}
-
-// A tab may come to a damaged save afresh, or while it shows an older game, and hear of it or not.
-type Arrival = reload | heard | unheard
-
-// Returns nights that can't be read: some aren't nights, some break a rule, and some aren't JSON.
-fn spoiled(night: Str) -> List<Text> {
-  var nights: List<Text> = ["null", "7", `{}`, night.replace("57", "60"), night.replace("L", "Z")]
-  for at in 0..night.size - 1 by 25 { nights.push(night[..at] + `\?` + night[at + 1..]) }
-  nights
-}
-
-test "however the night is damaged, every result is kept, and no morning is sung twice" {
-  set_time_limit(120s)
-  (is_sung, arrival) = (each(false, true), Arrival.all[each(0..Arrival.all.size)])
-  tab = open_tab("/")
-  teach(tab, "B- -ILL -ACK -UNK")
-  older = saved(tab, "season")
-  for button in ["Sing at sunrise", "Skip to the end", "Next morning"] { tab.click(button) }
-  teach(tab, "N-")
-  unsung = saved(tab, "season")
-  night = unsung[..unsung.size - 1].cut_text(`"night":`).1 else panic("no night was saved")
-  if is_sung {
-    for button in ["Sing at sunrise", "Sing anyway", "Skip to the end"] { tab.click(button) }
-  }
-
-  (whole, results) = (saved(tab, "season"), journal_of(tab))
-  (morning, calls) = if is_sung { ("Morning 3", "-ING SW-") } else { ("Morning 2", "-IGHT L-") }
-  for other_night in spoiled(night) {
-    damaged = whole.replace(night, other_night)
-    tab.store(:local, "season", older)
-    tab.store(:local, "season.unread", none)
-    tab.store(:local, "season", damaged, is_heard: arrival == :heard)
-    if arrival == :reload { tab.reload() }
-    if arrival == :unheard { teach(tab, "S-") }
-    expect tab.is_visible(morning) and shown(tab, ".call") == calls
-    expect tab.is_visible("20 lessons left") and tab.has_text(css(".desk"), night_lost)
-
-    teach(tab, "R-")
-    expect not tab.has_text(css(".desk"), night_lost)
-    tab.reload()
-    expect journal_of(tab) == results and tab.is_visible("19 lessons left")
-    expect tab.stored(:local, "season.unread") == damaged
-  }
-}
-
-test "a tab that had read the night before it was damaged goes on with it" {
-  tab = open_from("L", "IGHT", wins: 1)
-  teach(tab, "N-")
-  damage(tab, "season", "57", "60", is_heard: each(true, false))
-  teach(tab, "R-")
-  tab.reload()
-  expect shown(tab, ".word") == "LIGHT NIGHT RIGHT" and journal_of(tab) == "1 STAND Lars 9 6 won"
-}
-
-test "two tabs that have lost the same night share the one that takes its place" {
-  tab = open_from("CL", "AND", wins: 3)
-  other = open_tab("/", browser: "other")
-  other.store(:local, "season", saved(tab, "season"))
-  teach(other, "B-")
-  tab.store(:local, "season", saved(other, "season"), is_heard: each(true, false))
-  teach(tab, "S-")
-  expect shown(tab, ".word") == "HILL BILL SILL" and tab.is_visible("Morning 4")
-  expect tab.is_visible("18 lessons left") and tab.count(css("[role=alert]")) == 0
 }

@@ -1,7 +1,10 @@
 // Moves that are made while the browser's storage is full, and saved once there's room.
 import test_tabs { BrowserTab, css, open_tab }
 import ./grid_scrolling { Grids }
-import ./helpers { Ear, NoStrays, StillGrids, alerts, best_of, build, journal_of, shown, sing, start_practice, teach, teach_the_first_song }
+import ./helpers {
+  Ear, NoStrays, StillGrids, alerts, best_of, build, journal_of, shown, sing, start_practice, teach,
+  teach_the_first_song,
+}
 import ./speaker { Speaker }
 import ./stray_presses { Clicks }
 
@@ -16,6 +19,17 @@ fn open_with_an_unsaved_win() -> BrowserTab {
   tab.click("Dismiss")
   tab.set_storage_full(false)
   tab
+}
+
+test "while nothing can be saved, the songbook and practice still work" {
+  tab = open_tab("/")
+  tab.set_storage_full(true)
+  sing(tab)
+  start_practice(tab, "STAND")
+  teach(tab, "B-")
+  sing(tab)
+  tab.click("Back to the morning")
+  expect best_of(tab, "STAND") == "2 No medal See" and journal_of(tab) == "1 STAND Lars 1 6 lost"
 }
 
 test "a win that couldn't be saved is saved by a move in practice" {
