@@ -4,8 +4,8 @@ import test_tabs { BrowserTab, css, open_tab, wait }
 import ./grid_scrolling { Grids }
 import ./helpers {
   Ear, NoStrays, StillGrids, alerts, best_of, build, build_on_the_kept_song, calls_in, gold_song,
-  journal_of, open_at_the_first_verdict, progress, see_the_kept_song, shown, sing, start_practice,
-  teach, teach_the_first_song,
+  journal_of, open_a_full_practice, open_at_the_first_verdict, progress, see_the_kept_song, shown,
+  sing, start_practice, teach, teach_the_first_song,
 }
 import ./improvising { fitting_calls }
 import ./openings { Opening }
@@ -158,6 +158,21 @@ test "a gold song is full, and is offered no call until one is set aside" {
   tab.click("Set -OW aside")
   sing(tab)
   expect shown(tab, ".standing").starts_with("Silver 68 ") and tab.count(css(".full")) == 0
+}
+
+test "a full song refuses each call for its own reason, and never blames another tab" {
+  set_time_limit(120s)
+  tab = open_a_full_practice()
+  expect shown(tab, ".finale span") == "Your best is perfect already."
+  for (typed, remark) in [
+    ("-UMP", "Mali already knows -UMP. That took no time."),
+    ("b4", "A call is 1 to 5 letters, from A to Z. That took no time."),
+    ("-UNG", full),
+  ] {
+    teach(tab, typed)
+    expect shown(tab, ".remarks p") == remark and progress(tab) == "72 with 20 lessons left"
+    expect not tab.screen().contains("Another tab")
+  }
 }
 
 test "a kept song is built into gold across a reload, while the next morning waits" {

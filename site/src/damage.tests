@@ -4,7 +4,8 @@ import test_tabs { BrowserTab, css, open_tab }
 import ./grid_scrolling { Grids }
 import ./helpers {
   Ear, NoStrays, StillGrids, alerts, best_of, build_on_the_kept_song, gold_song, journal_of,
-  open_at_the_first_verdict, see_the_kept_song, shown, sing, start_practice, teach,
+  lose_a_morning, open_a_full_practice, open_at_a_better_practice, open_at_the_first_verdict,
+  progress, see_the_kept_song, shown, sing, start_practice, teach,
 }
 import ./save_helpers { damage, open_from, saved }
 import ./speaker { Speaker }
@@ -202,6 +203,15 @@ test "a result whose name is misspelled isn't taken for an unsung morning" {
   expect_morning_2_afresh(tab)
 }
 
+test "a season that's cut short between two results ends there, and keeps the later one's best" {
+  tab = open_at_the_first_verdict()
+  tab.click("Next morning")
+  lose_a_morning(tab)
+  replace_the_end(tab, `,{"opening":"LIGHT"`, "")
+  expect best_of(tab, "LIGHT") == "1 No medal See"
+  expect_morning_2_afresh(tab)
+}
+
 test "a season that's cut short in an earlier result starts afresh" {
   tab = open_after_a_win()
   replace_the_end(tab, `,"ours":36`, "")
@@ -271,6 +281,36 @@ test "a damaged kept song costs only itself, and the page says so before it's re
   teach(tab, "N-")
   tab.reload()
   expect alerts(tab) == "" and best_of(tab, "STAND") == "72 Gold Not kept"
+}
+
+test "a kept song that doesn't match its score is lost with it, and the one that it beat is back" {
+  tab = open_at_a_better_practice()
+  for button in ["Back to the morning", "Next morning"] { tab.click(button) }
+  damage(tab, "songbook", `"score":42`, `"score":48`)
+  tab.reload()
+  expect alerts(tab)
+    == "A kept song from STAND didn’t match its score, so it was lost, and your best may be lower."
+  expect best_of(tab, "STAND") == "36 Bronze See"
+  see_the_kept_song(tab)
+  expect tab.count(css("dialog .word")) == 36
+  tab.click("Close")
+
+  teach(tab, "B-")
+  expect alerts(tab) == ""
+  tab.reload()
+  expect alerts(tab) == ""
+}
+
+test "a press that finds a loss does nothing, and a full song still says that it's full" {
+  set_time_limit(120s)
+  tab = open_a_full_practice()
+  tab.store(:local, "songbook", "?", is_heard: false)
+  is_lesson = each(true, false)
+  if is_lesson { teach(tab, "-UNG") } else { tab.click("Set -UMP aside") }
+  expect shown(tab, ".remarks p")
+    .starts_with(if is_lesson { "The song is full" } else { "Another tab" })
+  expect alerts(tab).starts_with("Part of your songbook couldn’t be read")
+  expect progress(tab) == "72 with 20 lessons left" and saved(tab, "songbook") == "?"
 }
 
 test "a songbook that can't be read at all starts again from the results" {
@@ -344,4 +384,15 @@ test "a damaged practice that built on a song costs neither that song nor the mo
   tab.reload()
   expect alerts(tab) == practice_lost and best_of(tab, "STAND") == "72 Gold See"
   expect_the_morning(tab)
+}
+
+test "if all three saves are damaged, the page tells of each loss in turn" {
+  tab = open_at_a_better_practice()
+  for key in ["season", "songbook", "practice"] { tab.store(:local, key, "?") }
+  tab.reload()
+  expect tab.texts(css("[role=alert]")) == [
+    "Your saved game couldn’t be read, so this is a new one. Your first move will replace it.",
+    practice_lost,
+    "Part of your songbook couldn’t be read, so a song or a score from practice may have been lost.",
+  ]
 }

@@ -58,6 +58,24 @@ pub fn open_at_the_first_verdict() -> BrowserTab {
   tab
 }
 
+// Opens the verdict of a practice that has built on the first song with -ANK, for 42.
+pub fn open_at_a_better_practice() -> BrowserTab {
+  tab = open_at_the_first_verdict()
+  tab.click(build)
+  teach(tab, "-ANK")
+  sing(tab)
+  tab
+}
+
+// Opens a practice that builds on the gold song, and so is full with 20 lessons left.
+pub fn open_a_full_practice() -> BrowserTab {
+  tab = open_tab("/")
+  teach(tab, gold_song)
+  sing(tab)
+  tab.click(build)
+  tab
+}
+
 // Returns the text of everything that matches a selector, with spaces between.
 pub fn shown(tab: BrowserTab, selector: Str) -> Text { tab.texts(css(selector)).join(" ") }
 

@@ -1,6 +1,9 @@
 import test_tabs { css, open_tab, wait }
 import ./grid_scrolling { Grids }
-import ./helpers { Ear, NoStrays, StillGrids, best_of, heard, shown, sing, teach, teach_the_first_song }
+import ./helpers {
+  Ear, NoStrays, StillGrids, best_of, heard, open_at_a_better_practice, see_the_kept_song, shown,
+  sing, teach, teach_the_first_song,
+}
 import ./save_helpers { open_season, written_result }
 import ./speaker { Speaker }
 import ./stray_presses { Clicks }
@@ -55,6 +58,15 @@ test "the songbook waits for the verdict, and then has the song to see and to he
   wait(1m)
   expect heard().replace("- -", "") == shown(tab, "dialog .word") and heard(side: :theirs) == ""
   expect Set.of(tab.texts(css("dialog .word"))).size == 36 and tab.is_visible("Play")
+}
+
+test "a practice's best is in the songbook and not the journal, and its song says if it's muted" {
+  tab = open_at_a_better_practice()
+  tab.click("Journal")
+  expect tab.is_visible("Your best score is 36, on morning 1.")
+  for button in ["Close", "Mute"] { tab.click(button) }
+  see_the_kept_song(tab)
+  expect shown(tab, "dialog p") == "42 words, 6 by 7. The sound is muted."
 }
 
 test "during a concert, the songbook has the song that's about to be beaten" {

@@ -1,6 +1,8 @@
 import test_tabs { BrowserTab, becomes_true, css, open_tab, wait }
 import ./grid_scrolling { Grids }
-import ./helpers { Ear, NoStrays, StillGrids, heard, shown, teach }
+import ./helpers {
+  Ear, NoStrays, StillGrids, best_of, build, heard, shown, sing, start_practice, teach,
+}
 import ./save_helpers { damage, open_from }
 import ./speaker { Speaker }
 import ./stray_presses { Clicks }
@@ -105,6 +107,22 @@ test "the scoreboard agrees with the recorded result, or else the page gives tha
   agrees = shown(tab, ".score b") == "{ours} {theirs}"
   expect tab.has_text(css(".verdict"), "The word list has changed") != agrees
   expect agrees or tab.has_text(css(".verdict"), "The result stands at {ours} to {theirs},")
+}
+
+test "a practice that scored nothing for a word that's since been listed keeps its result" {
+  tab = open_tab("/")
+  sing(tab)
+  start_practice(tab, "STAND")
+  teach(tab, "CL-")
+  sing(tab)
+  damage(tab, "practice", `"CL"`, `"BL"`)
+  tab.reload()
+  expect shown(tab, ".score.ours b") == "2" and shown(tab, ".verdict h2") == "0 words in practice"
+  expect tab.is_visible(
+    "The word list has changed since this was sung, and the grid follows the new list."
+  )
+  expect tab.count(css(".hints")) == 0 and not tab.is_visible(build)
+  expect best_of(tab, "STAND") == "1 No medal See"
 }
 
 test "the ladder doesn't tick a win until the verdict" {
