@@ -98,9 +98,9 @@ pub live night_id = if @practicing is some(it) {
 }
 
 // Today's result is recorded before the first note, but isn't told until the verdict.
-live is_morning_concert = stage.concert_so_far is not none and not @is_practice
+live is_morning_concert = stage.is_concert and not @is_practice
 pub live told_duels = if @is_morning_concert { @current.earlier } else { @duels }
-pub live told_book = if stage.concert_so_far is none { @book } else { @book.without(@night_id) }
+pub live told_book = if stage.is_concert { @book.without(@night_id) } else { @book }
 
 pub live best = @told_book.best_score(@night.opening.spelling())
 
@@ -177,17 +177,7 @@ fn introduce(call: Call) {
 
 pub fn try_out(call: Call) {
   @remark = :about(call)
-  hear(:ours, call)
-}
-
-pub fn hear(side: Side, call: Call) { stage.sing(duet.tryout(side, song_of(side), call)) }
-
-pub fn hear_kept(song: Repertoire, call: Call) {
-  stage.sing(duet.tryout(:ours, song, call), is_kept: true)
-}
-
-pub fn recite(song: Repertoire) {
-  stage.sing(duet.concert(song, repertoire.silent).map(turn => turn.beats()), is_kept: true)
+  stage.try_out(:ours, @song, call)
 }
 
 pub fn sing() {
@@ -209,13 +199,7 @@ pub fn sing() {
 
   if not has_sung { return }
   save_the_songs()
-  give_concert()
-}
-
-pub fn give_concert() {
-  // On a phone, the gibbons may have been scrolled out of sight.
-  Window.scroll_to("top")
-  stage.sing(duet.concert(@song, @their_song).map(turn => turn.beats()), is_concert: true)
+  stage.give_concert(@song, @their_song)
 }
 
 pub fn start_next_morning() {

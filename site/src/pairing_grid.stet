@@ -10,7 +10,7 @@ import ./sonogram { Sonogram }
 import ./stage
 
 task follow_the_song {
-  run while stage.concert_so_far is not none or stage.is_from_songbook
+  run while stage.is_concert or stage.is_recital
   restart on stage.beat?.turn
 
   if stage.beat is some(beat) {
@@ -20,7 +20,7 @@ task follow_the_song {
 
 // Returns the grid that has a turn which is being sung.
 fn grid_for(turn: Turn) -> Grid {
-  if stage.is_from_songbook { :kept } else if turn.side == :ours { :ours } else { :theirs }
+  if stage.is_recital { :kept } else if turn.side == :ours { :ours } else { :theirs }
 }
 
 table side_of(grid: Grid) -> Side {
@@ -74,15 +74,15 @@ view CallTile(grid: Grid, song: Repertoire, call: Call) {
   live is_rehearsing = grid != :kept and not game.is_sung
 
   fn hear() {
-    if grid == :kept { return game.hear_kept(song, call) }
-    if @is_rehearsing { game.try_out(call) } else { game.hear(side_of(grid), call) }
+    if grid == :kept { return stage.recite_call(song, call) }
+    if @is_rehearsing { game.try_out(call) } else { stage.try_out(side_of(grid), song, call) }
   }
 
   <div class="tile {call.part.name}" class.clashing={not song.clashes(call).is_empty()}>
     <button
       class="plain call"
       aria-label="Hear {label(call)}"
-      disabled={stage.concert_so_far is not none}
+      disabled={stage.is_concert}
       on.click={hear()}
     >
       {label(call)}<Sonogram call={call}/>
@@ -105,7 +105,7 @@ view Cell(grid: Grid, turn: Turn) {
   <td
     class={if @works { "word" } else { "silence" }}
     class.sounding={stage.beat?.turn == turn and grid_for(turn) == grid}
-    class.unsung={grid != :kept and stage.concert_so_far is some(sung) and not sung.has(turn)}
+    class.unsung={grid != :kept and stage.performance is some(:concert(sung)) and not sung.has(turn)}
   >
     if @works {
       {turn.pairing.spelling()}

@@ -7,7 +7,7 @@ import ./repertoire { Repertoire }
 import ./stage
 
 pub view PracticeBar() {
-  live has_verdict = game.is_sung and stage.concert_so_far is none
+  live has_verdict = game.is_sung and not stage.is_concert
 
   <div class="row practice">
     <p>

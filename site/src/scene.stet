@@ -21,7 +21,7 @@ live company: Text = if game.is_practice {
 }
 
 fn mood_of(side: Side) -> Mood {
-  if stage.sing.running { return :calm }
+  if stage.is_singing { return :calm }
   duel = game.duel else return if game.song_of(side).is_flawless() { :calm } else { :awkward }
   match duel.outcome() {
     :won => if side == :ours { :proud } else { :glum }

@@ -24,7 +24,7 @@ pub view Scoreboard() {
 
 view Score(side: Side, name: Str) {
   live song = game.song_of(side)
-  live points = if stage.concert_so_far is some(sung) {
+  live points = if stage.performance is some(:concert(sung)) {
     duet.tally(sung, side)
   } else {
     @song.score()
@@ -33,7 +33,7 @@ view Score(side: Side, name: Str) {
   <p class="score {side.name}">
     <span>{name}</span>
     <b>"{@points}"</b>
-    if stage.concert_so_far is not none {
+    if stage.is_concert {
       <small>"words so far"</small>
     } else if not @song.is_flawless() {
       <small class="flawed">{@song.silences().with_noun("silence", "silences")}</small>

@@ -50,7 +50,7 @@ fn reason_not_to_build(opening: Pairing, song: Repertoire) -> Text? {
     return "You can’t build on this song until {opening.spelling()} can be practiced. {explain(obstacle)}"
   }
 
-  if stage.concert_so_far is not none { return "You can build on this song after the verdict." }
+  if stage.is_concert { return "You can build on this song after the verdict." }
   if Practice.building_on("", opening, song) is not none { return none }
   "You can’t build on this song, since no night from {opening.spelling()} could have sung it."
 }
@@ -59,7 +59,7 @@ pub view SongbookSheet(on.close) {
   var chosen: Pairing? = none
 
   fn put_away() {
-    if stage.is_from_songbook { stage.hush() }
+    if stage.is_recital { stage.hush() }
     @chosen = none
   }
 
@@ -148,10 +148,10 @@ view KeptSong(opening: Pairing, song: Repertoire, on.back, on.build) {
     <button on.click={on.back()}><Icon name={icons.arrow_left}/>"All openings"</button>
     <button
       class="primary"
-      disabled={stage.concert_so_far is not none}
-      on.click={if stage.is_from_songbook { stage.hush() } else { game.recite(song) }}
+      disabled={stage.is_concert}
+      on.click={if stage.is_recital { stage.hush() } else { stage.recite(song) }}
     >
-      if stage.is_from_songbook {
+      if stage.is_recital {
         <Icon name={icons.square}/>"Stop"
       } else {
         <Icon name={icons.play}/>"Play"

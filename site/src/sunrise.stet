@@ -8,7 +8,7 @@ import ./season { Duel }
 import ./stage
 
 pub view Sunrise(duel: Duel) {
-  live is_singing = stage.concert_so_far is not none
+  live is_singing = stage.is_concert
   live is_outdated = duel.ours != game.song.score() or duel.theirs != game.their_song.score()
 
   <div class="verdict" class.won={not @is_singing and duel.outcome() == :won} tabindex="-1">
@@ -33,7 +33,9 @@ pub view Sunrise(duel: Duel) {
       if @is_singing {
         <Skip/>
       } else {
-        <button on.click={game.give_concert()}><Icon name={icons.repeat}/>"Encore"</button>
+        <button on.click={stage.give_concert(game.song, game.their_song)}>
+          <Icon name={icons.repeat}/>"Encore"
+        </button>
         <button class="primary" on.click={game.start_next_morning()}>
           "Next morning"<Icon name={icons.arrow_right}/>
         </button>
@@ -54,7 +56,7 @@ pub view Sunrise(duel: Duel) {
 }
 
 pub view PracticeSunrise(score: Size) {
-  live is_singing = stage.concert_so_far is not none
+  live is_singing = stage.is_concert
 
   <div class="verdict" tabindex="-1">
     <div role="status">
