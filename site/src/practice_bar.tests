@@ -1,6 +1,9 @@
 import test_tabs { BrowserTab, css, open_tab, wait }
 import ./grid_scrolling { Grids }
-import ./helpers { Ear, NoStrays, StillGrids, best_of, gold_song, heard, journal_of, open_at_the_first_verdict, see_the_kept_song, shown, sing, start_practice, teach }
+import ./helpers {
+  Ear, NoStrays, StillGrids, best_of, gold_song, heard, journal_of, open_at_the_first_verdict,
+  see_the_kept_song, shown, sing, start_practice, teach,
+}
 import ./speaker { Speaker }
 import ./stray_presses { Clicks }
 

@@ -8,42 +8,34 @@ import ./season { Duel }
 import ./stage
 
 pub view Sunrise(duel: Duel) {
-  live is_singing = stage.is_concert
   live is_outdated = duel.ours != game.song.score() or duel.theirs != game.their_song.score()
 
-  <div class="verdict" class.won={not @is_singing and duel.outcome() == :won} tabindex="-1">
-    <div role="status">
-      if @is_singing {
-        <h2>"The sun is up"</h2>
-        <p>"The two pairs trade verses until every pairing has been sung."</p>
-      } else {
-        <h2>{headline(duel)}</h2>
-        <p>{explanation(duel)}</p>
-        <Standing score={duel.ours}/>
-        if @is_outdated {
-          <p>
-            "The word list has changed since sunrise. "
-            "The result stands at {duel.ours} to {duel.theirs}, "
-            "but the scoreboard, grids and encore follow the new list."
-          </p>
-        }
+  <Verdict
+    score={duel.ours}
+    is_won={duel.outcome() == :won}
+    program="The two pairs trade verses until every pairing has been sung."
+  >
+    view result() {
+      <h2>{headline(duel)}</h2>
+      <p>{explanation(duel)}</p>
+      <Standing score={duel.ours}/>
+      if @is_outdated {
+        <p>
+          "The word list has changed since sunrise. "
+          "The result stands at {duel.ours} to {duel.theirs}, "
+          "but the scoreboard, grids and encore follow the new list."
+        </p>
       }
-    </div>
-    <div class="row">
-      if @is_singing {
-        <Skip/>
-      } else {
-        <button on.click={stage.give_concert(game.song, game.their_song)}>
-          <Icon name={icons.repeat}/>"Encore"
-        </button>
-        <button class="primary" on.click={game.start_next_morning()}>
-          "Next morning"<Icon name={icons.arrow_right}/>
-        </button>
-        if duel.ours > 0 { <BuildOn on.click={build_on_the_song()}/> }
-      }
-    </div>
-  </div>
-  if not @is_singing and duel.ours > 0 { <Hints/> }
+    }
+    view buttons() {
+      <button on.click={stage.give_concert(game.song, game.their_song)}>
+        <Icon name={icons.repeat}/>"Encore"
+      </button>
+      <button class="primary" on.click={game.start_next_morning()}>
+        "Next morning"<Icon name={icons.arrow_right}/>
+      </button>
+    }
+  </Verdict>
   <div class="songs">
     <div>
       <h3>"Kiri & Mali"</h3><PairingGrid grid={:ours} song={game.song} title="Your repertoire"/>
@@ -56,44 +48,50 @@ pub view Sunrise(duel: Duel) {
 }
 
 pub view PracticeSunrise(score: Size) {
-  live is_singing = stage.is_concert
-
-  <div class="verdict" tabindex="-1">
-    <div role="status">
-      if @is_singing {
-        <h2>"The sun is up"</h2>
-        <p>"Kiri and Mali sing every pairing, with the valley to themselves."</p>
-      } else {
-        <h2>"{score.with_noun("word", "words")} in practice"</h2>
-        if score == 0 { <p>"A song with a silence in it scores nothing."</p> }
-        <Standing score={score}/>
-        if score != game.song.score() {
-          <p>"The word list has changed since this was sung, and the grid follows the new list."</p>
-        }
+  <Verdict score={score} program="Kiri and Mali sing every pairing, with the valley to themselves.">
+    view result() {
+      <h2>"{score.with_noun("word", "words")} in practice"</h2>
+      if score == 0 { <p>"A song with a silence in it scores nothing."</p> }
+      <Standing score={score}/>
+      if score != game.song.score() {
+        <p>"The word list has changed since this was sung, and the grid follows the new list."</p>
       }
-    </div>
-    <div class="row">
-      if @is_singing {
-        <Skip/>
-      } else {
-        <button class="primary" on.click={game.switch_to(game.night.opening)}>
-          <Icon name={icons.rotate_ccw}/>"Try again"
-        </button>
-        <GoBack/>
-        if score > 0 { <BuildOn on.click={build_on_the_song()}/> }
-      }
-    </div>
-  </div>
-  if not @is_singing and score > 0 { <Hints/> }
+    }
+    view buttons() {
+      <button class="primary" on.click={game.switch_to(game.night.opening)}>
+        <Icon name={icons.rotate_ccw}/>"Try again"
+      </button>
+      <GoBack/>
+    }
+  </Verdict>
   <PairingGrid grid={:ours} song={game.song} title="Your repertoire"/>
 }
 
-fn build_on_the_song() { game.switch_to(game.night.opening, built_on: game.song) }
-
-view Skip() {
-  <button class="end" on.click={stage.hush()}>
-    <Icon name={icons.skip_forward}/>"Skip to the end"
-  </button>
+// Shows only the program and Skip while the concert is on, so that nothing gives away its ending.
+view Verdict(score: Size, program: Str, result: view(), buttons: view(), is_won: Bool = false) {
+  <div class="verdict" class.won={is_won and not stage.is_concert} tabindex="-1">
+    <div role="status">
+      if stage.is_concert {
+        <h2>"The sun is up"</h2>
+        <p>{program}</p>
+      } else {
+        result()
+      }
+    </div>
+    <div class="row">
+      if stage.is_concert {
+        <button class="end" on.click={stage.hush()}>
+          <Icon name={icons.skip_forward}/>"Skip to the end"
+        </button>
+      } else {
+        buttons()
+        if score > 0 {
+          <BuildOn on.click={game.switch_to(game.night.opening, built_on: game.song)}/>
+        }
+      }
+    </div>
+  </div>
+  if not stage.is_concert and score > 0 { <Hints/> }
 }
 
 fn headline(duel: Duel) -> Text {
