@@ -2,6 +2,7 @@
 import page
 import storage
 import ./calls { Call, Letters, Part }
+import ./changes { Change, Outcome }
 import ./duet { Side }
 import ./grid_scrolling { Grids }
 import ./moves { Move }
@@ -181,33 +182,25 @@ pub fn try_out(call: Call) {
 }
 
 pub fn sing() {
-  // Singing can't be undone, so it's only for the song that the player has seen.
-  shown = @song
-  has_sung = if @is_practice {
-    change_this_practice(it => {
-      if it.night.repertoire() != shown { return false }
-      it.sing()
-      true
-    })
-  } else {
-    change_this_morning(it => {
-      if it.night.repertoire() != shown { return false }
-      it.sing()
-      true
-    })
+  if change_the_night(:sing(@song)) != :made {
+    @remark = :overtaken
+    return
   }
 
-  if not has_sung { return }
   save_the_songs()
   stage.give_concert(@song, @their_song)
 }
 
 pub fn start_next_morning() {
   fall_quiet()
-  change_this_morning(it => {
-    it.start_next_morning()
-    true
-  })
+  shown = @morning
+  is_done = catch_up()
+    and change_the_season(shown, it => {
+      it.start_next_morning()
+      :made
+    }) == :made
+
+  if not is_done { @remark = :overtaken }
 }
 
 // Drops any practice, for a new one from this opening, or else to go back to the morning. The new
@@ -245,22 +238,20 @@ fn salvage_again() {
   if @is_night_lost { fall_quiet() }
 }
 
-fn play(wanted: [Move]) -> ignorable Bool {
-  if @practicing is some(shown) { return play_in_practice(copy shown, wanted) }
-  change_this_morning(it => wanted.all(move => it.play(move)))
-}
-
-// A morning's song is full only once its lessons have run out, so it's never refused for that.
-fn play_in_practice(shown: Practice, wanted: [Move]) -> Bool {
-  is_done = change_this_practice(it => wanted.all(move => it.play(move)))
-  needs_room = wanted.any(move => move is not :set_aside(_))
-  if is_done {
-    if @remark == :full { @remark = :nothing }
-  } else if @practicing == shown and needs_room and shown.night.is_full() {
-    @remark = :full
+// Returns whether the moves were made, and otherwise says why not.
+fn play(take wanted: List<Move>) -> ignorable Bool {
+  seen = copy @practicing
+  match change_the_night(:play(wanted)) {
+    :made => {
+      if @remark == :full { @remark = :nothing }
+      return true
+    }
+    :refused(:full) if @practicing == seen => @remark = :full
+    // The page offers no other move that the rules refuse, so another tab has changed the night.
+    :refused(_) | :overtaken => @remark = :overtaken
   }
 
-  is_done
+  false
 }
 
 fn save_the_songs() {
@@ -333,31 +324,37 @@ fn catch_up() -> Bool {
   true
 }
 
-// Changes the newest saved game, which this tab may not have heard of yet, unless it has gone on to
-// another morning. Even a refusal catches the tab up, so one press has to be one call of this. The
-// page offers only what the rules allow, so any refusal is another tab's doing.
-fn change_this_morning(attempt: pure fn(edit Season) -> Bool) -> ignorable Bool {
-  shown = @morning
-
-  // A refusal is saved too, which would take away the news of a lost night before it was shown.
-  is_current = catch_up()
-  rescued = @salvaged?.season
-  is_done = is_current and @saved.change(it => {
-    if rescued is some(kept) and not it.has_the_results_of(kept) { it = copy kept }
-    it.morning() == shown and attempt(edit it)
-  })
-
-  if not is_done { @remark = :overtaken }
-  is_done
+// Changes the newest save of the night that's showing, which this tab may not have heard of yet.
+// Even a refusal catches the tab up, so one press has to be one call of this.
+fn change_the_night(change: Change) -> Outcome {
+  if not catch_up() { return hold_back(change) }
+  match @night_id {
+    :morning(number) => change_the_season(number, it => change.make(edit it))
+    :practice(id) => change_the_practice(id, it => change.make(edit it))
+  }
 }
 
-// Does the same for the practice that this tab is showing.
-fn change_this_practice(attempt: pure fn(edit Practice) -> Bool) -> Bool {
-  shown = @practicing?.id
-  is_done = catch_up() and @saved_practice.change(it => {
-    edit it is :under_way(newest) and newest.id == shown and attempt(edit newest)
-  })
+// A practice's rules still have their say, so a full song is called full whatever else is news.
+fn hold_back(change: Change) -> Outcome {
+  var unsaved = copy @practicing else return :overtaken
+  if change.make(edit unsaved) is :refused(why) { :refused(why) } else { :overtaken }
+}
 
-  if not is_done { @remark = :overtaken }
-  is_done
+// Even if the attempt is refused, what was rescued from a damaged text takes that text's place.
+fn change_the_season(morning: Int, attempt: pure fn(edit Season) -> Outcome) -> Outcome {
+  rescued = @salvaged?.season
+  @saved.change(it => {
+    if rescued is some(kept) and not it.has_the_results_of(kept) { it = copy kept }
+    if it.morning() == morning { attempt(edit it) } else { :overtaken }
+  })
+}
+
+fn change_the_practice(id: Str, attempt: pure fn(edit Practice) -> Outcome) -> Outcome {
+  @saved_practice.change(it => {
+    if edit it is :under_way(newest) and newest.id == id {
+      attempt(edit newest)
+    } else {
+      :overtaken
+    }
+  })
 }

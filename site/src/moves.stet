@@ -1,32 +1,39 @@
 // What the player can do in a night, whether it's a morning's or a practice.
 import ./calls { Call, Part }
 import ./improvising { best_call }
-import ./rehearsal { Rehearsal }
+import ./rehearsal { Refusal, Rehearsal }
+import ./repertoire { Repertoire }
 
 pub type Move = teach(Call) | improvise(Part) | set_aside(Call) | bring_back(Call)
 
-// Returns false if the rules refuse the move, which then does nothing.
-pub fn play(edit night: Rehearsal, move: Move) -> Bool {
+// A season and a practice each have a night, which takes moves until it's sung.
+pub trait Playable {
+  song(self) -> Repertoire
+  play(edit self, move: Move) fails Refusal
+  sing(edit self)
+}
+
+// A move that the rules refuse does nothing.
+pub fn play(edit night: Rehearsal, move: Move) fails Refusal {
   spec before = old night
-  claim result == is_allowed(before, move)
-  claim if result { has_played(before, move, night) } else { identical(night, before) }
+  claim succeeds == is_allowed(before, move)
+  claim if succeeds { has_played(before, move, night) } else { identical(night, before) }
+  claim if fails why { is_a_true_reason(why, before, move) }
   claim night.opening == before.opening
   claim if move is :improvise(_) and before.repertoire().is_flawless() {
     night.repertoire().is_flawless()
   }
 
   match move {
-    :teach(call) => night.learn(call, :taught) catch _ { return false }
+    :teach(call) => night.learn(call, :taught)
     :improvise(part) => {
-      call = best_call(night.repertoire(), part, except: night.known) else return false
-      night.learn(call, :improvised) catch _ { return false }
+      call = best_call(night.repertoire(), part, except: night.known) else fail Refusal.nothing_fits
+      night.learn(call, :improvised)
       proof a_fitting_call_spoils_nothing(before, call, night)
     }
     :set_aside(call) => night.set_aside(call)
-    :bring_back(call) => night.bring_back(call) catch _ { return false }
+    :bring_back(call) => night.bring_back(call)
   }
-
-  true
 }
 
 pub spec fn is_allowed(night: Rehearsal, move: Move) -> Bool {
@@ -37,6 +44,18 @@ pub spec fn is_allowed(night: Rehearsal, move: Move) -> Bool {
       and not night.is_full()
     :set_aside(_) => true
     :bring_back(call) => not night.is_full() or night.sings(call) or not night.known.has(call)
+  }
+}
+
+pub spec fn is_a_true_reason(why: Refusal, night: Rehearsal, move: Move) -> Bool {
+  match (why, move) {
+    (:already_known, :teach(call)) => night.known.has(call)
+    (:too_late, :teach(_)) => night.minutes_left < 3
+    (:too_late, :improvise(_)) => night.minutes_left < 9
+    (:nothing_fits, :improvise(part)) =>
+      best_call(night.repertoire(), part, except: night.known) is none
+    (:full, :teach(_) | :improvise(_) | :bring_back(_)) => night.is_full()
+    else => false
   }
 }
 

@@ -105,7 +105,9 @@ view Cell(grid: Grid, turn: Turn) {
   <td
     class={if @works { "word" } else { "silence" }}
     class.sounding={stage.beat?.turn == turn and grid_for(turn) == grid}
-    class.unsung={grid != :kept and stage.performance is some(:concert(sung)) and not sung.has(turn)}
+    class.unsung={
+      grid != :kept and stage.performance is some(:concert(sung)) and not sung.has(turn)
+    }
   >
     if @works {
       {turn.pairing.spelling()}

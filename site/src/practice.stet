@@ -1,8 +1,8 @@
 // A night with no neighbors, which counts only for the songbook.
 import json { Json }
-import ./moves { Move, has_played, is_allowed }
+import ./moves { Move, Playable, has_played, is_a_true_reason, is_allowed }
 import ./openings { Opening }
-import ./rehearsal { Rehearsal }
+import ./rehearsal { Refusal, Rehearsal }
 import ./repertoire { Repertoire }
 import ./season { Duel }
 
@@ -38,22 +38,30 @@ pub proof fn any_song_can_be_built_on(id: Text, night: Rehearsal) {
   claim Practice.building_on(id, night.opening, night.repertoire()) is not none
 }
 
-// Returns false if the rules refuse the move, which then does nothing.
-pub fn Practice.play(edit self, move: Move) -> ignorable Bool {
-  spec before = old @night
-  claim result == (old @score is none and is_allowed(before, move))
-  claim if result { has_played(before, move, @night) } else { identical(self, old self) }
-  claim @id == old @id and @score == old @score and @night.opening == before.opening
+pub Practice is Playable {
+  fn song(self) -> Repertoire { @night.repertoire() }
 
-  if @score is not none { return false }
-  moves.play(edit @night, move)
-}
+  // A move that the rules refuse does nothing.
+  fn play(edit self, move: Move) fails Refusal {
+    spec before = old @night
+    claim succeeds == (old @score is none and is_allowed(before, move))
+    claim if succeeds { has_played(before, move, @night) } else { identical(self, old self) }
+    claim if fails why {
+      if old @score is none { is_a_true_reason(why, before, move) } else { why == :already_sung }
+    }
 
-pub fn Practice.sing(edit self) {
-  claim @id == old @id and identical(@night, old @night)
-  claim @score == (old @score else @night.repertoire().score())
+    claim @id == old @id and @score == old @score and @night.opening == before.opening
 
-  if @score is none { @score = @night.repertoire().score() }
+    if @score is not none { fail Refusal.already_sung }
+    moves.play(edit @night, move)
+  }
+
+  fn sing(edit self) {
+    claim @id == old @id and identical(@night, old @night)
+    claim @score == (old @score else @night.repertoire().score())
+
+    if @score is none { @score = @night.repertoire().score() }
+  }
 }
 
 // Whether the player would lose anything if it were dropped.

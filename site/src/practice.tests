@@ -12,7 +12,7 @@ test "a practice has work to lose from its first lesson until it's sung, and the
   expect practice.has_unsung_work()
   practice.sing()
   expect practice.score == 1 and not practice.has_unsung_work()
-  expect not practice.play(:bring_back(b))
+  expect practice.play(:bring_back(b)) fails :already_sung
 }
 
 test "a saved practice can't have a score that its song didn't earn" {
@@ -46,14 +46,19 @@ const ow = Call { part: :ending, letters: "OW" }
 
 test "a full song takes no other call until one is set aside, and a clash takes up room" {
   var practice = built_on(gold)
-  expect not practice.play(:teach(ung)) and not practice.play(:improvise(:ending))
-  expect not practice.play(:teach(b))
+  expect practice.play(:teach(ung)) fails :full
+  expect practice.play(:improvise(:ending)) fails :full
+  expect practice.play(:teach(b)) fails :full
   expect practice == built_on(gold) and not practice.has_unsung_work()
 
-  expect practice.play(:set_aside(ow)) and practice.play(:teach(b))
-  expect not practice.play(:teach(ung)) and not practice.play(:bring_back(ow))
-  expect practice.play(:set_aside(b)) and practice.play(:teach(ung))
-  expect practice.play(:set_aside(ung)) and practice.play(:bring_back(ow))
+  expect practice.play(:set_aside(ow)) succeeds
+  expect practice.play(:teach(b)) succeeds
+  expect practice.play(:teach(ung)) fails :full
+  expect practice.play(:bring_back(ow)) fails :full
+  expect practice.play(:set_aside(b)) succeeds
+  expect practice.play(:teach(ung)) succeeds
+  expect practice.play(:set_aside(ung)) succeeds
+  expect practice.play(:bring_back(ow)) succeeds
   expect practice.night.repertoire() == gold
 }
 
@@ -61,7 +66,10 @@ test "a song stops growing at 22 calls, however many practices it's carried thro
   var song = Repertoire.of(openings.after(0))
   for _ in 0..3 {
     var practice = built_on(song)
-    for call in improvising.fitting_calls(song, :ending) { practice.play(:teach(call)) }
+    for call in improvising.fitting_calls(song, :ending) {
+      practice.play(:teach(call)) catch :full | :too_late {}
+    }
+
     practice.sing()
     expect practice.score == 21
       and read(json.encode(Practicing.under_way(practice))) == :under_way(practice)
@@ -74,8 +82,8 @@ test "a song of 23 calls can't be built on, or read from a save" {
   expect Practice.building_on("built", openings.after(0), too_long) is none
 
   var practice = built_on(gold)
-  expect practice.play(:set_aside(Call { part: :beginning, letters: "L" }))
-  expect practice.play(:teach(ung))
+  expect practice.play(:set_aside(Call { part: :beginning, letters: "L" })) succeeds
+  expect practice.play(:teach(ung)) succeeds
   (text, resting) = (json.encode(practice), `"resting":[{"part":"beginning","letters":"L"}]`)
   expect json.try_decode<Practice>(text) == practice
   expect json.try_decode<Practice>(text.replace(resting, `"resting":[]`)) is none
@@ -83,7 +91,8 @@ test "a song of 23 calls can't be built on, or read from a save" {
 
 test "a saved practice can't know more calls than it carried and had time for" {
   var practice = built_on(gold)
-  expect practice.play(:set_aside(ow)) and practice.play(:teach(b))
+  expect practice.play(:set_aside(ow)) succeeds
+  expect practice.play(:teach(b)) succeeds
   (from, to) = each((":57", ":60"), (":20", ":19"), (":20", ":70"), ("carried", "curried"))
   expect json.try_decode<Practice>(json.encode(practice).replace(from, to)) is none
 }

@@ -19,7 +19,7 @@ pub const improvising_lessons = Lesson.improvised.minutes / Lesson.taught.minute
 // A song has room for what one night can learn: the opening's two calls, and one for each lesson.
 pub const max_calls = 2 + night_minutes / Lesson.taught.minutes
 
-pub type Refusal = already_known | too_late | full
+pub type Refusal = already_known | too_late | full | nothing_fits | already_sung
 
 pub type Rehearsal {
   // The word that the morning starts from, whose two calls are always sung.

@@ -1,10 +1,11 @@
 // The run of mornings: the duels so far, and the rehearsal for this one.
 import json { Json }
 import ./duet
-import ./moves { Move, has_played, is_allowed }
+import ./moves { Move, Playable, has_played, is_a_true_reason, is_allowed }
 import ./neighbors { Neighbors }
 import ./openings
-import ./rehearsal { Rehearsal }
+import ./rehearsal { Refusal, Rehearsal }
+import ./repertoire { Repertoire }
 
 pub type Outcome = won | tied | lost
 
@@ -75,48 +76,56 @@ pub fn Season.rivals(self) -> Neighbors {
   Neighbors.all[min(wins, Neighbors.all.size - 1)]
 }
 
-// Returns false if the rules refuse the move, which then does nothing.
-pub fn Season.play(edit self, move: Move) -> ignorable Bool {
-  spec before = old @night
-  claim result == (old @today is none and is_allowed(before, move))
-  claim if result { has_played(before, move, @night) } else { identical(self, old self) }
-  claim @earlier == old @earlier and @today == old @today and @night.opening == before.opening
+pub Season is Playable {
+  fn song(self) -> Repertoire { @night.repertoire() }
 
-  // Asking a gibbon for help never spoils the song.
-  claim if move is :improvise(_) and before.repertoire().is_flawless() {
-    @night.repertoire().is_flawless()
+  // A move that the rules refuse does nothing.
+  fn play(edit self, move: Move) fails Refusal {
+    spec before = old @night
+    claim succeeds == (old @today is none and is_allowed(before, move))
+    claim if succeeds { has_played(before, move, @night) } else { identical(self, old self) }
+    claim if fails why {
+      if old @today is none { is_a_true_reason(why, before, move) } else { why == :already_sung }
+    }
+
+    claim @earlier == old @earlier and @today == old @today and @night.opening == before.opening
+
+    // Asking a gibbon for help never spoils the song.
+    claim if move is :improvise(_) and before.repertoire().is_flawless() {
+      @night.repertoire().is_flawless()
+    }
+
+    if @today is not none { fail Refusal.already_sung }
+    moves.play(edit @night, move)
   }
 
-  if @today is not none { return false }
-  moves.play(edit @night, move)
-}
+  fn sing(edit self) {
+    claim if old @today is not none { identical(self, old self) }
+    claim identical(@night, old @night) and @earlier == old @earlier
+    claim if old @today is none {
+      @today is some(duel)
+        and duel.opening == @night.opening.beginning + @night.opening.ending
+        and duel.rivals == @rivals()
+        and duel.ours == @night.repertoire().score()
+        and duel.theirs == @rivals().song(@night.opening).score()
+    }
 
-pub fn Season.sing(edit self) {
-  claim if old @today is not none { identical(self, old self) }
-  claim identical(@night, old @night) and @earlier == old @earlier
-  claim if old @today is none {
-    @today is some(duel)
-      and duel.opening == @night.opening.beginning + @night.opening.ending
-      and duel.rivals == @rivals()
-      and duel.ours == @night.repertoire().score()
-      and duel.theirs == @rivals().song(@night.opening).score()
-  }
+    // Each pair is given the score that a listener would count in the concert.
+    claim if old @today is none and @today is some(duel) {
+      concert = duet.concert(@night.repertoire(), duel.rivals.song(@night.opening))
+      duel.ours == duet.tally(concert, :ours) and duel.theirs == duet.tally(concert, :theirs)
+    }
 
-  // Each pair is given the score that a listener would count in the concert.
-  claim if old @today is none and @today is some(duel) {
-    concert = duet.concert(@night.repertoire(), duel.rivals.song(@night.opening))
-    duel.ours == duet.tally(concert, :ours) and duel.theirs == duet.tally(concert, :theirs)
-  }
-
-  if @today is not none { return }
-  (ours, theirs) = (@night.repertoire(), @rivals().song(@night.opening))
-  proof duet.the_tally_ends_at_the_score(ours, theirs, :ours)    // A listener counts our score,
-  proof duet.the_tally_ends_at_the_score(ours, theirs, :theirs)  // and theirs.
-  @today = Duel {
-    opening: @night.opening.spelling(),
-    rivals: @rivals(),
-    ours: ours.score(),
-    theirs: theirs.score(),
+    if @today is not none { return }
+    (ours, theirs) = (@night.repertoire(), @rivals().song(@night.opening))
+    proof duet.the_tally_ends_at_the_score(ours, theirs, :ours)    // A listener counts our score,
+    proof duet.the_tally_ends_at_the_score(ours, theirs, :theirs)  // and theirs.
+    @today = Duel {
+      opening: @night.opening.spelling(),
+      rivals: @rivals(),
+      ours: ours.score(),
+      theirs: theirs.score(),
+    }
   }
 }
 

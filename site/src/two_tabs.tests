@@ -1,7 +1,10 @@
 // Two tabs on one game. Most tests use two browsers, so that they can choose what each tab hears.
 import test_tabs { BrowserTab, css, open_tab, wait }
 import ./grid_scrolling { Grids }
-import ./helpers { Ear, NoStrays, StillGrids, best_of, build_on_the_kept_song, heard, journal_of, lose_a_morning, shown, sing, start_practice, teach, teach_the_first_song }
+import ./helpers {
+  Ear, NoStrays, StillGrids, best_of, build_on_the_kept_song, heard, journal_of, lose_a_morning,
+  shown, sing, start_practice, teach, teach_the_first_song,
+}
 import ./save_helpers { put, saves_in }
 import ./speaker { Speaker }
 import ./stray_presses { Clicks }

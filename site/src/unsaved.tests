@@ -1,7 +1,10 @@
 // Moves that are made while the browser's storage is full, and saved once there's room.
 import test_tabs { BrowserTab, css, open_tab }
 import ./grid_scrolling { Grids }
-import ./helpers { Ear, NoStrays, StillGrids, alerts, best_of, build, journal_of, shown, sing, start_practice, teach, teach_the_first_song }
+import ./helpers {
+  Ear, NoStrays, StillGrids, alerts, best_of, build, journal_of, shown, sing, start_practice, teach,
+  teach_the_first_song,
+}
 import ./speaker { Speaker }
 import ./stray_presses { Clicks }
 
