@@ -8,7 +8,6 @@ import ./night { Night }
 import ./practice_bar { PracticeBar }
 import ./scene { Scene }
 import ./scoreboard { Scoreboard }
-import ./songbook { Loss }
 import ./songbook_sheet { SongbookSheet }
 import ./speaker { Speaker, Synthesizer }
 import ./stage
@@ -22,33 +21,8 @@ view Page() {
     <Scene/>
     <section class="desk" tabindex="-1">
       <Toolbar/>
-      if game.is_save_lost {
-        <p class="alert warning" role="alert">
-          "Your saved game couldn’t be read, so this is a new one. Your first move will replace it."
-        </p>
-      }
-      if game.is_result_in_doubt {
-        <p class="alert warning" role="alert">
-          "The end of your saved game couldn’t be read, so this morning starts again. "
-          "Its night and any result were lost, and the results before it are kept."
-        </p>
-      } else if game.is_night_lost {
-        <p class="alert warning" role="alert">
-          "Your saved night couldn’t be read. Only the night was lost, and your results are kept."
-        </p>
-      }
-      if game.is_practice_lost {
-        <p class="alert warning" role="alert">
-          "Your saved practice was lost, so you’re back at the morning."
-        </p>
-      }
-      if game.is_unsaved_lost {
-        <p class="alert warning" role="alert">
-          "Another tab’s game has replaced moves that this one couldn’t save. Your best songs are kept."
-        </p>
-      }
-      for loss in game.losses key news_of(loss) {
-        <p class="alert warning" role="alert">{news_of(loss)}</p>
+      for loss in game.all_losses key loss.news() {
+        <p class="alert warning" role="alert">{loss.news()}</p>
       }
       if game.is_practice { <PracticeBar/> }
       <Scoreboard/>
@@ -64,15 +38,6 @@ view Page() {
       <dialog.ConfirmDialog/>
     </section>
   </main>
-}
-
-fn news_of(loss: Loss) -> Text {
-  match loss {
-    :song(opening) =>
-      "Your kept song from {opening} couldn’t be read, and was lost. Its score stands."
-    :best(opening) => "A kept song from {opening} didn’t match its score, so it was lost, and your best may be lower."
-    :something => "Part of your songbook couldn’t be read, so a song or a score from practice may have been lost."
-  }
 }
 
 type Sheet = help | journal | songbook

@@ -5,13 +5,14 @@ import ./calls { Call, Letters, Part }
 import ./changes { Change, Outcome }
 import ./duet { Side }
 import ./grid_scrolling { Grids }
+import ./losses { Loss }
 import ./moves { Move }
 import ./openings { Opening }
 import ./practice { Obstacle, Practice, Practicing }
 import ./repertoire { Repertoire }
 import ./salvage { Salvage }
 import ./season { Season }
-import ./songbook { Loss, NightId, Songbook }
+import ./songbook { NightId, Songbook }
 import ./songbook_salvage
 import ./stage
 
@@ -39,14 +40,22 @@ live other_tabs = storage.watch(save_key, on.outside_change: salvage_again())
 
 // A tab that had read the game before its text was damaged still has it, and so has lost nothing,
 // unless the text has a result that's news to it.
-pub live is_night_lost =
-  @salvaged is some(kept) and not (@saved.found?.has_the_results_of(kept.season) else false)
+live rescue = if @salvaged is some(kept)
+    and not (@saved.found?.has_the_results_of(kept.season) else false) {
+  kept
+} else {
+  none
+}
 
-pub live is_result_in_doubt = @is_night_lost and @salvaged?.may_lack_a_result == true
+live current = @rescue?.season else @saved.value
 
-pub live is_save_lost = @saved.is_unreadable and @saved.value == Season() and not @is_night_lost
-
-live current = if @is_night_lost and @salvaged is some(kept) { kept.season } else { @saved.value }
+live season_losses: List<Loss> = if @rescue is some(kept) {
+  if kept.may_lack_a_result { [:night_and_any_result] } else { [:night] }
+} else if @saved.is_unreadable and @saved.value == Season() {
+  [:season]
+} else {
+  []
+}
 
 // These are saved apart from the season, so that damage to one doesn't cost the others.
 live saved_book = storage.slot(book_key, Songbook(), from_text: songbook_salvage.read)
@@ -61,8 +70,8 @@ live saved_practice = storage.slot(
 // What was stored as the last move began, which tells whether another tab has saved since.
 var practice_text: Text? = none
 
-// Whether the last press found another tab's game in the way of moves that weren't saved.
-pub var is_unsaved_lost = false
+// What the last press gave up, if it found another tab's game in the way of unsaved moves.
+var unsaved_losses = List<Loss>()
 
 // While there's a practice, the page shows that in place of the morning.
 pub live practicing: Practice? = if @saved_practice.value is :under_way(it) and is_allowed(it) {
@@ -72,15 +81,22 @@ pub live practicing: Practice? = if @saved_practice.value is :under_way(it) and 
 }
 
 pub live is_practice = @practicing is not none
-pub live is_practice_lost = @saved_practice.value != :idle and not @is_practice
+
+live practice_losses: List<Loss> = if @saved_practice.value == :idle or @is_practice {
+  []
+} else {
+  [:practice]
+}
 
 // A season that was saved before there was a songbook has results that aren't in it yet.
 live book = filed(@saved_book.value, @current, @practicing)
 
 // A damaged song is no loss if it's been beaten, or if its night still has it.
-pub live losses = @book.losses.filter(
-  loss => not (loss is :song(word) and @book.best(word)?.song is some(:kept(_)))
-)
+live book_losses = @book.losses
+  .filter(loss => not (loss is :song(word) and @book.best(word)?.song is some(:kept(_))))
+  .map(loss => Loss.in_songbook(loss))
+
+pub live all_losses = @season_losses + @practice_losses + @unsaved_losses + @book_losses
 
 pub var remark = Remark.nothing
 
@@ -235,7 +251,7 @@ fn read_salvage() -> Salvage? { salvage.from(try Storage.get(:local, save_key)) 
 
 fn salvage_again() {
   @salvaged = read_salvage()
-  if @is_night_lost { fall_quiet() }
+  if @rescue is not none { fall_quiet() }
 }
 
 // Returns whether the moves were made, and otherwise says why not.
@@ -286,8 +302,9 @@ fn save_the_unsaved() {
   @practice_text = Storage.get(:local, practice_key)
 
   stage.save_if_unsaved()
-  @is_unsaved_lost = their_season is not none or their_practice is not none
-  if @is_unsaved_lost { fall_quiet() }
+  has_given_way = their_season is not none or their_practice is not none
+  @unsaved_losses = if has_given_way { [:unsaved_moves] } else { [] }
+  if has_given_way { fall_quiet() }
 }
 
 // Returns the stored season, if it has something that this tab's lacks.
@@ -308,16 +325,15 @@ fn newer_practice() -> Practicing? {
 // showing some other night, or has yet to show that something was lost. Otherwise that's been seen,
 // and the damaged text is replaced.
 fn catch_up() -> Bool {
-  (shown, seen_losses, knew_of_practice) = (@night_id, @losses, @is_practice_lost)
+  (shown, told) = (@night_id, @all_losses)
   save_the_unsaved()
   @saved.read_again()
   @saved_book.read_again()
   @saved_practice.read_again()
   salvage_again()
-  is_news =
-    @losses.any(loss => not seen_losses.has(loss)) or (@is_practice_lost and not knew_of_practice)
+  is_news = @all_losses.any(loss => loss.is_cleared_by_catching_up() and not told.has(loss))
   if @night_id != shown or is_news { return false }
-  if @is_practice_lost { @saved_practice.set(:idle) }
+  if @practice_losses.has(:practice) { @saved_practice.set(:idle) }
 
   // The press may be about to drop a night whose song isn't in the saved book.
   save_the_songs()
