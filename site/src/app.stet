@@ -6,6 +6,7 @@ import ./help { Help }
 import ./journal { Journal, Ladder }
 import ./night { Night }
 import ./practice_bar { PracticeBar }
+import ./saves
 import ./scene { Scene }
 import ./scoreboard { Scoreboard }
 import ./songbook_sheet { SongbookSheet }
@@ -21,7 +22,7 @@ view Page() {
     <Scene/>
     <section class="desk" tabindex="-1">
       <Toolbar/>
-      for loss in game.all_losses key loss.news() {
+      for loss in saves.lost key loss.news() {
         <p class="alert warning" role="alert">{loss.news()}</p>
       }
       if game.is_practice { <PracticeBar/> }

@@ -2,6 +2,7 @@
 import ./calls { Part }
 import ./game
 import ./improvising { fitting_calls }
+import ./player
 import ./rehearsal { improvising_lessons }
 import ./singers
 import ./stray_presses { double_press }
@@ -23,10 +24,10 @@ pub view LessonForm(part: Part) {
     now = Clock.monotonic()
     if @improvised_at is some(before) and now - before < double_press { return }
     @improvised_at = now
-    game.improvise(part)
+    player.improvise(part)
   }
 
-  <form class={part.name} on.submit={if game.teach(part, @typed) { @typed = "" }}>
+  <form class={part.name} on.submit={if player.teach(part, @typed) { @typed = "" }}>
     <label for="new-{part.name}"><b>{singers.name(part)}</b>" sings {part.name}s"</label>
     <div class="entry">
       <input

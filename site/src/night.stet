@@ -6,6 +6,7 @@ import ./calls { Part }
 import ./game
 import ./lesson_form { LessonForm }
 import ./pairing_grid { PairingGrid, SetAside }
+import ./player
 import ./remarks { Remarks }
 import ./stray_presses
 import ./target { Target }
@@ -52,7 +53,7 @@ action sing_if_sure() {
   skip if running
 
   detail = reason_to_wait() else {
-    if not stray_presses.is_stray { game.sing() }
+    if not stray_presses.is_stray { player.sing() }
     return
   }
 
@@ -63,7 +64,7 @@ action sing_if_sure() {
     accept: "Sing anyway",
     decline: "Keep rehearsing",
   ) {
-    if not stray_presses.is_stray { return game.sing() }
+    if not stray_presses.is_stray { return player.sing() }
   }
 }
 

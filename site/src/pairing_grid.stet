@@ -4,6 +4,7 @@ import ./calls { Call, Pairing }
 import ./duet { Side, Turn }
 import ./game
 import ./grid_scrolling { Grid, Grids }
+import ./player
 import ./repertoire { Repertoire, is_word }
 import ./singers { label }
 import ./sonogram { Sonogram }
@@ -75,7 +76,7 @@ view CallTile(grid: Grid, song: Repertoire, call: Call) {
 
   fn hear() {
     if grid == :kept { return stage.recite_call(song, call) }
-    if @is_rehearsing { game.try_out(call) } else { stage.try_out(side_of(grid), song, call) }
+    if @is_rehearsing { player.try_out(call) } else { stage.try_out(side_of(grid), song, call) }
   }
 
   <div class="tile {call.part.name}" class.clashing={not song.clashes(call).is_empty()}>
@@ -91,7 +92,7 @@ view CallTile(grid: Grid, song: Repertoire, call: Call) {
       <button
         class="plain remove"
         aria-label="Set {label(call)} aside"
-        on.click={game.set_aside([call])}
+        on.click={player.set_aside([call])}
       >
         <Icon name={icons.x}/>
       </button>
@@ -127,7 +128,7 @@ pub view SetAside() {
       <button
         class="small {call.part.name}"
         aria-label="Bring back {label(call)}"
-        on.click={game.bring_back(call)}
+        on.click={player.bring_back(call)}
       >
         <Icon name={icons.undo_2}/>{label(call)}
       </button>

@@ -3,6 +3,7 @@ import icons { Icon }
 import widgets/dialog
 import ./game
 import ./openings { Opening }
+import ./player
 import ./repertoire { Repertoire }
 import ./stage
 
@@ -51,5 +52,5 @@ pub action switch_if_sure(next: Opening?, built_on: Repertoire? = none) {
     return
   }
 
-  game.switch_to(next, built_on: built_on)
+  player.switch_to(next, built_on: built_on)
 }

@@ -1,11 +1,13 @@
 // What the page says after each move, and above all which calls a new one clashes with.
 import ./calls { Call, Part, max_letters }
+import ./commentary
 import ./game
+import ./player
 import ./rehearsal { max_calls }
 import ./singers { label, listed }
 
 // This is the last call that was tried if it clashes, or else the newest one that does.
-live clashing: Call? = if game.remark is :about(call) and is_clashing(call) {
+live clashing: Call? = if commentary.remark is :about(call) and is_clashing(call) {
   call
 } else {
   game.night.known.last_where(known => is_clashing(known))
@@ -17,7 +19,7 @@ fn is_clashing(call: Call) -> Bool {
 
 pub view Remarks() {
   <div class="remarks" role="status" tabindex="-1">
-    match game.remark {
+    match commentary.remark {
       :nothing => if @clashing is none { <Invitation/> }
       :unreadable => <p>"A call is 1 to {max_letters} letters, from A to Z. That took no time."</p>
       :stray_hyphen(part) => <StrayHyphen part={part}/>
@@ -84,10 +86,10 @@ view Clash(call: Call) {
   </p>
   <div class="row">
     if not game.night.is_opening(call) {
-      <button class="small" on.click={game.set_aside([call])}>"Give up {label(call)}"</button>
+      <button class="small" on.click={player.set_aside([call])}>"Give up {label(call)}"</button>
     }
     if not @partners.any(partner => game.night.is_opening(partner)) {
-      <button class="small" on.click={game.set_aside(@partners)}>
+      <button class="small" on.click={player.set_aside(@partners)}>
         "Keep it, and give up {@names}"
       </button>
     }

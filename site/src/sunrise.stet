@@ -3,6 +3,7 @@ import icons { Icon }
 import ./appraisal { Hints, Standing }
 import ./game
 import ./pairing_grid { PairingGrid }
+import ./player
 import ./practice_bar { BuildOn, GoBack }
 import ./season { Duel }
 import ./stage
@@ -28,10 +29,10 @@ pub view Sunrise(duel: Duel) {
       }
     }
     view buttons() {
-      <button on.click={stage.give_concert(game.song, game.their_song)}>
+      <button on.click={player.give_concert()}>
         <Icon name={icons.repeat}/>"Encore"
       </button>
-      <button class="primary" on.click={game.start_next_morning()}>
+      <button class="primary" on.click={player.start_next_morning()}>
         "Next morning"<Icon name={icons.arrow_right}/>
       </button>
     }
@@ -58,7 +59,7 @@ pub view PracticeSunrise(score: Size) {
       }
     }
     view buttons() {
-      <button class="primary" on.click={game.switch_to(game.night.opening)}>
+      <button class="primary" on.click={player.switch_to(game.night.opening)}>
         <Icon name={icons.rotate_ccw}/>"Try again"
       </button>
       <GoBack/>
@@ -86,7 +87,7 @@ view Verdict(score: Size, program: Str, result: view(), buttons: view(), is_won:
       } else {
         buttons()
         if score > 0 {
-          <BuildOn on.click={game.switch_to(game.night.opening, built_on: game.song)}/>
+          <BuildOn on.click={player.switch_to(game.night.opening, built_on: game.song)}/>
         }
       }
     </div>
