@@ -18,6 +18,18 @@ fn opened(text: Str) -> Season {
   whole(text) else from(text)?.season else panic("lost: {text}")
 }
 
+test "a real save has the scraps that a damaged one is searched for, where they're expected" {
+  is_sung = each(false, true)
+  game = played(3, is_sung)
+  text = json.encode(game)
+  (earlier, some(rest)) = text.cut_text("]," + night_name) else panic("the night isn't next")
+  expect count_results(earlier) == game.earlier.size and count_results(text) == 3
+  expect earlier.contains("}" + start_of_a_later_result)
+  expect rest.contains(today_name + ":") == is_sung
+  expect rest.ends_with(end_of_a_save) and not rest.ends_with(false_end)
+  expect not rest[..rest.size - 1].contains(end_of_a_save)
+}
+
 test "whichever byte of the night is changed or dropped, the results are kept" {
   game = played(each(0, 1, 3), each(false, true))
   (text, night) = (json.encode(game), json.encode(game.night))

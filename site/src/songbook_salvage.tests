@@ -18,6 +18,21 @@ fn read_back(text: Str) -> Songbook { read(text) else panic("a songbook is alway
 
 const light = `{"kept":{"beginnings":["L","S"],"endings":["IGHT"]}}`
 
+test "a real save has the names that a damaged one is searched for, where they're expected" {
+  (entries, end) = json.encode(three_songs()).cut_text(losses_name)
+  pieces = entries.split_text("\{" + opening_name).list()[1..]
+  expect end == ":[]}" and pieces.size == 3 and not has_run_together(entries)
+  for piece in pieces {
+    (start, song) = piece.cut_text(song_name)
+    expect start.contains(score_name) and song?.starts_with(`:{"kept"`) == true
+  }
+}
+
+test "an entry that runs into the one before is reported, as well as the song that it spoils" {
+  kept = read_back(json.encode(three_songs()).replace(`"opening":"SWING"`, `"openinx":"SWING"`))
+  expect kept.losses == [:song("LIGHT"), :something] and kept.best("SWING") is none
+}
+
 test "whichever byte of a kept song is changed or dropped, only that song is lost" {
   book = three_songs()
   text = json.encode(book)
