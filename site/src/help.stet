@@ -1,7 +1,7 @@
 // The rules, as the player reads them.
 import widgets/dialog
 import ./neighbors { Neighbors }
-import ./rehearsal { Lesson, improvising_lessons, max_calls, night_minutes }
+import ./rehearsal { improvising_lessons, lessons_in, max_calls, night_minutes }
 import ./word_list
 
 pub view Help(on.close) {
@@ -14,7 +14,7 @@ pub view Help(on.close) {
       "Add H- and it’s 6. Add CL- and there are silences, and a song with a silence scores nothing."
     </p>
     <p>
-      <b>"There are {night_minutes / Lesson.taught.minutes} lessons before sunrise. "</b>
+      <b>"There are {lessons_in(night_minutes)} lessons before sunrise. "</b>
       "Each new call takes one, whether it fits or not, and the clock waits while you think. "
       "If you’re stuck, a gibbon can improvise a call that fits, for {improvising_lessons} lessons."
     </p>

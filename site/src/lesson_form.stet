@@ -5,7 +5,7 @@ import ./improvising { fitting_calls }
 import ./player
 import ./rehearsal { improvising_lessons }
 import ./singers
-import ./stray_presses { double_press }
+import ./stray_presses { single_presses }
 
 table example(part: Part) -> Str {
   :beginning => "B, GR…"
@@ -14,18 +14,10 @@ table example(part: Part) -> Str {
 
 pub view LessonForm(part: Part) {
   var typed = ""
-  var improvised_at: MonotonicTime? = none
+  live improvise_presses = single_presses()
   live is_too_late = not game.night.has_time_for(:taught)
   live is_full = game.night.is_full()
   live still_fit = fitting_calls(game.song, part).count(call => not game.night.known.has(call))
-
-  fn improvise_once() {
-    if stray_presses.is_stray { return }
-    now = Clock.monotonic()
-    if @improvised_at is some(before) and now - before < double_press { return }
-    @improvised_at = now
-    player.improvise(part)
-  }
 
   <form class={part.name} on.submit={if player.teach(part, @typed) { @typed = "" }}>
     <label for="new-{part.name}"><b>{singers.name(part)}</b>" sings {part.name}s"</label>
@@ -56,7 +48,7 @@ pub view LessonForm(part: Part) {
         class="link"
         aria-label="Let {singers.name(part)} improvise, for {improvising_lessons} lessons"
         disabled={@is_full or @still_fit == 0 or not game.night.has_time_for(:improvised)}
-        on.click={improvise_once()}
+        on.click={if @improvise_presses.admit() { player.improvise(part) }}
         // A browser clicks again and again for as long as Enter is held.
         on.keydown={if event.key == "Enter" and event.repeat { event.prevent_default() }}
       >

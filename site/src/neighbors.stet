@@ -28,7 +28,7 @@ pub fn rehearse(opening: Opening, lessons: Int) -> Repertoire {
   claim result.is_flawless() and result.has_no_call_twice()
   claim result.beginnings.has(opening.beginning) and result.endings.has(opening.ending)
 
-  var song = Repertoire { beginnings: [opening.beginning], endings: [opening.ending] }
+  var song = Repertoire.of(opening)
   for _ in 0..lessons {
     call = next_call(song) else break
     match call.part {

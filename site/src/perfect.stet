@@ -132,7 +132,7 @@ spec fn room(most: Repertoire, rows: Int) -> Int { rows * min(most.endings.size,
 
 // There are far fewer beginnings than endings, so those are decided first.
 fn undecided(least: Repertoire, most: Repertoire) -> Call? {
-  if least.beginnings.size + least.endings.size == max_calls { return none }
+  if least.call_count() == max_calls { return none }
   if most.beginnings.first_where(other => not least.beginnings.has(other)) is some(letters) {
     return Call { part: :beginning, letters }
   }

@@ -14,7 +14,10 @@ pub table Lesson | minutes: Int {
   improvised     | 9
 }
 
-pub const improvising_lessons = Lesson.improvised.minutes / Lesson.taught.minutes
+// The page counts time in lessons, each of which is as long as it takes to teach a call.
+pub fn lessons_in(minutes: Int) -> Int { minutes / Lesson.taught.minutes }
+
+pub const improvising_lessons = lessons_in(Lesson.improvised.minutes)
 
 // A song has room for what one night can learn: the opening's two calls, and one for each lesson.
 pub const max_calls = 2 + night_minutes / Lesson.taught.minutes
@@ -60,14 +63,18 @@ pub fn Rehearsal.new(opening: Opening) -> Rehearsal {
   }
 }
 
+// Whether a night from this opening could sing the song.
+pub fn can_carry(opening: Pairing, song: Repertoire) -> Bool {
+  song.call_count() <= max_calls and song.has_the_calls_of(opening) and song.is_well_formed()
+}
+
 // Starts a night with a song's calls. Returns none if no night from this opening could sing it.
 pub fn Rehearsal.carrying(opening: Opening, song: Repertoire) -> Rehearsal? {
   claim (result is not none)
     == (song.has_the_calls_of(opening) and song.has_no_call_twice() and song.call_count() <= 22)
   claim if result is some(night) { night.starts_from(opening, song) }
 
-  if song.call_count() > max_calls { return none }
-  if not song.has_the_calls_of(opening) or not song.is_well_formed() { return none }
+  if not can_carry(opening, song) { return none }
   beginnings = song.beginnings.map(letters => Call { part: :beginning, letters })
   endings = song.endings.map(letters => Call { part: :ending, letters })
   spec (kiris, malis) = (beginnings, endings)

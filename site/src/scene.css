@@ -38,8 +38,6 @@ svg {
   overflow: visible;
 }
 
-.mate { --sway: 4.1s; }
-
 @media (max-width: 860px) {
   .scene {
     position: relative;

@@ -1,7 +1,7 @@
 // Both pairs' scores, and the time that's left before sunrise.
 import ./duet { Side }
 import ./game
-import ./rehearsal { Lesson, night_minutes }
+import ./rehearsal { lessons_in, night_minutes }
 import ./stage
 
 const sunrise_minute = 6 * 60
@@ -48,7 +48,7 @@ view Score(side: Side, name: Str) {
 view NightClock() {
   live minutes_left: Int = if game.is_sung { 0 } else { game.night.minutes_left }
   live now = sunrise_minute - @minutes_left
-  live lessons = @minutes_left / Lesson.taught.minutes
+  live lessons = lessons_in(@minutes_left)
 
   <p class="clock">
     <b>"{@now / 60}:{(@now % 60).zero_pad(2)} a.m."</b>

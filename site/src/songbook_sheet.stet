@@ -10,9 +10,9 @@ import ./medals
 import ./openings
 import ./pairing_grid { PairingGrid }
 import ./perfect
-import ./practice { Obstacle, Practice }
+import ./practice { Obstacle }
 import ./practice_bar { BuildOn }
-import ./rehearsal { max_calls }
+import ./rehearsal { can_carry, max_calls }
 import ./repertoire { Repertoire }
 import ./stage
 
@@ -51,7 +51,7 @@ fn reason_not_to_build(opening: Pairing, song: Repertoire) -> Text? {
   }
 
   if stage.is_concert { return "You can build on this song after the verdict." }
-  if Practice.building_on("", opening, song) is not none { return none }
+  if can_carry(opening, song) { return none }
   "You can’t build on this song, since no night from {opening.spelling()} could have sung it."
 }
 

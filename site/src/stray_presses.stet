@@ -1,8 +1,9 @@
-// Notices the second half of a slow double tap, which lands on whatever has taken a button's place.
+// Notices the second half of a double press, which lands on the same button or on whatever has
+// taken its place.
 import browser
 
 // This is short of a second, so that presses a second apart count even if the first is heard late.
-pub const double_press = 900ms
+const double_press = 900ms
 
 data Point { x: F64, y: F64 }
 data Press { at: MonotonicTime, left: F64, top: F64, right: F64, bottom: F64 }
@@ -20,6 +21,23 @@ var landing: Point? = none
 
 // Whether the latest click was where one of those buttons was. Singing and improvising ask this.
 pub var is_stray = false
+
+// For a button that stays after it's pressed, and costs lessons each time. `is_stray` goes by where
+// a click was, so it misses a second Enter, and a second click once the button has moved. This
+// goes by the time since the button's own last use too. Neither would do alone, since a stray tap
+// may follow some other button.
+pub helper single_presses() {
+  var used_at: MonotonicTime? = none
+
+  // Returns whether the press that's being handled counts.
+  pub fn admit() -> Bool {
+    if @is_stray { return false }
+    now = Clock.monotonic()
+    if @used_at is some(before) and now - before < double_press { return false }
+    @used_at = now
+    true
+  }
+}
 
 // This is behind a port so that most tests can do without a layout.
 pub port Clicks {
