@@ -1,5 +1,5 @@
 import test_tabs { css, open_tab, wait }
-import ./helpers { Ear, NoStrays, StillGrids, shown, sing, start_practice, teach }
+import ./helpers { Ear, NoStrays, StillGrids, progress, shown, sing, start_practice, teach }
 import ./save_helpers { open_from }
 
 with test_tabs, Speaker = Ear {}, Grids = StillGrids {}, Clicks = NoStrays {}
@@ -64,6 +64,30 @@ test "the example in the help scores what it says" {
     teach(tab, written)
     expect shown(tab, ".score.ours b") == score
   }
+}
+
+test "the first morning in README.md goes as it says" {
+  tab = open_tab("/")
+  expect shown(tab, ".ours .word") == "STAND"
+    and shown(tab, ".score.theirs") == "The Lars 6 words to beat"
+  for (field, typed, words, score) in [
+    ("Kiri sings beginnings", "B", "STAND BAND", "2"),
+    ("Mali sings endings", "ING", "STAND STING BAND BING", "4"),
+    ("Kiri sings beginnings", "CL", "STAND STING BAND BING CLING", "0"),
+  ] {
+    tab.type(field, typed)
+    tab.press_in(field, "enter")
+    expect shown(tab, ".word") == words and shown(tab, ".score.ours b") == score
+  }
+
+  expect shown(tab, ".clash") == "CL- clashes with -AND: CLAND isn’t in the word list."
+  tab.click("Give up CL-")
+  expect shown(tab, ".score.ours b") == "4"
+  teach(tab, "S R")
+  expect progress(tab) == "8 with 15 lessons left"
+  tab.click("Sing at sunrise")
+  wait(1m)
+  expect tab.is_visible("You outsang the Lars!")
 }
 
 test "the help explains the songbook, the hints, practice and building on a song" {
